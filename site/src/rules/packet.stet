@@ -1,0 +1,108 @@
+// A folded sheet, and what a punch does to it. The sheet in the envelope and the practice sheet are
+// both Packets.
+import ./geometry { Direction, Fold, Point, Spot, all_spots, folds_toward }
+
+// Where the paper that began at `home` lies after these folds.
+pub spec fn landing(folds: [Fold], home: Point) -> Point {
+  last = folds.last() else return home
+  last.carry(landing(folds[..folds.size - 1], home))
+}
+
+// Whether any of these folds ran through the paper that began at `home`.
+pub spec fn is_creased(folds: [Fold], home: Point) -> Bool {
+  last = folds.last() else return false
+  earlier = folds[..folds.size - 1]
+  is_creased(earlier, home) or last.offset(landing(earlier, home)) == 0
+}
+
+// Whether a crease lies under this spot, in any layer.
+pub spec fn has_crease_at(folds: [Fold], spot: Point) -> Bool {
+  any home: Spot { landing(folds, home) == spot and is_creased(folds, home) }
+}
+
+// Whether `fold`, made after the `earlier` ones, turns some paper over and leaves some lying still.
+pub spec fn bends_paper(earlier: [Fold], fold: Fold) -> Bool {
+  (any home: Spot { fold.offset(landing(earlier, home)) < 0 })
+    and (any home: Spot { fold.offset(landing(earlier, home)) > 0 })
+}
+
+// One cell of the sheet, followed through the folds.
+pub data Cell { home: Spot, place: Spot, is_creased: Bool }
+
+pub type Packet { pub readonly folds: List<Fold>, pub readonly cells: List<Cell> }
+  // Each cell of the sheet is here just once.
+  claim every home: Spot { @cells.any(cell => cell.home == home) }
+  claim every i in 0..@cells.size {
+    every j in 0..i { @cells[i].home != @cells[j].home }
+  }
+  claim every cell in @cells {
+    cell.place == landing(@folds, cell.home) and cell.is_creased == is_creased(@folds, cell.home)
+  }
+  claim every i, fold in @folds { bends_paper(@folds[..i], fold) }
+
+pub fn Packet.flat() -> Packet {
+  claim result.folds.is_empty()
+
+  cells = all_spots().map(home => Cell { home, place: home, is_creased: false })
+  Packet { folds: [], cells }
+}
+
+// A fold has to have paper on both sides, and keep it all inside the sheet's first square.
+pub fn Packet.can_fold(self, fold: Fold) -> Bool {
+  claim result
+    == (bends_paper(@folds, fold)
+      and (every home: Spot { fold.carry(landing(@folds, home)).is_spot() }))
+
+  @cells.any(cell => fold.offset(cell.place) < 0)
+    and @cells.any(cell => fold.offset(cell.place) > 0)
+    and @cells.all(cell => fold.carry(cell.place).is_spot())
+}
+
+// Returns false, and does nothing, if the fold can't be made.
+pub fn Packet.fold(edit self, fold: Fold) -> ignorable Bool {
+  claim result == old @can_fold(fold)
+  claim if result { @folds == old @folds + [fold] } else { identical(self, old self) }
+
+  if not @can_fold(fold) { return false }
+  @cells = @cells.map(cell => Cell {
+    home: cell.home,
+    place: fold.carry(cell.place),
+    is_creased: cell.is_creased or fold.offset(cell.place) == 0,
+  })
+
+  @folds.push(fold)
+  true
+}
+
+// Makes each of these folds that can be made, in order.
+pub fn Packet.of(folds: [Fold]) -> Packet {
+  var packet = Packet.flat()
+  for fold in folds { packet.fold(fold) }
+  packet
+}
+
+// The folds that can be made in one direction, from the smallest flap to the largest.
+pub fn Packet.possible_folds(self, toward: Direction) -> List<Fold> {
+  folds_toward(toward).filter(fold => @can_fold(fold))
+}
+
+pub fn Packet.is_crease(self, spot: Spot) -> Bool {
+  claim result == has_crease_at(@folds, spot)
+
+  @cells.any(cell => cell.place == spot and cell.is_creased)
+}
+
+// Where the holes of a punch are on the opened sheet, in reading order. A punch on a crease makes
+// none.
+pub fn Packet.holes(self, spot: Spot) -> List<Spot> {
+  claim every home: Spot {
+    result.has(home) == (landing(@folds, home) == spot and not has_crease_at(@folds, spot))
+  }
+
+  claim every i in 0..result.size {
+    every j in 0..i { result[i] != result[j] }
+  }
+
+  if @is_crease(spot) { return [] }
+  @cells.filter(cell => cell.place == spot).map(cell => cell.home)
+}
