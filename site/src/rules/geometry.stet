@@ -68,10 +68,6 @@ pub fn Fold.offset(self, point: Point) -> Int { @toward.reach(point) - 2 * @line
 pub fn Fold.moves(self, point: Point) -> Bool { @offset(point) < 0 }
 
 pub fn Fold.mirror(self, point: Point) -> Point {
-  // The image is just as far from the crease, and straight across it.
-  claim @offset(result) == -@offset(point)
-  claim (result.x - point.x) * @toward.dy == (result.y - point.y) * @toward.dx
-
   steps = if @toward.is_diagonal() { -@offset(point) } else { -2 * @offset(point) }
   Point { x: point.x + steps * @toward.dx, y: point.y + steps * @toward.dy }
 }

@@ -1,29 +1,8 @@
 // A folded sheet, and what a punch does to it. The sheet in the envelope and the practice sheet are
 // both Packets.
-import ./geometry { Direction, Fold, Point, Spot, all_spots, folds_toward }
-
-// Where the paper that began at `home` lies after these folds.
-pub spec fn landing(folds: [Fold], home: Point) -> Point {
-  last = folds.last() else return home
-  last.carry(landing(folds[..folds.size - 1], home))
-}
-
-// Whether any of these folds ran through the paper that began at `home`.
-pub spec fn is_creased(folds: [Fold], home: Point) -> Bool {
-  last = folds.last() else return false
-  earlier = folds[..folds.size - 1]
-  is_creased(earlier, home) or last.offset(landing(earlier, home)) == 0
-}
-
-// Whether a crease lies under this spot, in any layer.
-pub spec fn has_crease_at(folds: [Fold], spot: Point) -> Bool {
-  any home: Spot { landing(folds, home) == spot and is_creased(folds, home) }
-}
-
-// Whether `fold`, made after the `earlier` ones, turns some paper over and leaves some lying still.
-pub spec fn bends_paper(earlier: [Fold], fold: Fold) -> Bool {
-  (any home: Spot { fold.offset(landing(earlier, home)) < 0 })
-    and (any home: Spot { fold.offset(landing(earlier, home)) > 0 })
+import ./geometry { Direction, Fold, Spot, all_spots, folds_toward }
+import ./model {
+  after_fold, bends_paper, has_crease_at, is_creased, is_in_square, landing, position,
 }
 
 // One cell of the sheet, followed through the folds.
@@ -36,7 +15,8 @@ pub type Packet { pub readonly folds: List<Fold>, pub readonly cells: List<Cell>
     every j in 0..i { @cells[i].home != @cells[j].home }
   }
   claim every cell in @cells {
-    cell.place == landing(@folds, cell.home) and cell.is_creased == is_creased(@folds, cell.home)
+    position(cell.place) == landing(@folds, cell.home)
+      and cell.is_creased == is_creased(@folds, cell.home)
   }
   claim every i, fold in @folds { bends_paper(@folds[..i], fold) }
 
@@ -51,7 +31,7 @@ pub fn Packet.flat() -> Packet {
 pub fn Packet.can_fold(self, fold: Fold) -> Bool {
   claim result
     == (bends_paper(@folds, fold)
-      and (every home: Spot { fold.carry(landing(@folds, home)).is_spot() }))
+      and (every home: Spot { is_in_square(after_fold(fold, landing(@folds, home))) }))
 
   @cells.any(cell => fold.offset(cell.place) < 0)
     and @cells.any(cell => fold.offset(cell.place) > 0)
@@ -96,7 +76,8 @@ pub fn Packet.is_crease(self, spot: Spot) -> Bool {
 // none.
 pub fn Packet.holes(self, spot: Spot) -> List<Spot> {
   claim every home: Spot {
-    result.has(home) == (landing(@folds, home) == spot and not has_crease_at(@folds, spot))
+    result.has(home)
+      == (landing(@folds, home) == position(spot) and not has_crease_at(@folds, spot))
   }
 
   claim every i in 0..result.size {
@@ -105,4 +86,19 @@ pub fn Packet.holes(self, spot: Spot) -> List<Spot> {
 
   if @is_crease(spot) { return [] }
   @cells.filter(cell => cell.place == spot).map(cell => cell.home)
+}
+
+// Whether `guess` gives the same holes as `secret` at every spot where `secret` may be punched.
+pub spec fn gives_same_holes(secret: Packet, guess: Packet) -> Bool {
+  every spot: Spot {
+    secret.is_crease(spot) or guess.holes(spot) == secret.holes(spot)
+  }
+}
+
+// The spots where this packet may be punched, and where `guess` would give other holes.
+pub fn Packet.differences(self, guess: Packet) -> List<Spot> {
+  claim result.is_empty() == gives_same_holes(self, guess)
+  claim every spot in result { not @is_crease(spot) and guess.holes(spot) != @holes(spot) }
+
+  all_spots().filter(spot => not @is_crease(spot) and guess.holes(spot) != @holes(spot))
 }

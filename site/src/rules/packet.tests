@@ -1,4 +1,4 @@
-import ./geometry { spot_at, spot_name }
+import ./geometry { Point }
 import ./helpers { Choice, folded, names, spot }
 
 fn holes(folds: [Fold], name: Str) -> Text { names(Packet.of(folds).holes(spot(name))) }
@@ -52,4 +52,19 @@ test "the holes are where unfolding would put them" (choices: [Choice; 5]) {
     if packet.is_crease(punched) { continue }
     expect names(packet.holes(punched)) == names(holes_by_unfolding(packet.folds, punched))
   }
+}
+
+test "folds that give the same holes in another order have no differences" {
+  downward = Fold { toward: :down, line: 4 }
+  expect Packet.of([in_half, downward]).differences(Packet.of([downward, in_half])).is_empty()
+}
+
+test "the same crease folded the other way is different everywhere" {
+  other_way = Packet.of([Fold { toward: :left, line: -6 }])
+  expect Packet.of([in_half]).differences(other_way).size == 144
+}
+
+test "a forgotten corner is different only there, and not on its crease" {
+  dog_eared = Packet.of([Fold { toward: :down_right, line: 2 }])
+  expect names(dog_eared.differences(Packet.flat())) == "A1 B2"
 }
