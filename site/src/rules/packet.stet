@@ -66,6 +66,12 @@ pub fn Packet.possible_folds(self, toward: Direction) -> List<Fold> {
   folds_toward(toward).filter(fold => @can_fold(fold))
 }
 
+// The spots that have paper under them.
+pub fn Packet.footprint(self) -> List<Spot> {
+  covered = Set.of(@cells.map(cell => cell.place))
+  all_spots().filter(spot => covered.has(spot))
+}
+
 pub fn Packet.is_crease(self, spot: Spot) -> Bool {
   claim result == has_crease_at(@folds, spot)
 
