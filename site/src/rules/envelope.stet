@@ -1,0 +1,98 @@
+// The sealed envelope, and all that the player has learned from it. Its sheet is private to this
+// file, so nothing else can let the secret slip.
+import ./geometry { Spot }
+import ./packet { Packet, gives_same_holes }
+
+// A miss is a punch with no holes.
+pub data Punch { spot: Spot, holes: List<Spot> }
+
+pub fn Punch.fits(self, guess: Packet) -> Bool { guess.holes(@spot) == @holes }
+
+pub type Envelope {
+  secret: Packet,
+  pub readonly punches: List<Punch>,
+  // The spots at which a punch was refused.
+  pub readonly creases: List<Spot>,
+  pub readonly wrong_guesses: Size,
+}
+  // The evidence never lies, and no spot is paid for twice.
+  claim every punch in @punches {
+    not @secret.is_crease(punch.spot) and punch.holes == @secret.holes(punch.spot)
+  }
+  claim every spot in @creases { @secret.is_crease(spot) }
+  claim every i in 0..@punches.size {
+    every j in 0..i { @punches[i].spot != @punches[j].spot }
+  }
+
+pub fn Envelope.sealed(take secret: Packet) -> Envelope {
+  claim result.cost() == 0
+
+  Envelope { secret, punches: [], creases: [], wrong_guesses: 0 }
+}
+
+// A wrong guess comes with a punch, so it costs two in all.
+pub fn Envelope.cost(self) -> Int { @punches.size + @wrong_guesses }
+
+pub fn Envelope.find_punch(self, spot: Spot) -> Int? {
+  @punches.find_where(punch => punch.spot == spot)
+}
+
+pub type Punched = made | on_crease | repeated
+
+pub fn Envelope.punch(edit self, spot: Spot) -> Punched {
+  claim identical(@secret, old @secret)
+  claim (result == :on_crease) == @secret.is_crease(spot)
+  claim (result == :repeated) == (old @punches).any(punch => punch.spot == spot)
+  claim @cost() == old @cost() + (if result == :made { 1 } else { 0 })
+  claim if result == :made {
+    @punches.size == old @punches.size + 1
+      and @punches[..@punches.size - 1] == old @punches
+      and @punches[@punches.size - 1].spot == spot
+  } else {
+    @punches == old @punches
+  }
+
+  if @secret.is_crease(spot) {
+    if not @creases.has(spot) { @creases.push(spot) }
+    return :on_crease
+  }
+
+  if @find_punch(spot) is not none { return :repeated }
+  @punches.push(Punch { spot, holes: @secret.holes(spot) })
+  :made
+}
+
+// `contradicted` has the position of an earlier punch that the guess doesn't explain. `disproved`
+// means that the envelope has just been punched where the guess goes wrong.
+pub type Verdict = accepted | contradicted(Int) | disproved
+
+pub spec fn Envelope.accepts(self, guess: Packet) -> Bool { gives_same_holes(@secret, guess) }
+
+pub fn Envelope.check(edit self, guess: Packet) -> Verdict {
+  claim identical(@secret, old @secret)
+  claim (result == :accepted) == @accepts(guess)
+  claim if result is :contradicted(i) { 0 <= i < @punches.size and not @punches[i].fits(guess) }
+
+  // The player pays only for a guess that nothing had ruled out, and always learns why it's wrong.
+  claim if result == :disproved {
+    @cost() == old @cost() + 2
+      and (old @punches).all(punch => punch.fits(guess))
+      and @punches.any(punch => not punch.fits(guess))
+  } else {
+    identical(self, old self)
+  }
+
+  if @punches.find_where(punch => not punch.fits(guess)) is some(i) { return :contradicted(i) }
+  differences = @secret.differences(guess)
+  telling = differences.max_by(spot => @secret.holes(spot).size) else return :accepted
+  _ = @punch(telling)
+  @wrong_guesses += 1
+  :disproved
+}
+
+// The sheet itself, for a player who gives up.
+pub fn Envelope.tear_open(self) -> Packet {
+  claim @accepts(result)
+
+  @secret
+}
