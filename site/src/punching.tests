@@ -1,0 +1,43 @@
+import test_tabs { css, open_tab }
+import ./reading { cost, marked, notice }
+
+with test_tabs
+
+// The first puzzle is folded down between rows 3 and 4, and then between rows 5 and 6.
+test "a punch shows its holes on the flat copy, and is counted" {
+  tab = open_tab("/")
+  expect tab.is_visible("No holes yet")
+  tab.click("Punch C6")
+  expect marked(tab, "#copy .hole") == "C1 C2 C5 C6"
+  expect marked(tab, "#envelope .hole") == "C6"
+  expect notice(tab) == "C6 went through 4 layers. Which holes mirror each other?"
+  expect cost(tab) == "1" and not tab.is_visible("No holes yet")
+}
+
+test "a miss makes no holes, and a second punch there is free" {
+  tab = open_tab("/")
+  tab.click("Punch A1")
+  expect notice(tab) == "A miss. There's no paper under A1."
+  expect marked(tab, "#envelope .ink-miss .hole") == "A1" and marked(tab, "#copy .hole") == ""
+  tab.click("Punch A1")
+  expect notice(tab) == "You've already punched A1. That cost nothing." and cost(tab) == "1"
+}
+
+test "the log lists each punch, and picks out its holes" {
+  tab = open_tab("/")
+  for name in ["C6", "A1", "L12"] { tab.click("Punch {name}") }
+  expect tab.texts(css(".entry")) == ["1 C6, 4 holes", "2 A1, miss", "3 L12, 1 hole"]
+  tab.click("3 L12, 1 hole")
+  expect marked(tab, "#copy .dimmed .hole") == "C1 C2 C5 C6"
+  tab.click("3 L12, 1 hole")
+  expect marked(tab, "#copy .dimmed .hole") == ""
+}
+
+test "the arrow keys choose a spot, and stop at the edge" {
+  tab = open_tab("/")
+  tab.focus("Punch F6")
+  for _ in 0..8 { tab.press("left") }
+  tab.press("down")
+  tab.press("enter")
+  expect marked(tab, "#envelope .hole") == "A7"
+}

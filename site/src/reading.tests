@@ -1,0 +1,13 @@
+// Helpers with which page tests read the drawings back.
+import test_tabs { BrowserTab, css }
+import ./rules/geometry { all_spots, spot_name }
+
+// The spots that have an element which matches `selector`, in reading order.
+pub fn marked(tab: BrowserTab, selector: Str) -> Text {
+  names = all_spots().map(spot => spot_name(spot))
+  names.filter(name => tab.count(css("{selector}[data-spot={name}]")) > 0).join(" ")
+}
+
+pub fn notice(tab: BrowserTab) -> Text { tab.texts(css(".status-bar p")).join("") }
+
+pub fn cost(tab: BrowserTab) -> Text { tab.texts(css(".cost b")).join("") }

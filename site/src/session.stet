@@ -1,0 +1,27 @@
+// The game that's being played, and what the page is saying about it.
+import ./rules/game { Game, Move, Reply }
+import ./rules/geometry { Spot }
+import ./rules/puzzle { Puzzle }
+import ./words { Notice }
+
+pub var game = Game(Puzzle { level: :note, number: 1 })
+
+var news: Notice? = none
+pub live notice = @news else words.prompt(@game)
+
+// The position of the punch that's picked out on every board.
+pub var spotlight: Int? = none
+
+fn play(move: Move) -> Reply { @game.play(move) }
+
+pub fn punch(spot: Spot) {
+  :punched(punched) = play(:punch(spot)) else return
+  @news = words.after_punch(@game, spot, punched)
+  @spotlight = if punched == :repeated { @game.envelope.find_punch(spot) } else { none }
+}
+
+pub fn toggle_spotlight(index: Int) {
+  @spotlight = if @spotlight == index { none } else { index }
+}
+
+pub fn is_dimmed(index: Int) -> Bool { @spotlight is some(lit) and lit != index }

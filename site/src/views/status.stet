@@ -1,0 +1,25 @@
+// The latest news, and the score.
+import icons { Icon }
+import ../session
+
+pub view Status() {
+  live game = session.game
+
+  <div class="status-bar">
+    <p role="status" data-tone={session.notice.tone.name}>{session.notice.text}</p>
+    <div class="score">
+      <span class="cost">
+        <b>"{@game.envelope.cost()}"</b>" used, par {@game.puzzle.level.par}"
+      </span>
+      <Stars count={@game.stars()}/>
+    </div>
+  </div>
+}
+
+pub view Stars(count: Int) {
+  <span class="stars" role="img" aria-label={count.with_noun("star", "stars")}>
+    for i in 0..3 {
+      <span class.earned={i < count}><Icon name={icons.star}/></span>
+    }
+  </span>
+}
