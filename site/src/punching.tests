@@ -3,14 +3,14 @@ import ./reading { cost, marked, notice }
 
 with test_tabs
 
-// The first puzzle is folded down between rows 3 and 4, and then between rows 5 and 6.
+// The first puzzle is folded up in half, and then to the right between columns E and F.
 test "a punch shows its holes on the flat copy, and is counted" {
   tab = open_tab("/")
   expect tab.is_visible("No holes yet")
-  tab.click("Punch C6")
-  expect marked(tab, "#copy .hole") == "C1 C2 C5 C6"
-  expect marked(tab, "#envelope .hole") == "C6"
-  expect notice(tab) == "C6 went through 4 layers. Which holes mirror each other?"
+  tab.click("Punch G6")
+  expect marked(tab, "#copy .hole") == "D6 G6 D7 G7"
+  expect marked(tab, "#envelope .hole") == "G6"
+  expect notice(tab) == "G6 went through 4 layers. Which holes mirror each other?"
   expect cost(tab) == "1" and not tab.is_visible("No holes yet")
 }
 
@@ -25,11 +25,11 @@ test "a miss makes no holes, and a second punch there is free" {
 
 test "the log lists each punch, and picks out its holes" {
   tab = open_tab("/")
-  for name in ["C6", "A1", "L12"] { tab.click("Punch {name}") }
-  expect tab.texts(css(".entry")) == ["1 C6, 4 holes", "2 A1, miss", "3 L12, 1 hole"]
-  tab.click("3 L12, 1 hole")
-  expect marked(tab, "#copy .dimmed .hole") == "C1 C2 C5 C6"
-  tab.click("3 L12, 1 hole")
+  for name in ["G6", "A1", "L1"] { tab.click("Punch {name}") }
+  expect tab.texts(css(".entry")) == ["1 G6, 4 holes", "2 A1, miss", "3 L1, 2 holes"]
+  tab.click("3 L1, 2 holes")
+  expect marked(tab, "#copy .dimmed .hole") == "D6 G6 D7 G7"
+  tab.click("3 L1, 2 holes")
   expect marked(tab, "#copy .dimmed .hole") == ""
 }
 

@@ -1,26 +1,26 @@
 import ./helpers { spot }
 
-// This one is folded in half downward, and then in half to the left.
-fn quartered() -> Game { Game(Puzzle { level: :note, number: 2 }) }
+// This one is folded in half upward, and then in half to the left.
+fn quartered() -> Game { Game(Puzzle { level: :note, number: 6 }) }
 
-const downward = Move.fold(Fold { toward: :down, line: 6 })
+const upward = Move.fold(Fold { toward: :up, line: -6 })
 const leftward = Move.fold(Fold { toward: :left, line: -6 })
 
 test "the right folds are accepted in either order, with no punches at all" {
-  expect quartered().after([downward, leftward, :check]).stage == :cutting
-  expect quartered().after([leftward, downward, :check]).stage == :cutting
+  expect quartered().after([upward, leftward, :check]).stage == :cutting
+  expect quartered().after([leftward, upward, :check]).stage == :cutting
   expect quartered().after([leftward, :check]).stage == :deducing
 }
 
 test "unfolding takes back the last fold, and flattening takes back them all" {
-  expect quartered().after([downward, leftward, :unfold]).practice.folds.map(f => f.line) == [6]
-  expect quartered().after([downward, leftward, :flatten]).practice.folds.is_empty()
+  expect quartered().after([upward, leftward, :unfold]).practice.folds.map(f => f.toward) == [:up]
+  expect quartered().after([upward, leftward, :flatten]).practice.folds.is_empty()
   var game = quartered()
   expect game.play(:unfold) == :not_allowed
 }
 
 test "a solved envelope takes no more punches or folds" {
-  var game = quartered().after([downward, leftward, :check])
+  var game = quartered().after([upward, leftward, :check])
   expect game.play(each(Move.punch(spot("A1")), Move.unfold, Move.give_up)) == :not_allowed
 }
 
@@ -37,5 +37,5 @@ test "stars fall as the punches pass par" {
 test "giving up folds the practice sheet, and earns nothing" {
   game = quartered().after([:give_up])
   expect game.stage == :cutting and game.stars() == 0
-  expect game.practice.folds.map(fold => fold.toward.name) == ["down", "left"]
+  expect game.practice.folds.map(fold => fold.toward.name) == ["up", "left"]
 }

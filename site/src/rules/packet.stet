@@ -72,6 +72,11 @@ pub fn Packet.footprint(self) -> List<Spot> {
   all_spots().filter(spot => covered.has(spot))
 }
 
+// Where a spot of the flat sheet lies now.
+pub fn Packet.place_of(self, home: Spot) -> Spot {
+  @cells.first_where(cell => cell.home == home)?.place else panic("a cell is missing")
+}
+
 pub fn Packet.is_crease(self, spot: Spot) -> Bool {
   claim result == has_crease_at(@folds, spot)
 

@@ -1,14 +1,14 @@
 // Numbered puzzles, and the generator that folds their sheets. A puzzle is the same for everyone.
 import random
-import ./geometry { Direction, Fold, Spot, spot_at }
+import ./geometry { Direction, Fold, Point, Spot, folds_toward, spot_at }
 import ./packet { Packet }
+import ./snowflake
 
-// `room` is the least number of spots at which the folded sheet can be hit.
-pub table Level | title: Str | folds: Int | diagonals: Int | room: Int | par: Int {
-  note          | "Note"     | 2          | 0              | 36        | 3
-  letter        | "Letter"   | 3          | 1              | 24        | 4
-  parcel        | "Parcel"   | 4          | 2              | 18        | 5
-  riddle        | "Riddle"   | 5          | 2              | 16        | 6
+pub table Level | title: Str | folds: Int | par: Int {
+  note          | "Note"     | 2          | 3
+  letter        | "Letter"   | 3          | 4
+  parcel        | "Parcel"   | 4          | 5
+  riddle        | "Riddle"   | 5          | 6
 }
 
 pub const last_number = 9999
@@ -38,39 +38,45 @@ pub fn Puzzle.secret(self) -> Packet {
   claim result.folds.size == @level.folds
   claim under_the_seal.any(spot => not result.holes(spot).is_empty())
 
-  var rng = random.stream(@number, Int(@level))
+  var rng = random.stream(Int(@level), @number)
   loop {
-    packet = fold_at_random(@level, edit rng)
-    if is_fair(packet, @level) { return packet }
+    hub = snowflake.hubs[rng.below(snowflake.hubs.size)]
+    packet = fold_at_random(@level, hub, edit rng)
+    if is_fair(packet, @level, hub) { return packet }
   }
 }
 
-fn is_fair(packet: Packet, level: Level) -> Bool {
+fn is_fair(packet: Packet, level: Level, hub: Point) -> Bool {
   packet.folds.size == level.folds
     and under_the_seal.any(spot => not packet.holes(spot).is_empty())
-    and packet.footprint().count(spot => not packet.is_crease(spot)) >= level.room
+    and snowflake.can_be_cut(packet, hub)
 }
 
-// The sheet has fewer folds than the level asks for if it runs out of good ones.
-fn fold_at_random(level: Level, edit rng: random.Rng) -> Packet {
-  var plan = List.filled_by(level.folds, i => i < level.diagonals)
+// Two or three of the creases run through the hub, where the middle of the snowflake will be. The
+// sheet has fewer folds than the level asks for if it runs out of good ones.
+fn fold_at_random(level: Level, hub: Point, edit rng: random.Rng) -> Packet {
+  spokes = if level.folds <= 3 { 2 } else { rng.between(2, 3) }
+  var plan = List.filled_by(level.folds, i => i < spokes)
   rng.shuffle(edit plan)
 
   var packet = Packet.flat()
-  for is_diagonal in plan {
-    directions = Direction.all.filter(toward => toward.is_diagonal() == is_diagonal)
-    folds = directions.flat_map(toward => packet.possible_folds(toward))
+  for is_spoke in plan {
+    var folds = Direction.all.flat_map(toward => folds_toward(toward))
+    folds.retain(fold => (fold.offset(hub) == 0) == is_spoke)
+    rng.shuffle(edit folds)
     footprint = Set.of(packet.footprint())
-    picked = rng.weighted(folds.map(fold => appeal(fold, footprint))) else break
-    packet.fold(folds[picked])
+    fold =
+      folds.first_where(each => leaves_clues(each, footprint) and packet.can_fold(each)) else break
+    packet.fold(fold)
   }
 
   packet
 }
 
-// A fold that doubles more of the paper leaves more mirrored pairs to find, and makes a better
-// snowflake. One that doubles very little could only be found by luck.
-fn appeal(fold: Fold, footprint: Set<Spot>) -> F64 {
+const fewest_clues = 3
+
+// A fold that moves no paper is skipped, and so is one that doubles too few spots to be found.
+fn leaves_clues(fold: Fold, footprint: Set<Spot>) -> Bool {
   var doubled = 0
   for spot in footprint {
     if fold.moves(spot) and Spot.of(fold.mirror(spot)) is some(image) and footprint.has(image) {
@@ -78,5 +84,5 @@ fn appeal(fold: Fold, footprint: Set<Spot>) -> F64 {
     }
   }
 
-  if doubled * 7 < footprint.size { 0.0 } else { F64(doubled * doubled) }
+  doubled >= fewest_clues
 }

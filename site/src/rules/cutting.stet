@@ -1,0 +1,46 @@
+// Cutting shapes through a folded sheet.
+import ./geometry { Direction, Point, Spot }
+import ./packet { Packet }
+
+// The shapes that can be cut. Each fits inside one cell.
+pub table Die | title: Str {
+  round       | "Round"
+  diamond     | "Diamond"
+  star        | "Star"
+  upright     | "Upright petal"
+  rising      | "Rising petal"
+  level       | "Level petal"
+  falling     | "Falling petal"
+}
+
+// A shape as it looks on paper that has been turned over in this direction.
+pub fn Die.mirrored(self, toward: Direction) -> Die {
+  match self {
+    :upright if toward.is_diagonal() => :level
+    :level if toward.is_diagonal() => :upright
+    :rising if not toward.is_diagonal() => :falling
+    :falling if not toward.is_diagonal() => :rising
+    else => self
+  }
+}
+
+pub data Cut { spot: Spot, die: Die }
+
+// The holes that these cuts leave in the opened sheet, in reading order.
+pub fn opened(packet: Packet, cuts: [Cut]) -> List<Cut> {
+  holes = cuts.flat_map(cut => packet.holes(cut.spot)
+    .map(home => Cut { spot: home, die: die_at(packet, home, cut.die) }))
+  holes.sorted_by(hole => (hole.spot.y, hole.spot.x))
+}
+
+// What a cut with `die` leaves at `home`. Each mirror only swaps a pair of petals, so their order
+// doesn't matter, and this is also the die that would leave `die` there.
+pub fn die_at(packet: Packet, home: Spot, die: Die) -> Die {
+  var point: Point = home, shape = die
+  for fold in packet.folds {
+    if fold.moves(point) { shape = shape.mirrored(fold.toward) }
+    point = fold.carry(point)
+  }
+
+  shape
+}
