@@ -1,5 +1,6 @@
 import ./views/copy_panel { CopyPanel }
 import ./views/envelope_panel { EnvelopePanel }
+import ./views/practice_panel { PracticePanel }
 import ./views/status { Status }
 
 view Page() {
@@ -7,7 +8,7 @@ view Page() {
     <header><h1>"Folded Inside the Envelope"</h1></header>
     <main>
       <Status/>
-      <div class="boards"><EnvelopePanel/><CopyPanel/></div>
+      <div class="boards"><EnvelopePanel/><CopyPanel/><PracticePanel/></div>
     </main>
   </div>
 }

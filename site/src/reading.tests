@@ -11,3 +11,12 @@ pub fn marked(tab: BrowserTab, selector: Str) -> Text {
 pub fn notice(tab: BrowserTab) -> Text { tab.texts(css(".status-bar p")).join("") }
 
 pub fn cost(tab: BrowserTab) -> Text { tab.texts(css(".cost b")).join("") }
+
+pub fn folds(tab: BrowserTab) -> List<Text> { tab.texts(css(".folds li")) }
+
+// Folds with the arrows and the slider. The smallest flap has size 1.
+pub fn fold(tab: BrowserTab, way: Str, size: Int) {
+  tab.click("Fold {way}")
+  tab.type("Size of the flap", "{size}")
+  tab.click("Fold")
+}

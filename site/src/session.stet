@@ -20,6 +20,10 @@ pub fn punch(spot: Spot) {
   @spotlight = if punched == :repeated { @game.envelope.find_punch(spot) } else { none }
 }
 
+pub fn change_folds(move: Move) {
+  if play(move) == :done { @news = none }
+}
+
 pub fn toggle_spotlight(index: Int) {
   @spotlight = if @spotlight == index { none } else { index }
 }

@@ -1,16 +1,27 @@
 // What the page says about each move.
 import ./rules/envelope { Punch, Punched }
 import ./rules/game { Game }
-import ./rules/geometry { Spot, spot_name }
+import ./rules/geometry { Fold, Spot, all_spots, column_name, spot_name }
 
 pub type Tone = plain | good | bad
 pub data Notice { text: Text, tone: Tone = :plain }
 
 // What to do next, for when nothing has just happened.
 pub fn prompt(game: Game) -> Notice {
-  folds = game.puzzle.level.folds
-  Notice {
-    text: "The sheet inside has been folded {folds} times. Punch the envelope to find out how.",
+  punches = game.envelope.punches
+  fitting = punches.count(punch => punch.fits(game.practice))
+  if punches.all(punch => punch.holes.is_empty()) {
+    folds = game.puzzle.level.folds
+    Notice { text: "The sheet inside has {folds} folds. Punch the envelope to find them." }
+  } else if game.practice.folds.is_empty() {
+    Notice { text: "Fold the practice sheet so that each dot lands in its own ring." }
+  } else if fitting < punches.size {
+    Notice { text: "Your folds explain {fitting} of {punches.size.with_noun("punch", "punches")}." }
+  } else {
+    Notice {
+      text: "Your folds explain every punch so far. Check them, or punch again to be sure.",
+      tone: :good,
+    }
   }
 }
 
@@ -42,4 +53,17 @@ pub fn describe_copy(punches: [Punch]) -> Text {
   }
 
   text
+}
+
+// Such as "Fold right, between E and F" or "Fold up and left, along L1 to A12".
+pub fn describe_fold(fold: Fold) -> Text {
+  line = fold.line.abs()
+  on_crease = all_spots().filter(spot => fold.offset(spot) == 0)
+  place = match on_crease {
+    [first, .., last] => "along {spot_name(first)} to {spot_name(last)}"
+    _ if fold.toward.dx == 0 => "between {line} and {line + 1}"
+    else => "between {column_name(line - 1)} and {column_name(line)}"
+  }
+
+  "Fold {fold.toward.label}, {place}"
 }

@@ -80,3 +80,12 @@ pub fn Fold.carry(self, point: Point) -> Point {
 pub fn folds_toward(toward: Direction) -> List<Fold> {
   List.filled_by(2 * side + 1, i => Fold { toward, line: i - side })
 }
+
+// Where the crease meets the edge of the sheet's square. It has to cross that square.
+pub fn Fold.ends(self) -> (Point, Point) {
+  border = List
+    .filled_by(side + 1, at => at)
+    .flat_map(at => [(at, 0), (at, side), (0, at), (side, at)].map(((x, y)) => Point { x, y }))
+  met = border.filter(point => @offset(point) == 0).sorted_by(point => (point.x, point.y))
+  (met[0], met[met.size - 1])
+}

@@ -27,3 +27,6 @@ test "mirroring twice changes nothing" (fold: Fold, x: i8, y: i8) {
   point = Point { x, y }
   expect fold.mirror(fold.mirror(point)) == point
 }
+
+expect Fold { toward: :left, line: -5 }.ends() == (Point { x: 10, y: 0 }, Point { x: 10, y: 24 })
+expect Fold { toward: :down_right, line: 3 }.ends() == (Point { x: 0, y: 6 }, Point { x: 6, y: 0 })

@@ -1,0 +1,18 @@
+// The cutting mat, on which the practice sheet lies.
+import ../drawing/pose { Pose }
+import ../rules/geometry { side }
+import ./board { Board, Drawing, Rulers, grid_lines }
+import ./paper { Paper }
+
+// `children` are drawn over the paper.
+pub view Mat(pose: Pose, children: view()) {
+  <div class="mat">
+    <Drawing label="The practice sheet, with {pose.folds.size.with_noun("fold", "folds")}">
+      <rect class="frame" width={side} height={side}/>
+      <Rulers/>
+      <Paper pose={pose}/>
+      <path class="grid" d={grid_lines()}/>
+      children()
+    </Drawing>
+  </div>
+}

@@ -1,0 +1,1 @@
+.crease { stroke: #f0a020; stroke-width: 0.2; stroke-dasharray: 0.6 0.45; stroke-linecap: round; }
