@@ -1,5 +1,7 @@
 // The hands at the practice sheet: the fold that's being aimed, and the pose that's on show.
-import ./drawing/pose { Pose }
+import ./drawing/drag { fold_for_drag }
+import ./drawing/pose { Pose, Vector }
+import ./rules/game { Move }
 import ./rules/geometry { Direction, Fold }
 import ./rules/packet { Packet }
 import ./session
@@ -7,37 +9,94 @@ import ./session
 // A flap that's being aimed hovers this far through its fold.
 const hover = 0.84
 
+// The pointer that's dragging the paper, and where it took hold.
+data Grip { pointer: Int, at: Vector }
+
 pub var aim: Fold? = none
+var grip: Grip? = none
+var frame = Pose { folds: [] }
 
 live made = session.game.practice.folds
 
 // The practice sheet as it would be if the fold that's being aimed were made.
 pub live trial = if @aim is some(fold) { Packet.of(@made + [fold]) } else { session.game.practice }
 
-pub live pose = Pose { folds: @trial.folds, progress: if @aim is none { 1.0 } else { hover } }
+pub live pose = if @aim is not none {
+  Pose { folds: @trial.folds, progress: hover }
+} else if animate.running {
+  @frame
+} else {
+  Pose { folds: @made }
+}
+
+// Plays these folds from one amount to another. The game has already moved on, so this is only for
+// show, and can be cut short at any time.
+pub action animate(folds: List<Fold>, from: F64, to: F64, ms_per_fold: F64) {
+  restart if running
+
+  if Window.matches_media("(prefers-reduced-motion: reduce)") { return }
+  @frame = Pose.partway(folds, from)
+  duration = (to - from).abs() * ms_per_fold
+  start = await Window.next_frame()
+  loop {
+    elapsed = await Window.next_frame() - start
+    if elapsed >= duration { return }
+    @frame = Pose.partway(folds, from + (to - from) * elapsed / duration)
+  }
+}
 
 pub fn aim_at(fold: Fold?) { @aim = fold }
 
 // Begins with the largest flap, since that's most often the one that's wanted.
 pub fn aim_toward(toward: Direction) {
-  @aim = if @aim?.toward == toward {
-    none
-  } else {
-    session.game.practice.possible_folds(toward).last()
-  }
+  largest = session.game.practice.possible_folds(toward).last()
+  @aim = if @aim?.toward == toward { none } else { largest }
+}
+
+pub fn let_go() {
+  @aim = none
+  @grip = none
 }
 
 pub fn finish_fold() {
-  fold = @aim.take() else return
+  aimed = @aim
+  let_go()
+  fold = aimed else return
   session.change_folds(:fold(fold))
+  animate(@made, F64(@made.size - 1) + hover, F64(@made.size), 900.0)
 }
 
-pub fn unfold() {
-  @aim = none
-  session.change_folds(:unfold)
+pub fn unfold() { open_up(:unfold, 420.0) }
+
+pub fn flatten() { open_up(:flatten, 220.0) }
+
+fn open_up(move: Move, ms_per_fold: F64) {
+  let_go()
+  before = @made
+  session.change_folds(move)
+  animate(before, F64(before.size), F64(@made.size), ms_per_fold)
 }
 
-pub fn flatten() {
+pub fn take_hold(pointer: Int, at: Vector) {
+  if @grip is some(held) and held.pointer != pointer { return }
   @aim = none
-  session.change_folds(:flatten)
+  @grip = Grip { pointer, at }
+}
+
+pub fn drag(pointer: Int, to: Vector) {
+  if @grip is some(held) and held.pointer == pointer {
+    @aim = fold_for_drag(session.game.practice, held.at, to)
+  }
+}
+
+pub fn release(pointer: Int) {
+  if @grip?.pointer == pointer { finish_fold() }
+}
+
+// A button that's let go in another window is never reported.
+task drop_on_blur {
+  loop {
+    await Window.wait_for(["blur"])
+    if @grip is not none { let_go() }
+  }
 }

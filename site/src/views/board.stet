@@ -1,10 +1,17 @@
 // The parts that every board shares. A board's drawing is in the units of geometry.stet.
+import ../drawing/pose { Vector }
 import ../rules/envelope { Punch }
 import ../rules/geometry { Point, Spot, all_spots, cells, column_name, side, spot_at, spot_name }
 
 // The room round the sheet, which has the rulers.
-pub const margin = 1.5
-pub const board_width = F64(side) + 2.0 * margin
+const margin = 1.5
+const board_width = F64(side) + 2.0 * margin
+
+// Where on the sheet a Board's pointer is.
+pub fn pointed_at(event: PointerEvent) -> Vector {
+  scale = board_width / event.width
+  Vector { x: event.x * scale - margin, y: event.y * scale - margin }
+}
 
 pub view Panel(title: Str, hint: Str, children: view(), ...section) {
   <section class="panel" aria-label={title} ...>

@@ -60,7 +60,7 @@ view Aiming(fold: Fold) {
     <button
       on.click={
         leave()
-        folding.aim_at(none)
+        folding.let_go()
       }
     >
       "Cancel"

@@ -1,7 +1,7 @@
 // The practice sheet, where the player tries out folds.
 import ../folding
 import ../rules/geometry { Fold }
-import ./board { Board, Panel }
+import ./board { Board, Panel, pointed_at }
 import ./fold_controls { FoldControls, FoldList }
 import ./mat { Mat }
 
@@ -11,7 +11,13 @@ pub view PracticePanel() {
     hint="Drag the paper to fold it, or use the arrows."
     id="practice"
   >
-    <Board>
+    <Board
+      class="draggable"
+      on.pointerdown={if event.button == 0 { folding.take_hold(event.id, pointed_at(event)) }}
+      on.pointermove={folding.drag(event.id, pointed_at(event))}
+      on.pointerup={folding.release(event.id)}
+      on.pointercancel={folding.let_go()}
+    >
       <Mat pose={folding.pose}>
         if folding.aim is some(fold) { <Crease fold={fold}/> }
       </Mat>

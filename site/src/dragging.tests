@@ -1,0 +1,57 @@
+import test_tabs { BrowserTab, css, open_tab, wait }
+import ./reading { folds }
+
+with test_tabs
+
+fn open_wide() -> BrowserTab {
+  tab = open_tab("/")
+  tab.resize(1280, 800)
+  tab
+}
+
+// Moves the pointer to a place on the practice sheet, which is counted in cells.
+fn point(tab: BrowserTab, column: F64, row: F64) {
+  cell = tab.bounding_box(css(".draggable")).width / 13.5
+  tab.point_at(css(".draggable"), (column + 0.75) * cell, (row + 0.75) * cell)
+}
+
+fn begin_drag(tab: BrowserTab) {
+  point(tab, 0.2, 6.0)
+  tab.pointer_down()
+  point(tab, 7.8, 6.5)
+  expect folds(tab) == ["Fold right, between D and E"]
+}
+
+test "a drag previews a fold, and makes it when it's let go" {
+  tab = open_wide()
+  begin_drag(tab)
+  point(tab, 9.8, 6.0)
+  tab.pointer_up()
+  point(tab, 2.0, 2.0)
+  wait(1s)
+  expect folds(tab) == ["Fold right, between E and F"] and not tab.is_disabled("Unfold")
+}
+
+test "Escape calls off a drag, even if the pointer moves on" {
+  tab = open_wide()
+  begin_drag(tab)
+  tab.press("escape")
+  point(tab, 9.8, 6.0)
+  tab.pointer_up()
+  expect folds(tab).is_empty()
+}
+
+test "dragging back to the start folds nothing" {
+  tab = open_wide()
+  begin_drag(tab)
+  point(tab, 0.3, 6.0)
+  tab.pointer_up()
+  expect folds(tab).is_empty()
+}
+
+test "a click on the paper doesn't make a fold that the arrows were aiming" {
+  tab = open_wide()
+  tab.click("Fold down")
+  tab.click(css(".draggable"))
+  expect folds(tab).is_empty()
+}
