@@ -14,6 +14,13 @@
   --glass: rgb(255 255 255 / 6%);
   --font-heading: "Iowan Old Style", "Palatino Linotype", Palatino, Georgia, "Liberation Serif", serif;
   --radius: 10px;
+  --background: var(--night);
+  --card: #1a2a45;
+  --popover: #1a2a45;
+  --secondary: #283c5c;
+  --muted: #1d2e4a;
+  --accent: #283c5c;
+  --muted-foreground: var(--faint);
 }
 
 body {

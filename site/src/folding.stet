@@ -7,7 +7,7 @@ import ./rules/packet { Packet }
 import ./session
 
 // A flap that's being aimed hovers this far through its fold.
-const hover = 0.84
+const hover = 0.9
 
 // The pointer that's dragging the paper, and where it took hold.
 data Grip { pointer: Int, at: Vector }

@@ -20,3 +20,10 @@ pub fn fold(tab: BrowserTab, way: Str, size: Int) {
   tab.type("Size of the flap", "{size}")
   tab.click("Fold")
 }
+
+// The first puzzle is folded up in half, and then to the right between columns E and F.
+pub fn solve_first_puzzle(tab: BrowserTab) {
+  fold(tab, "up", 6)
+  fold(tab, "right", 5)
+  tab.click("Check my folds")
+}

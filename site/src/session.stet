@@ -24,6 +24,16 @@ pub fn change_folds(move: Move) {
   if play(move) == :done { @news = none }
 }
 
+pub fn check() {
+  :checked(verdict) = play(:check) else return
+  @news = words.after_check(@game, verdict)
+  @spotlight = match verdict {
+    :accepted => none
+    :contradicted(index) => index
+    :disproved => @game.envelope.punches.size - 1
+  }
+}
+
 pub fn toggle_spotlight(index: Int) {
   @spotlight = if @spotlight == index { none } else { index }
 }

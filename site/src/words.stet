@@ -1,5 +1,5 @@
 // What the page says about each move.
-import ./rules/envelope { Punch, Punched }
+import ./rules/envelope { Punch, Punched, Verdict }
 import ./rules/game { Game }
 import ./rules/geometry { Fold, Spot, all_spots, column_name, spot_name }
 
@@ -42,6 +42,27 @@ pub fn after_punch(game: Game, spot: Spot, punched: Punched) -> Notice {
   }
 
   Notice { text }
+}
+
+pub fn after_check(game: Game, verdict: Verdict) -> Notice {
+  punches = game.envelope.punches
+  match verdict {
+    :accepted => Notice {
+      text: "Your folds give the same holes at every spot. Now cut the snowflake!",
+      tone: :good,
+    }
+    :contradicted(i) => Notice {
+      text: "Your folds don't explain punch {i + 1}, at {spot_name(punches[i].spot)}. That check was free.",
+      tone: :bad,
+    }
+    :disproved => {
+      name = spot_name(punches[punches.size - 1].spot)
+      Notice {
+        text: "Not quite. Punch {punches.size}, at {name}, shows the difference. That cost two.",
+        tone: :bad,
+      }
+    }
+  }
 }
 
 // The flat copy, for someone who can't see it.

@@ -30,3 +30,11 @@
   color: white;
   font-size: 0.75rem;
 }
+
+.ring { fill: none; stroke: var(--punch); stroke-width: 0.13; }
+.stray { stroke-dasharray: 0.3 0.265; }
+
+.fits, .clashes { display: flex; }
+.fits { color: var(--good); }
+.clashes { color: var(--bad); }
+.key { margin: 0; color: var(--faint); font-size: 0.8125rem; }

@@ -1,4 +1,6 @@
 // The flat copy, which has every hole so far and no creases.
+import icons { Icon }
+import ../folding
 import ../rules/envelope { Punch }
 import ../rules/geometry { side, spot_name }
 import ../session
@@ -26,6 +28,7 @@ pub view CopyPanel() {
             for j, hole in punch.holes key j {
               <Hole at={hole} number={i + 1} style.--delay="{j * 40}ms"/>
             }
+            if not folding.trial.folds.is_empty() { <Prediction punch={punch}/> }
           </g>
         }
       </Drawing>
@@ -33,7 +36,24 @@ pub view CopyPanel() {
     <div class="log" role="group" aria-label="Punches so far">
       for i, punch in @punches key i { <Entry index={i} punch={punch}/> }
     </div>
+    if not @punches.is_empty() and not folding.trial.folds.is_empty() {
+      <p class="key">"Rings show where your own folds would put the holes."</p>
+    }
   </Panel>
+}
+
+// Rings where the same punch would make holes in the practice sheet.
+view Prediction(punch: Punch) {
+  for i, hole in folding.trial.holes(punch.spot) key i {
+    <circle
+      class="ring"
+      class.stray={not punch.holes.has(hole)}
+      cx={hole.x}
+      cy={hole.y}
+      r="0.9"
+      data-spot={spot_name(hole)}
+    />
+  }
 }
 
 view Entry(index: Int, punch: Punch) {
@@ -44,5 +64,14 @@ view Entry(index: Int, punch: Punch) {
   >
     <b>"{index + 1}"</b>
     " {spot_name(punch.spot)}, {words.outcome(punch)}"
+    if not folding.trial.folds.is_empty() {
+      if punch.fits(folding.trial) {
+        <span class="fits" role="img" aria-label="fits your folds"><Icon name={icons.check}/></span>
+      } else {
+        <span class="clashes" role="img" aria-label="doesn't fit your folds">
+          <Icon name={icons.x}/>
+        </span>
+      }
+    }
   </button>
 }

@@ -3,6 +3,7 @@
 .arrows button[aria-pressed="true"] { background: var(--gold); color: var(--deep); }
 
 .actions { display: flex; flex-wrap: wrap; align-items: center; gap: 0.375rem; }
+.actions:not(:has(input)) button { flex: 1; }
 .actions input { flex: 1; width: 0; min-width: 4rem; }
 
 .folds { margin: 0; padding-left: 1.4rem; color: var(--faint); font-size: 0.875rem; }

@@ -34,6 +34,15 @@ pub view FoldControls() {
       <button disabled={@practice.folds.is_empty()} on.click={folding.flatten()}>"Flatten"</button>
     </div>
   }
+
+  // This has a row of its own, so that a double click on Fold can't land on it and cost a guess.
+  <button
+    class="primary"
+    disabled={@practice.folds.is_empty() or folding.aim is not none}
+    on.click={session.check()}
+  >
+    "Check my folds"
+  </button>
 }
 
 view Aiming(fold: Fold) {
