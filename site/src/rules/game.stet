@@ -1,12 +1,23 @@
 // One puzzle, played from start to finish. Everything that a player does is a Move.
+import ./cutting { Cut, opened }
 import ./envelope { Envelope, Punched, Verdict }
 import ./geometry { Fold, Spot }
 import ./packet { Packet }
 import ./puzzle { Puzzle }
+import ./snowflake
 
-pub type Stage = deducing | cutting
+pub type Stage = deducing | cutting | finished
 
-pub type Move = punch(Spot) | fold(Fold) | unfold | flatten | check | give_up
+pub type Move =
+  | punch(Spot)
+  | fold(Fold)
+  | unfold
+  | flatten
+  | check
+  | give_up
+  | cut(Cut)
+  | mend_all
+  | hand_in
 
 pub type Reply = punched(Punched) | checked(Verdict) | done | not_allowed
 
@@ -16,17 +27,37 @@ pub type Game {
   pub readonly practice: Packet,
   pub readonly stage: Stage = :deducing,
   pub readonly has_given_up: Bool = false,
+  // The cuts that make the requested snowflake. They'd give the folds away, so they're only chosen
+  // once those are known.
+  solution: List<Cut> = [],
+  pub readonly cuts: List<Cut> = [],
 }
   // Nobody gets to the snowflake with the wrong folds.
   claim @stage == :deducing or @envelope.accepts(@practice)
+  // Every cut goes through paper, and none is on a crease.
+  claim every cut in @cuts {
+    @stage != :deducing and not @practice.holes(cut.spot).is_empty()
+  }
 
 pub fn Game.new(puzzle: Puzzle) -> Game {
   Game { puzzle, envelope: Envelope.sealed(puzzle.secret()), practice: Packet.flat() }
 }
 
+// The holes of the requested snowflake.
+pub fn Game.request(self) -> List<Cut> { opened(@practice, @solution) }
+
+pub fn Game.cuts_needed(self) -> Int { @solution.size }
+
+// The holes that the player's own cuts have made.
+pub fn Game.flake(self) -> List<Cut> { opened(@practice, @cuts) }
+
 pub fn Game.play(edit self, move: Move) -> ignorable Reply {
   claim if move == :check and old @stage == :deducing {
     (@stage == :cutting) == old @envelope.accepts(@practice)
+  }
+
+  claim if old @stage == :cutting {
+    (@stage == :finished) == (move == :hand_in and old @flake() == old @request())
   }
 
   claim if result is not (:punched(:made) | :checked(:disproved)) {
@@ -35,25 +66,61 @@ pub fn Game.play(edit self, move: Move) -> ignorable Reply {
 
   claim if result == :not_allowed { identical(self, old self) }
 
-  if @stage != :deducing { return :not_allowed }
+  match @stage {
+    :deducing => @deduce(move)
+    :cutting => @cut_out(move)
+    :finished => :not_allowed
+  }
+}
+
+fn Game.deduce(edit self, move: Move) -> Reply {
+  require @stage == :deducing
+
   match move {
     :punch(spot) => return :punched(@envelope.punch(spot))
     :fold(fold) => if not @practice.fold(fold) { return :not_allowed }
-    :unfold => {
-      if @practice.folds.is_empty() { return :not_allowed }
+    :unfold if not @practice.folds.is_empty() => {
       @practice = Packet.of(@practice.folds[..@practice.folds.size - 1])
     }
     :flatten => @practice = Packet.flat()
     :check => {
       verdict = @envelope.check(@practice)
-      if verdict == :accepted { @stage = :cutting }
+      if verdict == :accepted { @begin_cutting() }
       return :checked(verdict)
     }
     :give_up => {
       @practice = @envelope.tear_open()
       @has_given_up = true
-      @stage = :cutting
+      @begin_cutting()
     }
+    else => return :not_allowed
+  }
+
+  :done
+}
+
+// The snowflake is designed on the player's own packet, so it can be cut from whichever folds were
+// accepted.
+fn Game.begin_cutting(edit self) {
+  proved require @stage == :deducing and @envelope.accepts(@practice)
+
+  @solution = snowflake.design(@practice, @puzzle.number)
+  @stage = :cutting
+}
+
+fn Game.cut_out(edit self, move: Move) -> Reply {
+  require @stage == :cutting
+
+  match move {
+    // A new shape replaces the one that was there, and the same shape again mends the hole.
+    :cut(cut) if not @practice.holes(cut.spot).is_empty() => {
+      is_mending = @cuts.has(cut)
+      @cuts.retain(other => other.spot != cut.spot)
+      if not is_mending { @cuts.push(cut) }
+    }
+    :mend_all => @cuts.clear()
+    :hand_in if @flake() == @request() => @stage = :finished
+    else => return :not_allowed
   }
 
   :done

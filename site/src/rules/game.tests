@@ -39,3 +39,25 @@ test "giving up folds the practice sheet, and earns nothing" {
   expect game.stage == :cutting and game.stars() == 0
   expect game.practice.folds.map(fold => fold.toward.name) == ["up", "left"]
 }
+
+test "the requested snowflake finishes the game, whatever the order of its cuts" {
+  var game = quartered().after([leftward, upward, :check])
+  cuts = game.solution.reversed().map(cut => Move.cut(cut))
+  game = game.after(cuts[1..])
+  expect game.play(:hand_in) == :not_allowed
+  expect game.after([cuts[0], :hand_in]).stage == :finished
+}
+
+test "a cut is replaced by another shape, and mended by the same one" {
+  round = Cut { spot: spot("A1"), die: :round }
+  star = Cut { spot: spot("A1"), die: :star }
+  game = quartered().after([:give_up, :cut(round), :cut(star)])
+  expect game.cuts == [star] and game.flake().size == 4
+  expect game.after([:cut(star)]).cuts.is_empty()
+}
+
+test "nothing is cut before the folds are known, or where there's no paper" {
+  expect quartered().after([:cut(Cut { spot: spot("A1"), die: :round })]).cuts.is_empty()
+  expect quartered().after([:give_up, :cut(Cut { spot: spot("L12"), die: :round })]).cuts.is_empty()
+  expect quartered().request().is_empty()
+}
