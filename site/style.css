@@ -14,6 +14,10 @@
   --glass: rgb(255 255 255 / 6%);
   --font-heading: "Iowan Old Style", "Palatino Linotype", Palatino, Georgia, "Liberation Serif", serif;
   --radius: 10px;
+}
+
+/* The page is always dark, and the look's grays become the blues of a winter night. */
+:root.dark {
   --background: var(--night);
   --card: #1a2a45;
   --popover: #1a2a45;

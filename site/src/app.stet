@@ -1,4 +1,9 @@
+import widgets/dialog
+import widgets/tooltips
 import ./folding
+import ./session
+import ./views/cutting_panel { CuttingPanel }
+import ./views/request_panel { RequestPanel }
 import ./views/copy_panel { CopyPanel }
 import ./views/envelope_panel { EnvelopePanel }
 import ./views/practice_panel { PracticePanel }
@@ -9,7 +14,13 @@ view Page() {
     <header><h1>"Folded Inside the Envelope"</h1></header>
     <main>
       <Status/>
-      <div class="boards"><EnvelopePanel/><CopyPanel/><PracticePanel/></div>
+      if session.game.stage == :deducing {
+        <div class="boards"><EnvelopePanel/><CopyPanel/><PracticePanel/></div>
+      } else {
+        <div class="boards pair"><RequestPanel/><CuttingPanel/></div>
+      }
     </main>
+    <dialog.ConfirmDialog/>
+    <tooltips.Tooltips/>
   </div>
 }

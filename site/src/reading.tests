@@ -1,5 +1,6 @@
 // Helpers with which page tests read the drawings back.
-import test_tabs { BrowserTab, css }
+import test_tabs { BrowserTab, css, wait }
+import ./rules/cutting { Die }
 import ./rules/geometry { all_spots, spot_name }
 
 // The spots that have an element which matches `selector`, in reading order.
@@ -26,4 +27,26 @@ pub fn solve_first_puzzle(tab: BrowserTab) {
   fold(tab, "up", 6)
   fold(tab, "right", 5)
   tab.click("Check my folds")
+  wait(1s)
+}
+
+// In the first puzzle, the paper from F1 to L6 never moves. So copying that part of the request
+// onto the folded sheet has to give the whole snowflake.
+pub fn cut_first_snowflake(tab: BrowserTab) {
+  for die in Die.all {
+    tab.click(die.title)
+    for spot in all_spots() {
+      name = spot_name(spot)
+      if spot.x > 10
+          and spot.y < 12
+          and tab.count(css(".wanted.{die.name}[data-spot={name}]")) > 0 {
+        tab.click("Cut {name}")
+      }
+    }
+  }
+}
+
+pub fn open_out(tab: BrowserTab) {
+  tab.click("Open it out")
+  wait(2s)
 }

@@ -1,4 +1,5 @@
 // The game that's being played, and what the page is saying about it.
+import ./rules/cutting { Cut }
 import ./rules/game { Game, Move, Reply }
 import ./rules/geometry { Spot }
 import ./rules/puzzle { Puzzle }
@@ -33,6 +34,32 @@ pub fn check() {
     :disproved => @game.envelope.punches.size - 1
   }
 }
+
+pub fn give_up() {
+  if play(:give_up) == :done { @news = none }
+}
+
+pub fn cut(wanted: Cut) {
+  @news = if play(:cut(wanted)) == :done {
+    none
+  } else {
+    words.after_refused_cut(@game, wanted.spot)
+  }
+}
+
+pub fn mend_all() {
+  if play(:mend_all) == :done { @news = none }
+}
+
+// Returns whether the snowflake is the one that was requested.
+pub fn hand_in() -> Bool {
+  _ = play(:hand_in)
+  is_right = @game.stage == :finished
+  @news = if is_right { none } else { words.after_wrong_flake(@game) }
+  is_right
+}
+
+pub fn clear_news() { @news = none }
 
 pub fn toggle_spotlight(index: Int) {
   @spotlight = if @spotlight == index { none } else { index }

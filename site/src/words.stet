@@ -1,4 +1,5 @@
 // What the page says about each move.
+import ./rules/cutting { Cut, mistakes }
 import ./rules/envelope { Punch, Punched, Verdict }
 import ./rules/game { Game }
 import ./rules/geometry { Fold, Spot, all_spots, column_name, spot_name }
@@ -8,6 +9,19 @@ pub data Notice { text: Text, tone: Tone = :plain }
 
 // What to do next, for when nothing has just happened.
 pub fn prompt(game: Game) -> Notice {
+  match game.stage {
+    :deducing => progress(game)
+    :cutting if game.has_given_up and game.cuts.is_empty() => Notice {
+      text: "That's how it was folded. You can still cut its snowflake, in {game.cuts_needed()} cuts.",
+    }
+    :cutting => Notice {
+      text: "The snowflake takes {game.cuts_needed()} cuts, and you've made {game.cuts.size}.",
+    }
+    :finished => Notice { text: "Just the snowflake that was asked for.", tone: :good }
+  }
+}
+
+fn progress(game: Game) -> Notice {
   punches = game.envelope.punches
   fitting = punches.count(punch => punch.fits(game.practice))
   if punches.all(punch => punch.holes.is_empty()) {
@@ -63,6 +77,27 @@ pub fn after_check(game: Game, verdict: Verdict) -> Notice {
       }
     }
   }
+}
+
+pub fn after_refused_cut(game: Game, spot: Spot) -> Notice {
+  name = spot_name(spot)
+  Notice {
+    text: if game.practice.is_crease(spot) {
+      "{name} is on a crease, so it can't be cut."
+    } else {
+      "There's no paper at {name}."
+    },
+  }
+}
+
+pub fn after_wrong_flake(game: Game) -> Notice {
+  places = mistakes(game.flake(), game.request()).size.with_noun("spot", "spots")
+  Notice { text: "It differs from the request at {places}. Fold it up and try again.", tone: :bad }
+}
+
+// The request, for someone who can't see it.
+pub fn describe_request(holes: [Cut]) -> Text {
+  "The requested snowflake. {holes.map(hole => "{hole.die.title} at {spot_name(hole.spot)}").join(", ")}."
 }
 
 // The flat copy, for someone who can't see it.

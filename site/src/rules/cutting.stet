@@ -1,5 +1,5 @@
 // Cutting shapes through a folded sheet.
-import ./geometry { Direction, Point, Spot }
+import ./geometry { Direction, Point, Spot, all_spots }
 import ./packet { Packet }
 
 // The shapes that can be cut. Each fits inside one cell.
@@ -43,4 +43,12 @@ pub fn die_at(packet: Packet, home: Spot, die: Die) -> Die {
   }
 
   shape
+}
+
+// The spots where a hole is missing, isn't wanted or has the wrong shape.
+pub fn mistakes(made: [Cut], wanted: [Cut]) -> List<Spot> {
+  all_spots().filter(
+    spot => made.first_where(hole => hole.spot == spot)
+      != wanted.first_where(hole => hole.spot == spot)
+  )
 }

@@ -1,5 +1,5 @@
 import ./geometry { Fold, spot_name }
-import ./helpers { spot }
+import ./helpers { names, spot }
 
 fn holes(folds: [Fold], name: Str, die: Die) -> Text {
   found = opened(Packet.of(folds), [Cut { spot: spot(name), die }])
@@ -22,4 +22,10 @@ test "a diagonal fold turns a straight petal, and leaves a slanted one" {
 test "only the folds that moved a layer mirror its hole" {
   expect holes([corner_to_corner, Fold { toward: :up, line: -6 }], "A2", :upright)
     == "B1 level, K1 level, A2 upright, A11 upright"
+}
+
+test "a hole that's missing, extra or the wrong shape is a mistake" {
+  wanted = ["A1", "B1", "C1"].map(name => Cut { spot: spot(name), die: :star })
+  made = [wanted[0], Cut { ..wanted[1], die: :round }, Cut { spot: spot("D1"), die: :star }]
+  expect names(mistakes(made, wanted)) == "B1 C1 D1"
 }

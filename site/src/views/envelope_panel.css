@@ -51,3 +51,5 @@
 .legend .hit { background: conic-gradient(#d93a4a 33%, #1f6fd6 0 67%, #14875a 0); }
 .legend .miss { background: #5f6673; }
 .legend .crease { border: 0; border-radius: 0; background: #ffe9a8; rotate: 45deg; scale: 0.8; }
+
+.give-up { align-self: start; color: var(--faint); font-size: 0.8125rem; text-decoration: underline; }

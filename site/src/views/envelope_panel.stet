@@ -1,6 +1,8 @@
 // The sealed envelope, where the player punches.
+import widgets/dialog
 import ../rules/geometry { Spot, all_spots, spot_name }
 import ../session
+import ../workshop
 import ./board { Board, Drawing, Hole, Panel, Rulers, SpotButtons, ink }
 
 pub view EnvelopePanel() {
@@ -31,7 +33,22 @@ pub view EnvelopePanel() {
       <li><span class="miss"></span>"Miss: no paper here"</li>
       <li><span class="crease"></span>"Crease: refused, free"</li>
     </ul>
+    <button class="link give-up" on.click={await offer_to_give_up()}>
+      "Give up and open the envelope"
+    </button>
   </Panel>
+}
+
+fn offer_to_give_up() {
+  detail = "You'll see how the sheet was folded, and can still cut its snowflake, but for no stars."
+  if await dialog.confirm(
+    "Open the envelope?",
+    detail: detail,
+    accept: "Open it",
+    decline: "Keep trying",
+  ) {
+    workshop.give_up()
+  }
 }
 
 // The flaps are curved, so that nobody takes their edges for creases of the sheet.

@@ -1,11 +1,12 @@
-// A sheet of paper in any pose.
-import ../drawing/pose { Facet, Pose }
-import ../rules/geometry { Point }
+// A sheet of paper in any pose. Its holes are given where they are on the flat sheet.
+import ../drawing/pose { Pose }
+import ../drawing/shapes { paper_path }
+import ../rules/cutting { Cut }
 
-pub view Paper(pose: Pose) {
+pub view Paper(pose: Pose, holes: [Cut] = []) {
   <g class="paper">
     for i, facet in pose.facets() key i {
-      shape = polygon(facet.outline)
+      shape = paper_path(facet.outline, holes)
       matrix = facet.matrix.map(number => number.to_fixed(4)).join(" ")
       <path class="shadow" d={shape} transform="translate(0.07 0.11) matrix({matrix})"/>
       <path
@@ -17,8 +18,4 @@ pub view Paper(pose: Pose) {
       />
     }
   </g>
-}
-
-fn polygon(corners: [Point]) -> Text {
-  "M{corners.map(corner => "{corner.x} {corner.y}").join("L")}Z"
 }

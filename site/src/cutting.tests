@@ -1,0 +1,63 @@
+import test_tabs { BrowserTab, css, open_tab, wait }
+import ./reading { cut_first_snowflake, marked, notice, open_out, solve_first_puzzle }
+
+with test_tabs
+
+fn solved() -> BrowserTab {
+  tab = open_tab("/")
+  expect tab.count(css(".wanted")) == 0
+  solve_first_puzzle(tab)
+  tab
+}
+
+test "copying the request finishes the snowflake, in as many cuts as the page says" {
+  tab = solved()
+  cut_first_snowflake(tab)
+  expect tab.count(css(".cut")) == 11
+  expect notice(tab) == "The snowflake takes 11 cuts, and you've made 11."
+  open_out(tab)
+  expect notice(tab) == "Just the snowflake that was asked for."
+  drawn = tab.attribute(css("#cutting .facet"), "d") else ""
+  expect drawn.count("z") == 44 and tab.count(css(".mistake")) == 0
+}
+
+test "a wrong shape is circled in every layer, and can be put right" {
+  tab = solved()
+  cut_first_snowflake(tab)
+  tab.click("Star")
+  tab.click("Cut F6")
+  open_out(tab)
+  expect marked(tab, ".mistake") == "E6 F6 E7 F7"
+  expect notice(tab) == "It differs from the request at 4 spots. Fold it up and try again."
+  tab.click("Fold it up again")
+  wait(1s)
+  tab.click("Round")
+  tab.click("Cut F6")
+  open_out(tab)
+  expect notice(tab) == "Just the snowflake that was asked for."
+}
+
+test "cuts can be mended, one at a time or all at once" {
+  tab = solved()
+  for name in ["G1", "H2", "I3", "H2"] { tab.click("Cut {name}") }
+  expect marked(tab, ".cut") == "G1 I3"
+  tab.click("Mend all")
+  expect marked(tab, ".cut") == "" and tab.is_disabled("Open it out")
+}
+
+test "a cut beside the paper is refused" {
+  tab = solved()
+  tab.click("Cut A12")
+  expect notice(tab) == "There's no paper at A12." and marked(tab, ".cut") == ""
+}
+
+test "giving up asks first, and costs the stars" {
+  tab = open_tab("/")
+  tab.click("Give up and open the envelope")
+  tab.click("Keep trying")
+  expect tab.is_visible("The envelope") and tab.count(css(".score .earned")) == 3
+  tab.click("Give up and open the envelope")
+  tab.click("Open it")
+  wait(2s)
+  expect tab.count(css(".score .earned")) == 0 and tab.count(css("#cutting .facet")) == 4
+}

@@ -1,0 +1,9 @@
+.cut { fill: #17474a; }
+.mistake { fill: rgb(217 58 74 / 16%); stroke: #d93a4a; stroke-width: 0.12; }
+
+.dies { display: grid; grid-template-columns: repeat(7, 1fr); gap: 0.25rem; }
+.dies button { min-width: 0; height: 2.75rem; padding: 0; }
+.dies button[aria-pressed="true"] { background: var(--gold); color: var(--deep); }
+.dies svg { width: 1.6rem; height: 1.6rem; fill: currentColor; }
+
+.actions { display: grid; grid-template-columns: 1fr 2fr; gap: 0.375rem; }

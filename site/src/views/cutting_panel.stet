@@ -1,0 +1,79 @@
+// The player's folded sheet, and the dies with which to cut it.
+import ../drawing/pose { Pose }
+import ../drawing/shapes { die_path }
+import ../folding
+import ../rules/cutting { Die, mistakes }
+import ../rules/geometry { Point, spot_name }
+import ../session
+import ../workshop
+import ./board { Board, Panel, SpotButtons }
+import ./mat { Mat }
+
+pub view CuttingPanel() {
+  live game = session.game
+  live is_still = not folding.animate.running
+  live pose = if workshop.is_open and @is_still { Pose { folds: [] } } else { folding.pose }
+
+  <Panel title="Your sheet" hint="Pick a shape, then a spot. Cut it again to mend it." id="cutting">
+    <Board>
+      <Mat pose={@pose} holes={@game.flake()}>
+        if workshop.shows_verdict {
+          for i, spot in mistakes(@game.flake(), @game.request()) key i {
+            <circle class="mistake" cx={spot.x} cy={spot.y} r="1" data-spot={spot_name(spot)}/>
+          }
+        } else if @is_still {
+          <Cuts/>
+        }
+      </Mat>
+      if not workshop.is_open and @is_still {
+        <SpotButtons verb="Cut" on.pick={workshop.cut(value)}/>
+      }
+    </Board>
+    if @game.stage == :cutting { <Dies/> <Actions/> }
+  </Panel>
+}
+
+// The cuts are painted over the paper too, so that the shadows of its layers don't dim them.
+view Cuts() {
+  for i, cut in session.game.cuts key i {
+    <path
+      class="cut {cut.die.name}"
+      d={die_path(cut.die, cut.spot)}
+      data-spot={spot_name(cut.spot)}
+    />
+  }
+}
+
+view Dies() {
+  <div class="dies" role="group" aria-label="Shapes">
+    for die in Die.all {
+      <button
+        aria-label={die.title}
+        data-tip={die.title}
+        aria-pressed={workshop.die == die}
+        on.click={workshop.pick_up(die)}
+      >
+        <svg viewBox="-1.1 -1.1 2.2 2.2" aria-hidden="true">
+          <path d={die_path(die, Point { x: 0, y: 0 })}/>
+        </svg>
+      </button>
+    }
+  </div>
+}
+
+view Actions() {
+  live has_no_cuts = session.game.cuts.is_empty()
+
+  <div class="actions">
+    <button disabled={@has_no_cuts or workshop.is_open} on.click={session.mend_all()}>
+      "Mend all"
+    </button>
+    <button
+      class="primary"
+      disabled={@has_no_cuts}
+      on.click={if workshop.is_open { workshop.fold_up() } else { workshop.open_sheet() }}
+    >
+      if workshop.is_open { "Fold it up again" } else { "Open it out" }
+    </button>
+  </div>
+}

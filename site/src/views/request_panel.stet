@@ -1,0 +1,31 @@
+// The snowflake that has been asked for.
+import ../drawing/shapes { die_path }
+import ../rules/geometry { side, spot_name }
+import ../session
+import ../words
+import ./board { Board, Drawing, Panel, Rulers, grid_lines }
+
+pub view RequestPanel() {
+  live request = session.game.request()
+
+  <Panel
+    title="The request"
+    hint="This was in the envelope too. Each cut goes through every layer."
+    id="request"
+  >
+    <Board class="request">
+      <Drawing label={words.describe_request(@request)}>
+        <rect class="blueprint" width={side} height={side}/>
+        <path class="grid" d={grid_lines()}/>
+        <Rulers/>
+        for i, hole in @request key i {
+          <path
+            class="wanted {hole.die.name}"
+            d={die_path(hole.die, hole.spot)}
+            data-spot={spot_name(hole.spot)}
+          />
+        }
+      </Drawing>
+    </Board>
+  </Panel>
+}

@@ -1,0 +1,41 @@
+// The hands at the snowflake: the die that's picked up, and whether the sheet has been opened.
+import ./folding
+import ./rules/cutting { Cut, Die }
+import ./rules/geometry { Spot }
+import ./session
+
+const ms_per_fold = 800.0
+
+pub var die = Die.round
+
+// Whether a snowflake that came out wrong is lying open, to be compared.
+var is_inspecting = false
+
+pub live is_open = @is_inspecting or session.game.stage == :finished
+
+// The verdict waits until the last flap has come down.
+pub live shows_verdict = @is_open and not folding.animate.running
+
+live folds = session.game.practice.folds
+
+pub fn pick_up(picked: Die) { @die = picked }
+
+pub fn cut(spot: Spot) { session.cut(Cut { spot, die: @die }) }
+
+pub fn open_sheet() {
+  @is_inspecting = not session.hand_in()
+  folding.animate(@folds, F64(@folds.size), 0.0, ms_per_fold)
+}
+
+pub fn fold_up() {
+  @is_inspecting = false
+  session.clear_news()
+  folding.animate(@folds, 0.0, F64(@folds.size), ms_per_fold / 2.0)
+}
+
+// Shows the secret folds being made, one by one.
+pub fn give_up() {
+  folding.let_go()
+  session.give_up()
+  folding.animate(@folds, 0.0, F64(@folds.size), ms_per_fold)
+}
