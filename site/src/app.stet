@@ -1,4 +1,6 @@
 import widgets/dialog
+import widgets/tabs
+import widgets/toasts
 import widgets/tooltips
 import ./folding
 import ./session
@@ -6,21 +8,28 @@ import ./views/cutting_panel { CuttingPanel }
 import ./views/request_panel { RequestPanel }
 import ./views/copy_panel { CopyPanel }
 import ./views/envelope_panel { EnvelopePanel }
+import ./views/header { Header }
 import ./views/practice_panel { PracticePanel }
 import ./views/status { Status }
 
 view Page() {
   <div class="page" on.keydown.escape={folding.let_go()}>
-    <header><h1>"Folded Inside the Envelope"</h1></header>
+    <title>"{session.game.puzzle.title()} · Folded Inside the Envelope"</title>
+    <Header/>
     <main>
       <Status/>
-      if session.game.stage == :deducing {
-        <div class="boards"><EnvelopePanel/><CopyPanel/><PracticePanel/></div>
-      } else {
-        <div class="boards pair"><RequestPanel/><CuttingPanel/></div>
-      }
+      <tabs.Panel id="levels"><Boards key={session.game.puzzle.code()}/></tabs.Panel>
     </main>
+    <toasts.ToastList/>
     <dialog.ConfirmDialog/>
     <tooltips.Tooltips/>
   </div>
+}
+
+view Boards() {
+  if session.game.stage == :deducing {
+    <div class="boards"><EnvelopePanel/><CopyPanel/><PracticePanel/></div>
+  } else {
+    <div class="boards pair"><RequestPanel/><CuttingPanel/></div>
+  }
 }

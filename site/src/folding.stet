@@ -100,3 +100,10 @@ task drop_on_blur {
     if @grip is not none { let_go() }
   }
 }
+
+task drop_on_swap {
+  restart on session.swaps
+
+  let_go()
+  animate.stop()
+}

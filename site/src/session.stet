@@ -1,11 +1,22 @@
 // The game that's being played, and what the page is saying about it.
+import router
+import storage
 import ./rules/cutting { Cut }
 import ./rules/game { Game, Move, Reply }
 import ./rules/geometry { Spot }
-import ./rules/puzzle { Puzzle }
+import ./rules/puzzle { Level, Puzzle }
+import ./saving { Progress }
 import ./words { Notice }
 
-pub var game = Game(Puzzle { level: :note, number: 1 })
+live progress = storage.slot("progress", Progress {}, on.outside_change: follow_other_tab())
+
+live addressed = Puzzle.from_code(router.query("envelope") else "")
+
+pub var game = restored(@addressed else @progress.value.latest())
+var moves = @progress.value.moves(@game.puzzle)
+
+// This counts the times that the game has been swapped for another, so that hands can let go of it.
+pub var swaps = 0
 
 var news: Notice? = none
 pub live notice = @news else words.prompt(@game)
@@ -13,7 +24,45 @@ pub live notice = @news else words.prompt(@game)
 // The position of the punch that's picked out on every board.
 pub var spotlight: Int? = none
 
-fn play(move: Move) -> Reply { @game.play(move) }
+fn restored(puzzle: Puzzle) -> Game { Game(puzzle).after(@progress.value.moves(puzzle)) }
+
+fn swap_to(puzzle: Puzzle) {
+  @game = restored(puzzle)
+  @moves = @progress.value.moves(puzzle)
+  @news = none
+  @spotlight = none
+  @swaps += 1
+}
+
+fn follow_other_tab() {
+  if @progress.value.moves(@game.puzzle) != @moves { swap_to(@game.puzzle) }
+}
+
+pub fn address_of(puzzle: Puzzle) -> Href { "?envelope={puzzle.code()}" }
+
+// The address always names the puzzle, so that it can be shared and Back works.
+task follow_address {
+  restart on @addressed
+
+  puzzle = @addressed else return router.replace(address_of(@game.puzzle))
+  if puzzle != @game.puzzle { swap_to(puzzle) }
+  @progress.change(it => it.visit(puzzle))
+}
+
+pub fn go_to(puzzle: Puzzle) { router.push(address_of(puzzle)) }
+
+pub fn go_to_level(level: Level) { go_to(@progress.value.latest_at(level)) }
+
+fn play(move: Move) -> Reply {
+  reply = @game.play(move)
+  if reply != :not_allowed {
+    @moves.push(move)
+    (code, played) = (@game.puzzle.code(), @moves)
+    @progress.change(it => it.games[code] = played)
+  }
+
+  reply
+}
 
 pub fn punch(spot: Spot) {
   :punched(punched) = play(:punch(spot)) else return

@@ -39,3 +39,9 @@ pub fn give_up() {
   session.give_up()
   folding.animate(@folds, 0.0, F64(@folds.size), ms_per_fold)
 }
+
+task fold_up_on_swap {
+  restart on session.swaps
+
+  @is_inspecting = false
+}

@@ -29,6 +29,8 @@ pub fn Puzzle.from_code(code: Str) -> Puzzle? {
 
 pub fn Puzzle.next(self) -> Puzzle { Puzzle { level: @level, number: @number % last_number + 1 } }
 
+pub fn Puzzle.previous(self) -> Puzzle { Puzzle { level: @level, number: max(@number - 1, 1) } }
+
 // One of these can always be hit, so that the first punch needn't be blind luck.
 pub const under_the_seal: List<Spot> = [spot_at(5, 5), spot_at(6, 5), spot_at(5, 6), spot_at(6, 6)]
 

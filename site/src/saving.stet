@@ -1,0 +1,24 @@
+// What's kept in the browser between visits. A game is saved as its moves and played again when
+// it's opened, so saved text can't put it in a state that the rules forbid.
+import json { Json }
+import ./rules/game { Move }
+import ./rules/puzzle { Level, Puzzle }
+
+// The games are kept under their puzzles' codes. `visited` has the latest puzzle of each level,
+// with the most recent one last.
+pub data Progress { games: Map<Text, List<Move>> = Map(), visited: List<Puzzle> = [] }
+
+Progress is Json
+
+pub fn Progress.moves(self, puzzle: Puzzle) -> List<Move> { @games.get(puzzle.code()) else [] }
+
+pub fn Progress.visit(edit self, puzzle: Puzzle) {
+  @visited.retain(other => other.level != puzzle.level)
+  @visited.push(puzzle)
+}
+
+pub fn Progress.latest(self) -> Puzzle { @visited.last() else Puzzle { level: :note, number: 1 } }
+
+pub fn Progress.latest_at(self, level: Level) -> Puzzle {
+  @visited.first_where(puzzle => puzzle.level == level) else Puzzle { level, number: 1 }
+}

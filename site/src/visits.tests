@@ -1,0 +1,81 @@
+import test_tabs { css, open_tab, wait }
+import ./reading { cost, fold, folds, marked, notice, solve_first_puzzle }
+
+with test_tabs
+
+test "punches, folds and a wrong guess all outlast a reload" {
+  tab = open_tab("/")
+  tab.click("Punch L1")
+  fold(tab, "up", 6)
+  tab.click("Check my folds")
+  tab.reload()
+  expect cost(tab) == "3" and marked(tab, "#envelope .hole") == "F1 L1"
+  expect folds(tab) == ["Fold up, between 6 and 7"]
+}
+
+test "so do the cuts" {
+  tab = open_tab("/")
+  solve_first_puzzle(tab)
+  tab.click("Cut G2")
+  tab.reload()
+  expect marked(tab, ".cut") == "G2"
+}
+
+test "each envelope keeps its own game, and each level its place" {
+  tab = open_tab("/")
+  tab.click("Punch G6")
+  tab.click("Next envelope")
+  expect tab.address() == "/?envelope=note-2" and cost(tab) == "0"
+  tab.click("Riddle 5 folds")
+  expect notice(tab).starts_with("The sheet inside has 5 folds.") and tab.is_visible("No. 1")
+  tab.click("Note 2 folds")
+  expect tab.is_visible("No. 2")
+  tab.click("Previous envelope")
+  expect marked(tab, "#envelope .hole") == "G6" and tab.is_disabled("Previous envelope")
+  tab.back()
+  expect tab.is_visible("No. 2") and cost(tab) == "0"
+}
+
+test "a fold that's being aimed isn't carried to the next envelope" {
+  tab = open_tab("/")
+  tab.click("Fold down")
+  tab.click("Next envelope")
+  expect folds(tab).is_empty()
+}
+
+test "a link opens its envelope, and a bare or broken one opens the last" {
+  tab = open_tab("/?envelope=parcel-17")
+  tab.click("Copy a link")
+  expect (tab.copied() else "").ends_with("/?envelope=parcel-17")
+  tab.visit(each("/", "/?envelope=memo-0"))
+  expect tab.address() == "/?envelope=parcel-17" and tab.is_visible("No. 17")
+}
+
+test "two tabs on one envelope share a game, and don't disturb a third" {
+  (first, second, third) = (open_tab("/"), open_tab("/"), open_tab("/?envelope=note-2"))
+  first.click("Punch G6")
+  second.click("Punch A1")
+  third.click("Punch L12")
+  wait(1s)
+  expect marked(first, "#envelope .hole") == "A1 G6" and cost(second) == "2"
+  expect marked(third, "#envelope .hole") == "L12"
+}
+
+test "the game goes on when storage is unreadable or full" {
+  tab = open_tab("/")
+  tab.store(:local, "progress", "\{nonsense")
+  tab.reload()
+  tab.set_storage_full(true)
+  tab.click("Punch G6")
+  tab.click("Punch A1")
+  expect cost(tab) == "2"
+}
+
+// Note no. 3 is first folded from corner to corner, between A1 and L12.
+test "a punch on a crease is refused, marked and free" {
+  tab = open_tab("/?envelope=note-3")
+  tab.click("Punch H8")
+  expect notice(tab) == "H8 is on a crease, so the punch was refused. That cost nothing."
+  tab.reload()
+  expect marked(tab, ".refusal") == "H8" and marked(tab, ".hole") == "" and cost(tab) == "0"
+}
