@@ -1,5 +1,5 @@
 .page, main { display: flex; flex-direction: column; gap: 1rem; }
-.page { max-width: 86rem; margin-inline: auto; padding: 1rem clamp(1rem, 3vw, 2.5rem) 3rem; }
+.page { isolation: isolate; max-width: 86rem; margin-inline: auto; padding: 1rem clamp(1rem, 3vw, 2.5rem) 3rem; }
 
 .boards { display: grid; grid-template-columns: repeat(3, 1fr); gap: 1.5rem clamp(1rem, 2vw, 2rem); }
 .pair { grid-template-columns: repeat(2, minmax(0, 28rem)); justify-content: center; }

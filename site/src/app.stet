@@ -9,6 +9,8 @@ import ./views/request_panel { RequestPanel }
 import ./views/copy_panel { CopyPanel }
 import ./views/envelope_panel { EnvelopePanel }
 import ./views/header { Header }
+import ./views/keepsakes { ResultCard, Snowfall, SnowyWindow }
+import ./workshop
 import ./views/practice_panel { PracticePanel }
 import ./views/status { Status }
 
@@ -19,6 +21,7 @@ view Page() {
     <main>
       <Status/>
       <tabs.Panel id="levels"><Boards key={session.game.puzzle.code()}/></tabs.Panel>
+      <SnowyWindow/>
     </main>
     <toasts.ToastList/>
     <dialog.ConfirmDialog/>
@@ -30,6 +33,14 @@ view Boards() {
   if session.game.stage == :deducing {
     <div class="boards"><EnvelopePanel/><CopyPanel/><PracticePanel/></div>
   } else {
-    <div class="boards pair"><RequestPanel/><CuttingPanel/></div>
+    <div class="boards pair">
+      if session.game.stage == :finished and workshop.shows_verdict {
+        <ResultCard/>
+        <Snowfall/>
+      } else {
+        <RequestPanel/>
+      }
+      <CuttingPanel/>
+    </div>
   }
 }

@@ -1,7 +1,8 @@
 // What's kept in the browser between visits. A game is saved as its moves and played again when
 // it's opened, so saved text can't put it in a state that the rules forbid.
 import json { Json }
-import ./rules/game { Move }
+import ./rules/cutting { Cut }
+import ./rules/game { Game, Move }
 import ./rules/puzzle { Level, Puzzle }
 
 // The games are kept under their puzzles' codes. `visited` has the latest puzzle of each level,
@@ -21,4 +22,16 @@ pub fn Progress.latest(self) -> Puzzle { @visited.last() else Puzzle { level: :n
 
 pub fn Progress.latest_at(self, level: Level) -> Puzzle {
   @visited.first_where(puzzle => puzzle.level == level) else Puzzle { level, number: 1 }
+}
+
+// A finished snowflake. Its holes are kept, so that showing many doesn't mean replaying them all.
+pub data Keepsake { puzzle: Puzzle, stars: Int, holes: List<Cut> }
+
+pub data Collection { keepsakes: List<Keepsake> = [] }
+
+Collection is Json
+
+pub fn Collection.add(edit self, game: Game) {
+  @keepsakes.retain(keepsake => keepsake.puzzle != game.puzzle)
+  @keepsakes.push(Keepsake { puzzle: game.puzzle, stars: game.stars(), holes: game.flake() })
 }

@@ -5,10 +5,13 @@ import ./rules/cutting { Cut }
 import ./rules/game { Game, Move, Reply }
 import ./rules/geometry { Spot }
 import ./rules/puzzle { Level, Puzzle }
-import ./saving { Progress }
+import ./saving { Collection, Progress }
 import ./words { Notice }
 
 live progress = storage.slot("progress", Progress {}, on.outside_change: follow_other_tab())
+live collection = storage.slot("collection", Collection {})
+
+pub live keepsakes = @collection.value.keepsakes
 
 live addressed = Puzzle.from_code(router.query("envelope") else "")
 
@@ -102,10 +105,15 @@ pub fn mend_all() {
 
 // Returns whether the snowflake is the one that was requested.
 pub fn hand_in() -> Bool {
-  _ = play(:hand_in)
-  is_right = @game.stage == :finished
-  @news = if is_right { none } else { words.after_wrong_flake(@game) }
-  is_right
+  if play(:hand_in) != :done {
+    @news = words.after_wrong_flake(@game)
+    return false
+  }
+
+  finished = @game
+  @collection.change(it => it.add(finished))
+  @news = none
+  true
 }
 
 pub fn clear_news() { @news = none }

@@ -95,6 +95,15 @@ pub fn after_wrong_flake(game: Game) -> Notice {
   Notice { text: "It differs from the request at {places}. Fold it up and try again.", tone: :bad }
 }
 
+pub fn result(game: Game) -> Text {
+  if game.has_given_up {
+    return "You opened the envelope, but the snowflake is your own work."
+  }
+
+  punches = game.envelope.cost().with_noun("punch", "punches")
+  "You found its folds for {punches}. Par is {game.puzzle.level.par}."
+}
+
 // The request, for someone who can't see it.
 pub fn describe_request(holes: [Cut]) -> Text {
   "The requested snowflake. {holes.map(hole => "{hole.die.title} at {spot_name(hole.spot)}").join(", ")}."

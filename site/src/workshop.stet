@@ -14,7 +14,8 @@ var is_inspecting = false
 pub live is_open = @is_inspecting or session.game.stage == :finished
 
 // The verdict waits until the last flap has come down.
-pub live shows_verdict = @is_open and not folding.animate.running
+pub live is_opening = @is_open and folding.animate.running
+pub live shows_verdict = @is_open and not @is_opening
 
 live folds = session.game.practice.folds
 

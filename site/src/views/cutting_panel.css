@@ -7,3 +7,5 @@
 .dies svg { width: 1.6rem; height: 1.6rem; fill: currentColor; }
 
 .actions { display: grid; grid-template-columns: 1fr 2fr; gap: 0.375rem; }
+
+.creases { fill: none; stroke: #8fa3bd; stroke-width: 0.07; stroke-linejoin: round; }

@@ -1,6 +1,7 @@
 // The player's folded sheet, and the dies with which to cut it.
+import ../drawing/layers { layers_of }
 import ../drawing/pose { Pose }
-import ../drawing/shapes { die_path }
+import ../drawing/shapes { die_path, paper_path }
 import ../folding
 import ../rules/cutting { Die, mistakes }
 import ../rules/geometry { Point, spot_name }
@@ -13,11 +14,17 @@ pub view CuttingPanel() {
   live game = session.game
   live is_still = not folding.animate.running
   live pose = if workshop.is_open and @is_still { Pose { folds: [] } } else { folding.pose }
+  live hint = if @game.stage == :cutting {
+    "Pick a shape, then a spot. Cut it again to mend it."
+  } else {
+    "Opened out, with its creases showing."
+  }
 
-  <Panel title="Your sheet" hint="Pick a shape, then a spot. Cut it again to mend it." id="cutting">
+  <Panel title="Your sheet" hint={@hint} id="cutting">
     <Board>
       <Mat pose={@pose} holes={@game.flake()}>
         if workshop.shows_verdict {
+          <Creases/>
           for i, spot in mistakes(@game.flake(), @game.request()) key i {
             <circle class="mistake" cx={spot.x} cy={spot.y} r="1" data-spot={spot_name(spot)}/>
           }
@@ -31,6 +38,12 @@ pub view CuttingPanel() {
     </Board>
     if @game.stage == :cutting { <Dies/> <Actions/> }
   </Panel>
+}
+
+view Creases() {
+  for i, layer in layers_of(session.game.practice.folds) key i {
+    <path class="creases" d={paper_path(layer.outline, [])}/>
+  }
 }
 
 // The cuts are painted over the paper too, so that the shadows of its layers don't dim them.

@@ -1,12 +1,19 @@
 // The latest news, and the score.
 import icons { Icon }
 import ../session
+import ../words { Notice }
+import ../workshop
 
 pub view Status() {
   live game = session.game
+  live notice = if workshop.is_opening {
+    Notice { text: "Opening it out…" }
+  } else {
+    session.notice
+  }
 
   <div class="status-bar">
-    <p role="status" data-tone={session.notice.tone.name}>{session.notice.text}</p>
+    <p role="status" data-tone={@notice.tone.name}>{@notice.text}</p>
     <div class="score">
       <span class="cost">
         <b>"{@game.envelope.cost()}"</b>" used, par {@game.puzzle.level.par}"

@@ -1,0 +1,51 @@
+import test_tabs { BrowserTab, css, open_tab, wait }
+import ./reading { cut_first_snowflake, notice, open_out, solve_first_puzzle }
+
+with test_tabs
+
+fn ready_to_open() -> BrowserTab {
+  tab = open_tab("/")
+  for row in 1..=4 { tab.click("Punch G{row}") }
+  solve_first_puzzle(tab)
+  cut_first_snowflake(tab)
+  tab
+}
+
+test "the result waits for the sheet to open, and gives the score" {
+  tab = ready_to_open()
+  tab.click("Open it out")
+  expect notice(tab) == "Opening it out…" and tab.count(css("#result")) == 0
+  wait(2s)
+  expect tab.is_visible("You found its folds for 4 punches. Par is 3.")
+  expect tab.count(css("#result .earned")) == 2 and tab.count(css(".creases")) == 4
+}
+
+test "a finished snowflake hangs in the window, and leads back to its envelope" {
+  tab = ready_to_open()
+  wanted = tab.attribute(css(".wanted[data-spot=F6]"), "d") else "nothing"
+  expect not tab.is_visible("Your window")
+  open_out(tab)
+  tab.click("Open another")
+  tab.reload()
+  expect tab.is_visible("Your window") and tab.is_visible("No. 2")
+  expect tab.texts(css(".window a")) == ["Note no. 1"] and tab.count(css(".window .earned")) == 2
+  expect (tab.attribute(css(".window .ornament path"), "d") else "").contains(wanted)
+  tab.click(css(".window a"))
+  expect tab.count(css("#result")) == 1
+}
+
+test "leaving while the sheet opens loses nothing" {
+  tab = ready_to_open()
+  tab.click("Open it out")
+  tab.click("Next envelope")
+  expect tab.count(css("#practice .facet")) == 1 and tab.count(css(".window a")) == 1
+}
+
+test "the saved picture has every hole" {
+  tab = ready_to_open()
+  open_out(tab)
+  tab.click("Save the picture")
+  file = tab.downloads()[0]
+  expect file.name == "snowflake-note-1.svg"
+  expect file.text().count("z") == 44
+}
