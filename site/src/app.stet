@@ -1,4 +1,5 @@
 import widgets/dialog
+import widgets/shortcuts
 import widgets/tabs
 import widgets/toasts
 import widgets/tooltips
@@ -9,20 +10,43 @@ import ./views/request_panel { RequestPanel }
 import ./views/copy_panel { CopyPanel }
 import ./views/envelope_panel { EnvelopePanel }
 import ./views/header { Header }
+import ./views/help { Help }
 import ./views/keepsakes { ResultCard, Snowfall, SnowyWindow }
 import ./workshop
 import ./views/practice_panel { PracticePanel }
 import ./views/status { Status }
 
+type Shortcut = unfold | call_off | help
+
+const commands = [
+  shortcuts.Command { id: Shortcut.unfold, label: "Unfold", keys: "mod+z" },
+  shortcuts.Command { id: Shortcut.call_off, label: "Call off a fold", keys: "escape" },
+  shortcuts.Command { id: Shortcut.help, label: "How to play", keys: "?" },
+]
+
 view Page() {
-  <div class="page" on.keydown.escape={folding.let_go()}>
+  var listener = shortcuts.Listener()
+  var shows_help = false
+
+  fn run(shortcut: Shortcut) {
+    match shortcut {
+      :unfold => if session.game.stage == :deducing { folding.unfold() }
+      :call_off => folding.let_go()
+      :help => @shows_help = true
+    }
+  }
+
+  <div class="page" on.keydown={if @listener.press(event, commands) is some(id) { run(id) }}>
     <title>"{session.game.puzzle.title()} · Folded Inside the Envelope"</title>
-    <Header/>
+    <Header on.help={@shows_help = true}/>
     <main>
       <Status/>
       <tabs.Panel id="levels"><Boards key={session.game.puzzle.code()}/></tabs.Panel>
       <SnowyWindow/>
     </main>
+    if @shows_help {
+      <Help on.close={@shows_help = false}><shortcuts.Sheet commands={commands}/></Help>
+    }
     <toasts.ToastList/>
     <dialog.ConfirmDialog/>
     <tooltips.Tooltips/>

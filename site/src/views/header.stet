@@ -6,7 +6,7 @@ import widgets/toasts
 import ../rules/puzzle { Level }
 import ../session
 
-pub view Header() {
+pub view Header(on.help) {
   live puzzle = session.game.puzzle
 
   <header>
@@ -48,6 +48,7 @@ pub view Header() {
       >
         <Icon name={icons.link}/>
       </button>
+      <button on.click={on.help()}>"How to play"</button>
     </nav>
   </header>
 }

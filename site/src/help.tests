@@ -1,0 +1,28 @@
+import test_tabs { css, open_tab, wait }
+import ./reading { fold, folds }
+
+with test_tabs
+
+test "the help shows a sheet being folded, punched and opened" {
+  tab = open_tab("/")
+  tab.click("How to play")
+  wait(3s)
+  expect tab.is_visible("The sheet is folded twice.") and tab.count(css("figure .facet")) == 4
+  wait(4s)
+  expect tab.is_visible("One punch makes 4 holes.")
+  expect (tab.attribute(css("figure .facet"), "d") else "").count("z") == 4
+  tab.click("Got it")
+  expect tab.count(css("dialog")) == 0
+}
+
+test "the shortcuts do what the help says" {
+  tab = open_tab("/")
+  fold(tab, "up", 1)
+  fold(tab, "left", 1)
+  tab.press("ctrl+z")
+  tab.click("Fold down")
+  tab.press("escape")
+  expect folds(tab) == ["Fold up, between 11 and 12"]
+  tab.press("?")
+  expect tab.is_visible("Call off a fold")
+}
