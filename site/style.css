@@ -27,6 +27,9 @@
   --muted-foreground: var(--faint);
 }
 
+/* This keeps what's scrolled to from going under the status bar. */
+html { scroll-padding-top: 5rem; }
+
 body {
   min-height: 100dvh;
   background: radial-gradient(120% 80% at 50% 0%, #223a5e, var(--night) 70%) var(--night);

@@ -5,5 +5,10 @@
 .pair { grid-template-columns: repeat(2, minmax(0, 28rem)); justify-content: center; }
 
 @media (max-width: 56rem) {
+  .boards { grid-template-columns: repeat(2, 1fr); }
+  .boards > :global(#practice) { grid-column: 1 / -1; justify-self: center; width: min(100%, 28rem); }
+}
+
+@media (max-width: 37rem) {
   .boards { grid-template-columns: minmax(0, 28rem); justify-content: center; }
 }

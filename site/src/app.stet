@@ -1,3 +1,4 @@
+// The page: its frame, its shortcuts, and which boards are on the table.
 import widgets/dialog
 import widgets/shortcuts
 import widgets/tabs
@@ -5,16 +6,16 @@ import widgets/toasts
 import widgets/tooltips
 import ./folding
 import ./session
-import ./views/cutting_panel { CuttingPanel }
-import ./views/request_panel { RequestPanel }
 import ./views/copy_panel { CopyPanel }
+import ./views/cutting_panel { CuttingPanel }
 import ./views/envelope_panel { EnvelopePanel }
 import ./views/header { Header }
 import ./views/help { Help }
 import ./views/keepsakes { ResultCard, Snowfall, SnowyWindow }
-import ./workshop
 import ./views/practice_panel { PracticePanel }
+import ./views/request_panel { RequestPanel }
 import ./views/status { Status }
+import ./workshop
 
 type Shortcut = unfold | call_off | help
 

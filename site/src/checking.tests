@@ -22,7 +22,7 @@ test "rings show the holes that the practice sheet would have, and the log says 
   tab = open_tab("/")
   tab.click("Punch G6")
   tab.click("Punch A1")
-  expect marked(tab, ".ring") == ""
+  expect marked(tab, ".ring") == "" and marked(tab, ".cross") == "A1"
   fold(tab, "right", 4)
   expect marked(tab, ".ring") == "B6 G6" and marked(tab, ".stray") == "B6"
   expect tab.count(css(".entry.ink-0 .clashes")) == 1 and tab.count(css(".ink-miss .fits")) == 1
@@ -44,10 +44,12 @@ test "a wrong guess costs two and shows a new punch, and pressing again costs no
   fold(tab, "up", 6)
   expect notice(tab).starts_with("Your folds explain every punch so far.")
   tab.click("Check my folds")
-  expect notice(tab) == "Not quite. Punch 2, at F1, shows the difference. That cost two."
+  expect notice(tab) == "Not quite. Punch 2, at F1, shows the difference. That counts as two."
   expect marked(tab, "#copy .ink-1 .hole") == "E1 F1 E12 F12"
   tab.click("Check my folds")
-  expect cost(tab) == "3"
+  expect cost(tab) == "3" and marked(tab, "#copy .dimmed .hole") == "L1 L12"
+  tab.click("Unfold")
+  expect marked(tab, "#copy .dimmed .hole") == ""
 }
 
 test "the right folds are accepted, in either order" {
@@ -60,6 +62,6 @@ test "the right folds are accepted, in either order" {
     tab.click("Check my folds")
   }
 
-  expect notice(tab).starts_with("Your folds give the same holes at every spot.")
+  expect notice(tab).starts_with("Solved!")
   expect cost(tab) == "0"
 }

@@ -1,5 +1,5 @@
 import test_tabs { BrowserTab, css, open_tab, wait }
-import ./reading { cut_first_snowflake, marked, notice, open_out, solve_first_puzzle }
+import ./reading { cut_first_snowflake, folds, marked, notice, open_out, solve_first_puzzle }
 
 with test_tabs
 
@@ -7,6 +7,7 @@ fn solved() -> BrowserTab {
   tab = open_tab("/")
   expect tab.count(css(".wanted")) == 0
   solve_first_puzzle(tab)
+  expect tab.is_focused(css("#request"))
   tab
 }
 
@@ -60,4 +61,5 @@ test "giving up asks first, and costs the stars" {
   tab.click("Open it")
   wait(2s)
   expect tab.count(css(".score .earned")) == 0 and tab.count(css("#cutting .facet")) == 4
+  expect folds(tab) == ["Fold up, between 6 and 7", "Fold right, between E and F"]
 }

@@ -16,7 +16,7 @@ test "the result waits for the sheet to open, and gives the score" {
   tab.click("Open it out")
   expect notice(tab) == "Opening it out…" and tab.count(css("#result")) == 0
   wait(2s)
-  expect tab.is_visible("You found its folds for 4 punches. Par is 3.")
+  expect tab.is_visible("You found its folds in 4 punches. Par is 3.")
   expect tab.count(css("#result .earned")) == 2 and tab.count(css(".creases")) == 4
 }
 

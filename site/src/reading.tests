@@ -11,7 +11,7 @@ pub fn marked(tab: BrowserTab, selector: Str) -> Text {
 
 pub fn notice(tab: BrowserTab) -> Text { tab.texts(css(".status-bar p")).join("") }
 
-pub fn cost(tab: BrowserTab) -> Text { tab.texts(css(".cost b")).join("") }
+pub fn cost(tab: BrowserTab) -> Text { tab.texts(css(".cost b"))[0].cut(' ').0 }
 
 pub fn folds(tab: BrowserTab) -> List<Text> { tab.texts(css(".folds li")) }
 

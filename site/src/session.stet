@@ -74,12 +74,17 @@ pub fn punch(spot: Spot) {
 }
 
 pub fn change_folds(move: Move) {
-  if play(move) == :done { @news = none }
+  if play(move) != :done { return }
+
+  // A failed check picks out a punch, but only for as long as it's being talked about.
+  if @news?.tone == :bad { @spotlight = none }
+  @news = none
 }
 
 pub fn check() {
   :checked(verdict) = play(:check) else return
   @news = words.after_check(@game, verdict)
+  if verdict == :accepted { Window.focus("request") }
   @spotlight = match verdict {
     :accepted => none
     :contradicted(index) => index
@@ -103,17 +108,15 @@ pub fn mend_all() {
   if play(:mend_all) == :done { @news = none }
 }
 
-// Returns whether the snowflake is the one that was requested.
-pub fn hand_in() -> Bool {
+pub fn hand_in() {
   if play(:hand_in) != :done {
     @news = words.after_wrong_flake(@game)
-    return false
+    return
   }
 
   finished = @game
   @collection.change(it => it.add(finished))
   @news = none
-  true
 }
 
 pub fn clear_news() { @news = none }

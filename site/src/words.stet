@@ -61,10 +61,7 @@ pub fn after_punch(game: Game, spot: Spot, punched: Punched) -> Notice {
 pub fn after_check(game: Game, verdict: Verdict) -> Notice {
   punches = game.envelope.punches
   match verdict {
-    :accepted => Notice {
-      text: "Your folds give the same holes at every spot. Now cut the snowflake!",
-      tone: :good,
-    }
+    :accepted => Notice { text: "Solved! Your folds match at every allowed spot.", tone: :good }
     :contradicted(i) => Notice {
       text: "Your folds don't explain punch {i + 1}, at {spot_name(punches[i].spot)}. That check was free.",
       tone: :bad,
@@ -72,7 +69,7 @@ pub fn after_check(game: Game, verdict: Verdict) -> Notice {
     :disproved => {
       name = spot_name(punches[punches.size - 1].spot)
       Notice {
-        text: "Not quite. Punch {punches.size}, at {name}, shows the difference. That cost two.",
+        text: "Not quite. Punch {punches.size}, at {name}, shows the difference. That counts as two.",
         tone: :bad,
       }
     }
@@ -101,7 +98,8 @@ pub fn result(game: Game) -> Text {
   }
 
   punches = game.envelope.cost().with_noun("punch", "punches")
-  "You found its folds for {punches}. Par is {game.puzzle.level.par}."
+  penalty = if game.envelope.wrong_guesses > 0 { ", counting two for each wrong guess" } else { "" }
+  "You found its folds in {punches}{penalty}. Par is {game.puzzle.level.par}."
 }
 
 // The request, for someone who can't see it.

@@ -8,10 +8,10 @@ const ms_per_fold = 800.0
 
 pub var die = Die.round
 
-// Whether a snowflake that came out wrong is lying open, to be compared.
-var is_inspecting = false
+// Whether the player has opened the sheet since coming to this game.
+pub var has_opened = false
 
-pub live is_open = @is_inspecting or session.game.stage == :finished
+pub live is_open = @has_opened or session.game.stage == :finished
 
 // The verdict waits until the last flap has come down.
 pub live is_opening = @is_open and folding.animate.running
@@ -24,12 +24,13 @@ pub fn pick_up(picked: Die) { @die = picked }
 pub fn cut(spot: Spot) { session.cut(Cut { spot, die: @die }) }
 
 pub fn open_sheet() {
-  @is_inspecting = not session.hand_in()
+  @has_opened = true
+  session.hand_in()
   folding.animate(@folds, F64(@folds.size), 0.0, ms_per_fold)
 }
 
 pub fn fold_up() {
-  @is_inspecting = false
+  @has_opened = false
   session.clear_news()
   folding.animate(@folds, 0.0, F64(@folds.size), ms_per_fold / 2.0)
 }
@@ -38,11 +39,12 @@ pub fn fold_up() {
 pub fn give_up() {
   folding.let_go()
   session.give_up()
+  Window.focus("request")
   folding.animate(@folds, 0.0, F64(@folds.size), ms_per_fold)
 }
 
 task fold_up_on_swap {
   restart on session.swaps
 
-  @is_inspecting = false
+  @has_opened = false
 }

@@ -1,4 +1,4 @@
-.panel { display: flex; flex-direction: column; gap: 0.75rem; min-width: 0; }
+.panel { display: flex; flex-direction: column; gap: 0.75rem; min-width: 0; outline: none; }
 .panel h2 { font: 600 1.35rem/1.3 var(--font-heading); letter-spacing: 0; }
 .panel hgroup p { margin: 0; color: var(--faint); font-size: 0.875rem; }
 
@@ -69,4 +69,9 @@ text { text-anchor: middle; dominant-baseline: central; }
 @media (hover: hover) {
   .spots button:hover::before,
   .spots button:hover::after { display: block; }
+}
+
+/* In narrow columns some hints take two lines, and the boards still have to line up. */
+@media (min-width: 37rem) and (max-width: 76rem) {
+  .panel hgroup p { min-height: 2lh; }
 }

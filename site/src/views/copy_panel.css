@@ -11,7 +11,7 @@
 .entry {
   gap: 0.35rem;
   min-height: 2rem;
-  padding: 0 0.65rem 0 0.3rem;
+  padding: 0 0.4rem 0 0.3rem;
   border-color: transparent;
   border-radius: 1rem;
   background: var(--glass);
@@ -34,7 +34,7 @@
 .ring { fill: none; stroke: var(--punch); stroke-width: 0.13; }
 .stray { stroke-dasharray: 0.3 0.265; }
 
-.fits, .clashes { display: flex; }
+.fit { display: flex; width: 1rem; }
 .fits { color: var(--good); }
 .clashes { color: var(--bad); }
 .key { margin: 0; color: var(--faint); font-size: 0.8125rem; }

@@ -36,8 +36,8 @@ pub view CopyPanel() {
     <div class="log" role="group" aria-label="Punches so far">
       for i, punch in @punches key i { <Entry index={i} punch={punch}/> }
     </div>
-    if not @punches.is_empty() and not folding.trial.folds.is_empty() {
-      <p class="key">"Rings show where your own folds would put the holes."</p>
+    if not @punches.is_empty() {
+      <p class="key">"As you fold, rings show the holes that you'd get."</p>
     }
   </Panel>
 }
@@ -64,14 +64,20 @@ view Entry(index: Int, punch: Punch) {
   >
     <b>"{index + 1}"</b>
     " {spot_name(punch.spot)}, {words.outcome(punch)}"
-    if not folding.trial.folds.is_empty() {
-      if punch.fits(folding.trial) {
-        <span class="fits" role="img" aria-label="fits your folds"><Icon name={icons.check}/></span>
-      } else {
-        <span class="clashes" role="img" aria-label="doesn't fit your folds">
-          <Icon name={icons.x}/>
-        </span>
-      }
-    }
+    <Fit punch={punch}/>
   </button>
+}
+
+// This takes the same room even when it's blank. On a phone the practice sheet is below the log,
+// and would otherwise shift in the middle of a drag.
+view Fit(punch: Punch) {
+  if folding.trial.folds.is_empty() {
+    <span class="fit"></span>
+  } else if punch.fits(folding.trial) {
+    <span class="fit fits" role="img" aria-label="fits your folds"><Icon name={icons.check}/></span>
+  } else {
+    <span class="fit clashes" role="img" aria-label="doesn't fit your folds">
+      <Icon name={icons.x}/>
+    </span>
+  }
 }

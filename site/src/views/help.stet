@@ -23,7 +23,7 @@ pub view Help(on.close, children: view()) {
         </li>
         <li>
           <b>"Fold your own sheet "</b>
-          "until each dot lands in its own ring, and then check. Any folds that give the same holes at every allowed spot are right. A wrong guess costs two, and shows you a new punch."
+          "until each dot lands in its own ring, and then check. Any folds that give the same holes at every allowed spot are right. A wrong guess counts as two punches, and makes one that shows the difference."
         </li>
         <li>
           <b>"Cut the snowflake "</b>

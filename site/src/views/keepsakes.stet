@@ -7,6 +7,7 @@ import ../drawing/shapes { holes_path }
 import ../rules/cutting { Cut }
 import ../session
 import ../words
+import ../workshop
 import ./status { Stars }
 
 view Ornament(holes: [Cut], ...svg) {
@@ -22,7 +23,13 @@ pub view ResultCard() {
     Files.download(File([svg_file(@game.flake()).text()], "snowflake-{@game.puzzle.code()}.svg"))
   }
 
-  <section class="result" id="result" aria-label="Result" tabindex="-1" autofocus>
+  <section
+    class="result"
+    id="result"
+    aria-label="Result"
+    tabindex="-1"
+    autofocus={workshop.has_opened}
+  >
     <Ornament holes={@game.flake()}/>
     <h2>{@game.puzzle.title()}</h2>
     <div class="rating"><Stars count={@game.stars()}/></div>

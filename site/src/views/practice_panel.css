@@ -6,5 +6,5 @@
 .tracing { transition: opacity 0.2s; }
 .dimmed { opacity: 0.12; }
 .target { fill: rgb(255 255 255 / 70%); stroke: var(--punch); stroke-width: 0.2; }
-.cross { stroke: var(--punch); stroke-width: 0.18; stroke-linecap: round; }
+.cross { stroke: #8f9bad; stroke-width: 0.22; stroke-linecap: round; }
 .dot { fill: var(--punch); stroke: white; stroke-width: 0.08; }

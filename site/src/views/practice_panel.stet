@@ -9,11 +9,14 @@ import ./fold_controls { FoldControls, FoldList }
 import ./mat { Mat }
 
 pub view PracticePanel() {
-  <Panel
-    title="Your practice sheet"
-    hint="Drag the paper to fold it, or use the arrows."
-    id="practice"
-  >
+  live has_dots = session.game.envelope.punches.any(punch => not punch.holes.is_empty())
+  live hint = if @has_dots {
+    "Drag to fold, until each dot lands in its own ring."
+  } else {
+    "Drag the paper to fold it, or use the arrows."
+  }
+
+  <Panel title="Your practice sheet" hint={@hint} id="practice">
     <Board
       class="draggable"
       on.pointerdown={if event.button == 0 { folding.take_hold(event.id, pointed_at(event)) }}
@@ -23,7 +26,7 @@ pub view PracticePanel() {
     >
       <Mat pose={folding.pose}>
         if folding.aim is some(fold) { <Crease fold={fold}/> }
-        for i, punch in session.game.envelope.punches key i { <Tracing index={i} punch={punch}/> }
+        <Tracings/>
       </Mat>
     </Board>
     <FoldControls/>
@@ -37,22 +40,42 @@ view Crease(fold: Fold) {
   <line class="crease" x1={from.x} y1={from.y} x2={to.x} y2={to.y}/>
 }
 
-// A punch's holes, traced onto the paper as dots that travel with it. The right folds bring them
-// all into the ring where the punch went in. A miss is a cross, which the paper has to leave clear.
-view Tracing(index: Int, punch: Punch) {
+// Each punch's holes are traced onto the paper, as dots that travel with it. The right folds bring
+// them all into the ring where the punch went in.
+view Tracings() {
+  live punches = session.game.envelope.punches
+
   // While a flap hovers, its dots show where they'll come down.
   live pose = if folding.aim is none { folding.pose } else { Pose { folds: folding.trial.folds } }
 
+  for i, punch in @punches key i {
+    <g class="tracing {ink(i, punch)}" class.dimmed={session.is_dimmed(i)}>
+      <Target punch={punch}/>
+    </g>
+  }
+
+  // The dots come last, so that no ring or cross hides one.
+  for i, punch in @punches key i {
+    <g class="tracing {ink(i, punch)}" class.dimmed={session.is_dimmed(i)}>
+      for j, hole in punch.holes key j {
+        seen = @pose.locate(hole)
+        <circle class="dot" cx={seen.x.round_to(2)} cy={seen.y.round_to(2)} r="0.4"/>
+      }
+    </g>
+  }
+}
+
+// A miss is a cross, which the paper has to leave clear.
+view Target(punch: Punch) {
   (x, y) = (punch.spot.x, punch.spot.y)
 
-  <g class="tracing {ink(index, punch)}" class.dimmed={session.is_dimmed(index)}>
+  if punch.holes.is_empty() {
+    <path
+      class="cross"
+      d="M{x} {y}m-0.6 -0.6l1.2 1.2m0 -1.2l-1.2 1.2"
+      data-spot={spot_name(punch.spot)}
+    />
+  } else {
     <circle class="target" cx={x} cy={y} r="0.8" data-spot={spot_name(punch.spot)}/>
-    if punch.holes.is_empty() {
-      <path class="cross" d="m{x} {y}m-0.3 -0.3l0.6 0.6m0 -0.6l-0.6 0.6"/>
-    }
-    for i, hole in punch.holes key i {
-      seen = @pose.locate(hole)
-      <circle class="dot" cx={seen.x.round_to(2)} cy={seen.y.round_to(2)} r="0.4"/>
-    }
-  </g>
+  }
 }

@@ -4,6 +4,7 @@ import ../rules/geometry { side, spot_name }
 import ../session
 import ../words
 import ./board { Board, Drawing, Panel, Rulers, grid_lines }
+import ./fold_controls { FoldList }
 
 pub view RequestPanel() {
   live request = session.game.request()
@@ -12,6 +13,7 @@ pub view RequestPanel() {
     title="The request"
     hint="This was in the envelope too. Each cut goes through every layer."
     id="request"
+    tabindex="-1"
   >
     <Board class="request">
       <Drawing label={words.describe_request(@request)}>
@@ -27,5 +29,6 @@ pub view RequestPanel() {
         }
       </Drawing>
     </Board>
+    <FoldList/>
   </Panel>
 }

@@ -16,7 +16,7 @@ pub view Status() {
     <p role="status" data-tone={@notice.tone.name}>{@notice.text}</p>
     <div class="score">
       <span class="cost">
-        <b>"{@game.envelope.cost()}"</b>" used, par {@game.puzzle.level.par}"
+        <b>{@game.envelope.cost().with_noun("punch", "punches")}</b>" par {@game.puzzle.level.par}"
       </span>
       <Stars count={@game.stars()}/>
     </div>
