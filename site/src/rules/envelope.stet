@@ -6,7 +6,7 @@ import ./packet { Packet, gives_same_holes }
 // A miss is a punch with no holes.
 pub data Punch { spot: Spot, holes: List<Spot> }
 
-pub fn Punch.fits(self, guess: Packet) -> Bool { guess.holes(@spot) == @holes }
+pub fn Punch.fits(self, guess: Packet) -> Bool { guess.makes(@spot, @holes) }
 
 pub type Envelope {
   secret: Packet,
@@ -25,7 +25,7 @@ pub type Envelope {
   }
 
 pub fn Envelope.sealed(take secret: Packet) -> Envelope {
-  claim result.cost() == 0
+  claim identical(result.secret, secret) and result.cost() == 0
 
   Envelope { secret, punches: [], creases: [], wrong_guesses: 0 }
 }

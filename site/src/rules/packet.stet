@@ -99,17 +99,26 @@ pub fn Packet.holes(self, spot: Spot) -> List<Spot> {
   @cells.filter(cell => cell.place == spot).map(cell => cell.home)
 }
 
+// Whether a punch at `spot` makes just these holes.
+pub fn Packet.makes(self, spot: Spot, holes: [Spot]) -> Bool {
+  claim result == (every home: Spot { @holes(spot).has(home) == holes.has(home) })
+
+  made = @holes(spot)
+  made.all(hole => holes.has(hole)) and holes.all(hole => made.has(hole))
+}
+
 // Whether `guess` gives the same holes as `secret` at every spot where `secret` may be punched.
 pub spec fn gives_same_holes(secret: Packet, guess: Packet) -> Bool {
   every spot: Spot {
-    secret.is_crease(spot) or guess.holes(spot) == secret.holes(spot)
+    secret.is_crease(spot)
+      or (every home: Spot { guess.holes(spot).has(home) == secret.holes(spot).has(home) })
   }
 }
 
 // The spots where this packet may be punched, and where `guess` would give other holes.
 pub fn Packet.differences(self, guess: Packet) -> List<Spot> {
   claim result.is_empty() == gives_same_holes(self, guess)
-  claim every spot in result { not @is_crease(spot) and guess.holes(spot) != @holes(spot) }
+  claim every spot in result { not @is_crease(spot) and not guess.makes(spot, @holes(spot)) }
 
-  all_spots().filter(spot => not @is_crease(spot) and guess.holes(spot) != @holes(spot))
+  all_spots().filter(spot => not @is_crease(spot) and not guess.makes(spot, @holes(spot)))
 }
