@@ -27,8 +27,11 @@
   --muted-foreground: var(--faint);
 }
 
-/* This keeps what's scrolled to from going under the status bar. */
-html { scroll-padding-top: 5rem; }
+html {
+  /* What's scrolled to stays clear of the status bar, and a new scroll bar doesn't move the boards. */
+  scroll-padding-top: 5rem;
+  scrollbar-gutter: stable;
+}
 
 body {
   min-height: 100dvh;
