@@ -63,3 +63,21 @@ test "giving up asks first, and costs the stars" {
   expect tab.count(css(".score .earned")) == 0 and tab.count(css("#cutting .facet")) == 4
   expect folds(tab) == ["Fold up, between 6 and 7", "Fold right, between E and F"]
 }
+
+test "a cut on a crease is refused" {
+  tab = open_tab("/?envelope=note-3")
+  tab.click("Give up and open the envelope")
+  tab.click("Open it")
+  wait(2s)
+  tab.click("Cut H8")
+  expect notice(tab) == "H8 is on a crease, so it can't be cut." and marked(tab, ".cut") == ""
+}
+
+test "a sheet that was left open is folded up again when the player comes back" {
+  tab = solved()
+  tab.click("Cut G1")
+  open_out(tab)
+  tab.click("Next envelope")
+  tab.click("Previous envelope")
+  expect tab.is_visible("Open it out") and marked(tab, ".cut") == "G1"
+}

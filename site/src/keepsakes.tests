@@ -1,5 +1,5 @@
 import test_tabs { BrowserTab, css, open_tab, wait }
-import ./reading { cut_first_snowflake, notice, open_out, solve_first_puzzle }
+import ./reading { cut_first_snowflake, fold, notice, open_out, solve_first_puzzle }
 
 with test_tabs
 
@@ -48,4 +48,16 @@ test "the saved picture has every hole" {
   file = tab.downloads()[0]
   expect file.name == "snowflake-note-1.svg"
   expect file.text().count("z") == 44
+}
+
+test "the result says when a wrong guess was counted" {
+  tab = open_tab("/")
+  fold(tab, "up", 6)
+  tab.click("Check my folds")
+  tab.click("Flatten")
+  solve_first_puzzle(tab)
+  cut_first_snowflake(tab)
+  open_out(tab)
+  expect tab.texts(css("#result p"))
+    == ["You found its folds in 2 punches, counting two for each wrong guess. Par is 3."]
 }

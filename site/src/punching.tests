@@ -41,3 +41,13 @@ test "the arrow keys choose a spot, and stop at the edge" {
   tab.press("enter")
   expect marked(tab, "#envelope .hole") == "A7"
 }
+
+test "each punch has its number on both boards, and the score is set against par" {
+  tab = open_tab("/")
+  for name in ["A1", "L1", "G6"] { tab.click("Punch {name}") }
+  expect tab.texts(css("#envelope .hole")) == ["1", "2", "3"]
+  expect tab.texts(css("#copy .hole")) == ["2", "2", "3", "3", "3", "3"]
+  expect tab.texts(css(".cost")) == ["3 punches par 3"] and tab.count(css(".score .earned")) == 3
+  tab.click("Punch B1")
+  expect tab.count(css(".score .earned")) == 2
+}
