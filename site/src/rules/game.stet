@@ -56,6 +56,7 @@ pub fn Game.play(edit self, move: Move) -> ignorable Reply {
     (@stage == :cutting) == old @envelope.accepts(@practice)
   }
 
+  claim if old @stage == :deducing { @stage != :finished }
   claim if old @stage == :cutting {
     (@stage == :finished) == (move == :hand_in and old @flake() == old @request())
   }
