@@ -35,7 +35,7 @@ html {
 
 body {
   min-height: 100dvh;
-  background: radial-gradient(120% 80% at 50% 0%, #223a5e, var(--night) 70%) var(--night);
+  background: radial-gradient(50% 70% at 50% 0%, #223a5e, var(--night)) var(--night);
 }
 
 /* Each punch has a color, which it keeps on every board. Its number is always shown too. */

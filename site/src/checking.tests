@@ -16,6 +16,7 @@ test "the traced dots travel with the paper, and the right folds bring them into
   fold(tab, "right", 5)
   wait(1s)
   expect dots_at(tab, 13, 11) == 4
+  expect notice(tab) == "Your folds explain every punch so far. Check them, or punch again."
 }
 
 test "rings show the holes that the practice sheet would have, and the log says what fits" {
@@ -42,7 +43,7 @@ test "a wrong guess costs two and shows a new punch, and pressing again costs no
   tab = open_tab("/")
   tab.click("Punch L1")
   fold(tab, "up", 6)
-  expect notice(tab).starts_with("Your folds explain every punch so far.")
+  expect notice(tab) == "That explains every punch so far, but the sheet inside has 2 folds."
   tab.click("Check my folds")
   expect notice(tab) == "Not quite. Punch 2, at F1, shows the difference. That counts as two."
   expect marked(tab, "#copy .ink-1 .hole") == "E1 F1 E12 F12"
@@ -64,4 +65,13 @@ test "the right folds are accepted, in either order" {
 
   expect notice(tab).starts_with("Solved!")
   expect cost(tab) == "0"
+}
+
+test "the news counts the fold that's being aimed" {
+  tab = open_tab("/")
+  tab.click("Punch L1")
+  tab.click("Fold up")
+  expect notice(tab) == "This fold would explain 1 of 1 punch."
+  tab.type("Size of the flap", "5")
+  expect notice(tab) == "This fold would explain 0 of 1 punch."
 }

@@ -3,6 +3,7 @@ import ./rules/cutting { Cut, mistakes }
 import ./rules/envelope { Punch, Punched, Verdict }
 import ./rules/game { Game }
 import ./rules/geometry { Fold, Spot, all_spots, column_name, spot_name }
+import ./rules/packet { Packet }
 
 pub type Tone = plain | good | bad
 pub data Notice { text: Text, tone: Tone = :plain }
@@ -24,18 +25,28 @@ pub fn prompt(game: Game) -> Notice {
 fn progress(game: Game) -> Notice {
   punches = game.envelope.punches
   fitting = punches.count(punch => punch.fits(game.practice))
+  folds = game.puzzle.level.folds
   if punches.all(punch => punch.holes.is_empty()) {
-    folds = game.puzzle.level.folds
     Notice { text: "The sheet inside has {folds} folds. Punch the envelope to find them." }
   } else if game.practice.folds.is_empty() {
     Notice { text: "Fold the practice sheet so that each dot lands in its own ring." }
   } else if fitting < punches.size {
     Notice { text: "Your folds explain {fitting} of {punches.size.with_noun("punch", "punches")}." }
+  } else if game.practice.folds.size < folds {
+    Notice { text: "That explains every punch so far, but the sheet inside has {folds} folds." }
   } else {
     Notice {
-      text: "Your folds explain every punch so far. Check them, or punch again to be sure.",
+      text: "Your folds explain every punch so far. Check them, or punch again.",
       tone: :good,
     }
+  }
+}
+
+// `trial` is the practice sheet with the fold that's being aimed.
+pub fn while_aiming(punches: [Punch], trial: Packet) -> Notice {
+  fitting = punches.count(punch => punch.fits(trial))
+  Notice {
+    text: "This fold would explain {fitting} of {punches.size.with_noun("punch", "punches")}.",
   }
 }
 

@@ -1,5 +1,6 @@
 // The latest news, and the score.
 import icons { Icon }
+import ../folding
 import ../session
 import ../words { Notice }
 import ../workshop
@@ -8,6 +9,8 @@ pub view Status() {
   live game = session.game
   live notice = if workshop.is_opening {
     Notice { text: "Opening it out…" }
+  } else if folding.aim is not none and not @game.envelope.punches.is_empty() {
+    words.while_aiming(@game.envelope.punches, folding.trial)
   } else {
     session.notice
   }
