@@ -51,3 +51,13 @@ test "each punch has its number on both boards, and the score is set against par
   tab.click("Punch B1")
   expect tab.count(css(".score .earned")) == 2
 }
+
+test "each level shows its own par, and loses a star one punch past it" {
+  (level, par) = each(("note", 3), ("letter", 4), ("parcel", 5), ("riddle", 6))
+  tab = open_tab("/?envelope={level}-1")
+  for row in 1..=par { tab.click("Punch A{row}") }
+  expect tab.texts(css(".cost")) == ["{par} punches par {par}"]
+  expect tab.count(css(".score .earned")) == 3
+  tab.click("Punch A12")
+  expect tab.count(css(".score .earned")) == 2
+}

@@ -134,6 +134,12 @@ pub fn Game.after(take self, moves: [Move]) -> Game {
 
 // The stars that the game has earned, or would earn if it were solved now.
 pub fn Game.stars(self) -> Int {
+  spec over_par = @envelope.punches.size + @envelope.wrong_guesses - (@puzzle.level.folds + 1)
+  claim 0 <= result <= 3
+  claim (result == 0) == @has_given_up
+  claim (result == 3) == (not @has_given_up and over_par <= 0)
+  claim (result == 2) == (not @has_given_up and 1 <= over_par <= 3)
+
   if @has_given_up { 0 } else { stars_for(@envelope.cost() - @puzzle.level.par) }
 }
 

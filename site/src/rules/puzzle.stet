@@ -11,6 +11,9 @@ pub table Level | title: Str | folds: Int | par: Int {
   riddle        | "Riddle"   | 5          | 6
 }
 
+// Par is one more than the number of folds.
+claim every level: Level { level.par == level.folds + 1 }
+
 pub const last_number = 9999
 
 pub type Number = Int where 1 <= it <= last_number

@@ -1,3 +1,5 @@
+expect Level.all.map(level => (level.folds, level.par)) == [(2, 3), (3, 4), (4, 5), (5, 6)]
+
 test "a puzzle's code reads back" (puzzle: Puzzle) {
   expect Puzzle.from_code(puzzle.code()) == puzzle
 }
