@@ -79,3 +79,18 @@ test "a punch on a crease is refused, marked and free" {
   tab.reload()
   expect marked(tab, ".refusal") == "H8" and marked(tab, ".hole") == "" and cost(tab) == "0"
 }
+
+// A save has only a puzzle's number and the player's moves. So if this fails, a change to the
+// generator or the designer has spoiled people's saved games. Letter no. 126, Parcel no. 2 and
+// Riddle no. 211 were solved with other folds than the envelope's own.
+const finished_games: [u8] = embed "golden/progress.json"
+
+test "games that an earlier version saved are still finished" {
+  code =
+    each("note-9999", "letter-1", "letter-126", "parcel-2", "parcel-9999", "riddle-2", "riddle-211")
+  tab = open_tab("/?envelope={code}")
+  expect tab.count(css("#result")) == 0
+  tab.store(:local, "progress", finished_games.utf8_lossy())
+  tab.reload()
+  expect tab.count(css("#result .earned")) == 3 and cost(tab) == "1"
+}

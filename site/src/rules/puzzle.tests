@@ -21,7 +21,17 @@ test "every fold of a puzzle moves paper" {
 }
 
 // Links and saved games hold only a puzzle's number, so the generator mustn't drift.
-test "a puzzle is always folded the same way" {
-  folds = Puzzle { level: :letter, number: 2 }.secret().folds
-  expect folds.map(fold => "{fold.toward.name} {fold.line}") == ["up_left -21", "right 5", "up -6"]
+fn folds_of(level: Level, number: Number) -> Text {
+  Puzzle { level, number }.secret().folds.map(fold => "{fold.toward.name} {fold.line}").join(", ")
+}
+
+test folds_of {
+  :note, 1      => "up -6, right 5"
+  :note, 9999   => "up_right -1, up_left -13"
+  :letter, 2    => "up_left -21, right 5, up -6"
+  :letter, 9999 => "down_left -8, up_right -2, up_left -12"
+  :parcel, 1    => "right 5, up_right 0, down_right 10, down 1"
+  :parcel, 2    => "down_right 4, right 6, up -7, down_left -8"
+  :riddle, 1    => "down_left -1, down_right 3, down 6, up_left -13, up -10"
+  :riddle, 9999 => "down 1, down 5, down_right 12, left -7, up_right -8"
 }

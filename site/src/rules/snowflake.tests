@@ -1,3 +1,4 @@
+import ./geometry { spot_name }
 import ./puzzle { Level, Puzzle }
 
 // A quarter turn about the hub. The designer works with mirrors, so this shares none of its code.
@@ -34,4 +35,17 @@ test "a sheet that's folded far off center has no snowflake" {
     Fold { toward: :left, line: -9 },
   ])
   expect hubs.all(hub => not can_be_cut(packet, hub))
+}
+
+// Saved cuts only finish a game for as long as its request stays the same.
+fn cuts_for(level: Level, number: Int) -> Text {
+  cuts = design(Puzzle { level, number }.secret(), number)
+  cuts.map(cut => "{spot_name(cut.spot)} {cut.die.name}").join(", ")
+}
+
+test cuts_for {
+  :note, 2   => "F7 rising, G6 rising, F6 rising, G7 rising, F5 upright, H7 level, H5 diamond, F4 level, I7 upright, J7 upright, F3 level"
+  :letter, 2 => "F6 rising, G6 rising, F5 rising, F4 upright, H6 level, G5 rising, I6 level, F3 upright, J6 diamond, F2 diamond, H4 diamond"
+  :parcel, 1 => "G5 falling, G6 rising, I5 falling, I6 rising, H5 level, H6 level, J5 falling, J6 rising, H7 falling, H4 rising"
+  :riddle, 1 => "F6 round, F7 round, D6 level, D7 level, E6 level, E7 level, C7 round, C6 round, D8 rising, D5 falling"
 }
