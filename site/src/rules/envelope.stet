@@ -23,6 +23,16 @@ pub type Envelope {
   claim every i in 0..@punches.size {
     every j in 0..i { @punches[i].spot != @punches[j].spot }
   }
+  // The sheet is never swapped, and nothing that was learned or paid for is lost.
+  claim every method {
+    identical(@secret, old @secret)
+      and @punches.starts_with(old @punches)
+      and @creases.starts_with(old @creases)
+      and @wrong_guesses >= old @wrong_guesses
+  }
+
+// This lets other files' claims name the sheet. No code can call it.
+pub spec fn Envelope.sheet(self) -> Packet { @secret }
 
 pub fn Envelope.sealed(take secret: Packet) -> Envelope {
   claim identical(result.secret, secret) and result.cost() == 0
@@ -40,8 +50,8 @@ pub fn Envelope.find_punch(self, spot: Spot) -> Int? {
 pub type Punched = made | on_crease | repeated
 
 pub fn Envelope.punch(edit self, spot: Spot) -> Punched {
-  claim identical(@secret, old @secret)
   claim (result == :on_crease) == @secret.is_crease(spot)
+  claim (result == :on_crease) == @creases.has(spot)
   claim (result == :repeated) == (old @punches).any(punch => punch.spot == spot)
   claim @cost() == old @cost() + (if result == :made { 1 } else { 0 })
   claim if result == :made {
@@ -69,7 +79,6 @@ pub type Verdict = accepted | contradicted(Int) | disproved
 pub spec fn Envelope.accepts(self, guess: Packet) -> Bool { gives_same_holes(@secret, guess) }
 
 pub fn Envelope.check(edit self, guess: Packet) -> Verdict {
-  claim identical(@secret, old @secret)
   claim (result == :accepted) == @accepts(guess)
   claim if result is :contradicted(i) { 0 <= i < @punches.size and not @punches[i].fits(guess) }
 
@@ -92,7 +101,7 @@ pub fn Envelope.check(edit self, guess: Packet) -> Verdict {
 
 // The sheet itself, for a player who gives up.
 pub fn Envelope.tear_open(self) -> Packet {
-  claim @accepts(result)
+  claim identical(result, @secret) and @accepts(result)
 
   @secret
 }

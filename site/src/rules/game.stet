@@ -2,6 +2,7 @@
 import ./cutting { Cut, opened }
 import ./envelope { Envelope, Punched, Verdict }
 import ./geometry { Fold, Spot }
+import ./model { has_crease_at }
 import ./packet { Packet }
 import ./puzzle { Puzzle }
 import ./snowflake
@@ -32,6 +33,7 @@ pub type Game {
   solution: List<Cut> = [],
   pub readonly cuts: List<Cut> = [],
 }
+  claim identical(@envelope.sheet(), @puzzle.secret())
   // Nobody gets to the snowflake with the wrong folds.
   claim @stage == :deducing or @envelope.accepts(@practice)
   // Every cut goes through paper, and none is on a crease.
@@ -40,6 +42,9 @@ pub type Game {
   }
 
 pub fn Game.new(puzzle: Puzzle) -> Game {
+  claim result.puzzle == puzzle and result.stage == :deducing and not result.has_given_up
+  claim result.envelope.cost() == 0 and result.practice.folds.is_empty()
+
   Game { puzzle, envelope: Envelope.sealed(puzzle.secret()), practice: Packet.flat() }
 }
 
@@ -52,17 +57,63 @@ pub fn Game.cuts_needed(self) -> Int { @solution.size }
 pub fn Game.flake(self) -> List<Cut> { opened(@practice, @cuts) }
 
 pub fn Game.play(edit self, move: Move) -> ignorable Reply {
+  spec was_deducing = old @stage == :deducing
+  spec earlier = old @envelope.punches
+
+  // It's still the same puzzle, and so the same sheet, and every earlier punch is still there.
+  claim @puzzle == old @puzzle and @envelope.punches.starts_with(earlier)
+  claim if not (was_deducing and move is (:punch(_) | :check)) {
+    identical(@envelope, old @envelope)
+  }
+
+  // A punch goes in at the spot that was asked for, unless that's on a crease or has been punched.
+  claim if was_deducing and move is :punch(spot) {
+    sheet = @envelope.sheet()
+    if has_crease_at(sheet.folds, spot) {
+      result == :punched(:on_crease)
+        and @envelope.punches == earlier
+        and @envelope.creases.has(spot)
+    } else if earlier.any(punch => punch.spot == spot) {
+      result == :punched(:repeated) and @envelope.punches == earlier
+    } else {
+      result == :punched(:made)
+        and @envelope.punches.size == earlier.size + 1
+        and @envelope.punches[earlier.size].spot == spot
+        and @envelope.punches[earlier.size].holes == sheet.holes(spot)
+    }
+  }
+
   claim if move == :check and old @stage == :deducing {
     (@stage == :cutting) == old @envelope.accepts(@practice)
   }
 
+  claim (result == :checked(:accepted)) == (was_deducing and move == :check and @stage == :cutting)
+
+  // The player's folds change only as they ask, and not at all once they've been accepted.
+  claim if was_deducing and move is :fold(fold) and old @practice.can_fold(fold) {
+    @practice.folds == old @practice.folds + [fold]
+  } else if was_deducing and move == :flatten {
+    @practice.folds.is_empty()
+  } else {
+    (was_deducing and move is (:unfold | :give_up)) or identical(@practice, old @practice)
+  }
+
+  // The only way to see the folds without finding them is to give up, and that's never forgotten.
+  claim @has_given_up == (old @has_given_up or (was_deducing and move == :give_up))
+  claim if was_deducing and move != :check { (@stage == :cutting) == (move == :give_up) }
+
+  // The stages come in order, and the request never changes once it has been shown.
+  claim if not was_deducing { @stage != :deducing and @solution == old @solution }
+  claim if old @stage == :finished { result == :not_allowed }
   claim if old @stage == :deducing { @stage != :finished }
   claim if old @stage == :cutting {
     (@stage == :finished) == (move == :hand_in and old @flake() == old @request())
   }
 
-  claim if result is not (:punched(:made) | :checked(:disproved)) {
-    @envelope.cost() == old @envelope.cost()
+  claim @envelope.cost() - old @envelope.cost() == match result {
+    :punched(:made) => 1
+    :checked(:disproved) => 2
+    else => 0
   }
 
   claim if result == :not_allowed { identical(self, old self) }
@@ -128,6 +179,8 @@ fn Game.cut_out(edit self, move: Move) -> Reply {
 }
 
 pub fn Game.after(take self, moves: [Move]) -> Game {
+  claim result.puzzle == @puzzle and result.envelope.punches.starts_with(@envelope.punches)
+
   for move in moves { @play(move) }
   self
 }
