@@ -40,6 +40,10 @@ pub type Game {
   claim every cut in @cuts {
     @stage != :deducing and not @practice.holes(cut.spot).is_empty()
   }
+  // No spot is cut twice.
+  claim every i in 0..@cuts.size {
+    every j in 0..i { @cuts[i].spot != @cuts[j].spot }
+  }
 
 pub fn Game.new(puzzle: Puzzle) -> Game {
   claim result.puzzle == puzzle and result.stage == :deducing and not result.has_given_up
@@ -94,8 +98,26 @@ pub fn Game.play(edit self, move: Move) -> ignorable Reply {
     @practice.folds == old @practice.folds + [fold]
   } else if was_deducing and move == :flatten {
     @practice.folds.is_empty()
+  } else if was_deducing and move == :unfold and not (old @practice.folds).is_empty() {
+    @practice.folds == (old @practice.folds)[..old @practice.folds.size - 1]
+  } else if was_deducing and move == :give_up {
+    identical(@practice, @envelope.sheet())
   } else {
-    (was_deducing and move is (:unfold | :give_up)) or identical(@practice, old @practice)
+    identical(@practice, old @practice)
+  }
+
+  // A cut through paper is made, or mended if it was there, and the other spots are left alone.
+  claim if old @stage == :cutting
+      and move is :cut(cut)
+      and not @practice.holes(cut.spot).is_empty() {
+    @cuts.has(cut) != (old @cuts).has(cut)
+      and (every other: Cut {
+        other.spot == cut.spot or @cuts.has(other) == (old @cuts).has(other)
+      })
+  } else if move == :mend_all and old @stage == :cutting {
+    @cuts.is_empty()
+  } else {
+    @cuts == old @cuts
   }
 
   // The only way to see the folds without finding them is to give up, and that's never forgotten.

@@ -64,6 +64,12 @@ pub spec fn bends_paper(earlier: [Fold], fold: Fold) -> Bool {
 
 pub spec fn is_in_square(at: Position) -> Bool { 0 <= at.x <= side and 0 <= at.y <= side }
 
+// A fold has to have paper on both sides, and keep it all inside the sheet's first square.
+pub spec fn is_possible(earlier: [Fold], fold: Fold) -> Bool {
+  bends_paper(earlier, fold)
+    and (every home: Spot { is_in_square(after_fold(fold, landing(earlier, home))) })
+}
+
 // Two points of the sheet are in one layer if each fold turned over both of them, or neither.
 pub spec fn share_layer(folds: [Fold], a: Point, b: Point) -> Bool {
   last = folds.last() else return true

@@ -1,9 +1,7 @@
 // A folded sheet, and what a punch does to it. The sheet in the envelope and the practice sheet are
 // both Packets.
 import ./geometry { Direction, Fold, Spot, all_spots, folds_toward }
-import ./model {
-  after_fold, bends_paper, has_crease_at, is_creased, is_in_square, landing, position,
-}
+import ./model { has_crease_at, is_creased, is_possible, landing, position }
 
 // One cell of the sheet, followed through the folds.
 pub data Cell { home: Spot, place: Spot, is_creased: Bool }
@@ -18,7 +16,7 @@ pub type Packet { pub readonly folds: List<Fold>, pub readonly cells: List<Cell>
     position(cell.place) == landing(@folds, cell.home)
       and cell.is_creased == is_creased(@folds, cell.home)
   }
-  claim every i, fold in @folds { bends_paper(@folds[..i], fold) }
+  claim every i, fold in @folds { is_possible(@folds[..i], fold) }
 
 pub fn Packet.flat() -> Packet {
   claim result.folds.is_empty()
@@ -27,11 +25,8 @@ pub fn Packet.flat() -> Packet {
   Packet { folds: [], cells }
 }
 
-// A fold has to have paper on both sides, and keep it all inside the sheet's first square.
 pub fn Packet.can_fold(self, fold: Fold) -> Bool {
-  claim result
-    == (bends_paper(@folds, fold)
-      and (every home: Spot { is_in_square(after_fold(fold, landing(@folds, home))) }))
+  claim result == is_possible(@folds, fold)
 
   @cells.any(cell => fold.offset(cell.place) < 0)
     and @cells.any(cell => fold.offset(cell.place) > 0)
@@ -56,6 +51,8 @@ pub fn Packet.fold(edit self, fold: Fold) -> ignorable Bool {
 
 // Makes each of these folds that can be made, in order.
 pub fn Packet.of(folds: [Fold]) -> Packet {
+  claim if every i, fold in folds { is_possible(folds[..i], fold) } { result.folds == folds }
+
   var packet = Packet.flat()
   for fold in folds { packet.fold(fold) }
   packet
