@@ -22,12 +22,18 @@ pub fn spot_at(column: Int, row: Int) -> Spot {
   Point { x: 2 * column + 1, y: 2 * row + 1 }
 }
 
-// Every spot once, in reading order.
+// Row by row, with no spot twice.
+pub spec fn is_in_reading_order(spots: [Spot]) -> Bool {
+  every i in 0..spots.size {
+    every j in 0..i { comes_before(spots[j], spots[i]) }
+  }
+}
+
+pub spec fn comes_before(a: Spot, b: Spot) -> Bool { a.y < b.y or (a.y == b.y and a.x < b.x) }
+
 pub fn all_spots() -> List<Spot> {
   claim every spot: Spot { result.has(spot) }
-  claim every i in 0..result.size {
-    every j in 0..i { result[i] != result[j] }
-  }
+  claim is_in_reading_order(result)
 
   spots = List.filled_by(cells * cells, i => spot_at(i % cells, i / cells))
   prove every spot: Spot { spots[spot.y / 2 * cells + spot.x / 2] == spot }

@@ -1,16 +1,16 @@
 // A folded sheet, and what a punch does to it. The sheet in the envelope and the practice sheet are
 // both Packets.
-import ./geometry { Direction, Fold, Spot, all_spots, folds_toward }
+import ./geometry { Direction, Fold, Spot, all_spots, comes_before, folds_toward, is_in_reading_order }
 import ./model { has_crease_at, is_creased, is_possible, landing, position }
 
 // One cell of the sheet, followed through the folds.
 pub data Cell { home: Spot, place: Spot, is_creased: Bool }
 
 pub type Packet { pub readonly folds: List<Fold>, pub readonly cells: List<Cell> }
-  // Each cell of the sheet is here just once.
+  // Each cell of the sheet is here just once, in reading order.
   claim every home: Spot { @cells.any(cell => cell.home == home) }
   claim every i in 0..@cells.size {
-    every j in 0..i { @cells[i].home != @cells[j].home }
+    every j in 0..i { comes_before(@cells[j].home, @cells[i].home) }
   }
   claim every cell in @cells {
     position(cell.place) == landing(@folds, cell.home)
@@ -88,12 +88,18 @@ pub fn Packet.holes(self, spot: Spot) -> List<Spot> {
       == (landing(@folds, home) == position(spot) and not has_crease_at(@folds, spot))
   }
 
-  claim every i in 0..result.size {
-    every j in 0..i { result[i] != result[j] }
-  }
+  claim is_in_reading_order(result)
 
   if @is_crease(spot) { return [] }
   @cells.filter(cell => cell.place == spot).map(cell => cell.home)
+}
+
+// Two sheets that get the same holes list them alike, so the list says nothing about the layers.
+pub proof fn same_holes_are_listed_alike(a: Packet, b: Packet, spot: Spot) {
+  require every home: Spot { a.holes(spot).has(home) == b.holes(spot).has(home) }
+  claim a.holes(spot) == b.holes(spot)
+
+  same_members_sorted(a.holes(spot), b.holes(spot), (first, second) => comes_before(first, second))
 }
 
 // Whether a punch at `spot` makes just these holes.
