@@ -1,6 +1,9 @@
 // Cutting shapes through a folded sheet.
 import ./geometry { Direction, Point, Spot, all_spots }
+import ./model { landing, position }
 import ./packet { Packet }
+import ./request_model { holes_left, shape_left }
+import ./request_proofs { mirrors_commute }
 
 // The shapes that can be cut. Each fits inside one cell.
 pub table Die | title: Str {
@@ -28,16 +31,25 @@ pub data Cut { spot: Spot, die: Die }
 
 // The holes that these cuts leave in the opened sheet, in reading order.
 pub fn opened(packet: Packet, cuts: [Cut]) -> List<Cut> {
+  claim is_permutation(result, holes_left(packet, cuts))
+
   holes = cuts.flat_map(cut => packet.holes(cut.spot)
     .map(home => Cut { spot: home, die: die_at(packet, home, cut.die) }))
+  prove holes == holes_left(packet, cuts)
   holes.sorted_by(hole => (hole.spot.y, hole.spot.x))
 }
 
 // What a cut with `die` leaves at `home`. Each mirror only swaps a pair of petals, so their order
 // doesn't matter, and this is also the die that would leave `die` there.
 pub fn die_at(packet: Packet, home: Spot, die: Die) -> Die {
+  claim result == shape_left(packet.folds, home, die)
+
   var point: Point = home, shape = die
-  for fold in packet.folds {
+  for i, fold in packet.folds {
+    invariant position(point) == landing(packet.folds[..i], home)
+    invariant shape == shape_left(packet.folds[..i], home, die)
+
+    proof mirrors_commute(packet.folds[..i], home, fold, die)
     if fold.moves(point) { shape = shape.mirrored(fold.toward) }
     point = fold.carry(point)
   }

@@ -5,6 +5,8 @@ import ./geometry { Fold, Spot }
 import ./model { has_crease_at }
 import ./packet { Packet }
 import ./puzzle { Puzzle }
+import ./request_model { holes_left, is_snowflake, make_a_plain_snowflake, make_a_snowflake }
+import ./request_proofs { order_does_not_matter, plain_cuts_suit_any_accepted_folds }
 import ./snowflake
 
 pub type Stage = deducing | cutting | finished
@@ -31,11 +33,21 @@ pub type Game {
   // The cuts that make the requested snowflake. They'd give the folds away, so they're only chosen
   // once those are known.
   solution: List<Cut> = [],
+  // These are requested instead if the designer finds no snowflake in the player's folds.
+  spare: List<Cut>,
   pub readonly cuts: List<Cut> = [],
 }
-  claim identical(@envelope.sheet(), @puzzle.secret())
+  claim identical(@envelope.sheet(), @puzzle.secret().sheet)
+  claim make_a_plain_snowflake(@envelope.sheet(), @spare)
   // Nobody gets to the snowflake with the wrong folds.
   claim @stage == :deducing or @envelope.accepts(@practice)
+  // Whichever folds were accepted, they're asked for a full, symmetrical snowflake that they can
+  // make.
+  claim if @stage == :deducing {
+    @solution.is_empty()
+  } else {
+    make_a_snowflake(@practice, @solution)
+  }
   // Every cut goes through paper, and none is on a crease.
   claim every cut in @cuts {
     @stage != :deducing and not @practice.holes(cut.spot).is_empty()
@@ -49,11 +61,26 @@ pub fn Game.new(puzzle: Puzzle) -> Game {
   claim result.puzzle == puzzle and result.stage == :deducing and not result.has_given_up
   claim result.envelope.cost() == 0 and result.practice.folds.is_empty()
 
-  Game { puzzle, envelope: Envelope.sealed(puzzle.secret()), practice: Packet.flat() }
+  secret = puzzle.secret()
+  Game {
+    puzzle,
+    envelope: Envelope.sealed(secret.sheet),
+    practice: Packet.flat(),
+    spare: secret.plain_cuts,
+  }
 }
 
 // The holes of the requested snowflake.
-pub fn Game.request(self) -> List<Cut> { opened(@practice, @solution) }
+pub fn Game.request(self) -> List<Cut> {
+  claim if @stage == :deducing { result.is_empty() } else { is_snowflake(result) }
+
+  holes = opened(@practice, @solution)
+  proof if @stage != :deducing {
+    order_does_not_matter(holes_left(@practice, @solution), holes)
+  }
+
+  holes
+}
 
 pub fn Game.cuts_needed(self) -> Int { @solution.size }
 
@@ -178,7 +205,8 @@ fn Game.deduce(edit self, move: Move) -> Reply {
 fn Game.begin_cutting(edit self) {
   proved require @stage == :deducing and @envelope.accepts(@practice)
 
-  @solution = snowflake.design(@practice, @puzzle.number)
+  proof plain_cuts_suit_any_accepted_folds(@envelope.sheet(), @practice, @spare)
+  @solution = snowflake.design(@practice, @puzzle.number, @spare)
   @stage = :cutting
 }
 

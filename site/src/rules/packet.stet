@@ -1,6 +1,8 @@
 // A folded sheet, and what a punch does to it. The sheet in the envelope and the practice sheet are
 // both Packets.
-import ./geometry { Direction, Fold, Spot, all_spots, comes_before, folds_toward, is_in_reading_order }
+import ./geometry {
+  Direction, Fold, Spot, all_spots, comes_before, folds_toward, is_in_reading_order,
+}
 import ./model { has_crease_at, is_creased, is_possible, landing, position }
 
 // One cell of the sheet, followed through the folds.

@@ -1,7 +1,9 @@
 // Numbered puzzles, and the generator that folds their sheets. A puzzle is the same for everyone.
 import random
+import ./cutting { Cut }
 import ./geometry { Direction, Fold, Point, Spot, folds_toward, spot_at }
 import ./packet { Packet }
+import ./request_model { make_a_plain_snowflake }
 import ./snowflake
 
 pub table Level | title: Str | folds: Int | par: Int {
@@ -37,24 +39,28 @@ pub fn Puzzle.previous(self) -> Puzzle { Puzzle { level: @level, number: max(@nu
 // One of these can always be hit, so that the first punch needn't be blind luck.
 pub const under_the_seal: List<Spot> = [spot_at(5, 5), spot_at(6, 5), spot_at(5, 6), spot_at(6, 6)]
 
+// A puzzle's folded sheet, and the cuts of the plain snowflake that showed it to be fair.
+pub data Secret { sheet: Packet, plain_cuts: List<Cut> }
+
 // Folds sheets at random until one makes a fair puzzle. No fold is idle, since a Packet can't hold
 // one that moves no paper.
-pub fn Puzzle.secret(self) -> Packet {
-  claim result.folds.size == @level.folds
-  claim under_the_seal.any(spot => not result.holes(spot).is_empty())
+pub fn Puzzle.secret(self) -> Secret {
+  claim result.sheet.folds.size == @level.folds
+  claim under_the_seal.any(spot => not result.sheet.holes(spot).is_empty())
+  claim make_a_plain_snowflake(result.sheet, result.plain_cuts)
 
   var rng = random.stream(Int(@level), @number)
   loop {
     hub = snowflake.hubs[rng.below(snowflake.hubs.size)]
-    packet = fold_at_random(@level, hub, edit rng)
-    if is_fair(packet, @level, hub) { return packet }
+    sheet = fold_at_random(@level, hub, edit rng)
+    if is_fair(sheet, @level) and snowflake.plain_cuts(sheet, hub) is some(plain_cuts) {
+      return Secret { sheet, plain_cuts }
+    }
   }
 }
 
-fn is_fair(packet: Packet, level: Level, hub: Point) -> Bool {
-  packet.folds.size == level.folds
-    and under_the_seal.any(spot => not packet.holes(spot).is_empty())
-    and snowflake.can_be_cut(packet, hub)
+fn is_fair(packet: Packet, level: Level) -> Bool {
+  packet.folds.size == level.folds and under_the_seal.any(spot => not packet.holes(spot).is_empty())
 }
 
 // Two or three of the creases run through the hub, where the middle of the snowflake will be. The

@@ -13,7 +13,7 @@ expect Puzzle { level: :note, number: 9999 }.next() == Puzzle { level: :note, nu
 
 test "every fold of a puzzle moves paper" {
   level = each(Level.note, Level.letter, Level.parcel, Level.riddle)
-  folds = Puzzle { level, number: each(1, 2, 3, 77, 9999) }.secret().folds
+  folds = Puzzle { level, number: each(1, 2, 3, 77, 9999) }.secret().sheet.folds
   expect folds.size == level.folds
   for i in 0..folds.size {
     expect Packet.of(folds[..i + 1]).footprint().size < Packet.of(folds[..i]).footprint().size
@@ -22,7 +22,9 @@ test "every fold of a puzzle moves paper" {
 
 // Links and saved games hold only a puzzle's number, so the generator mustn't drift.
 fn folds_of(level: Level, number: Number) -> Text {
-  Puzzle { level, number }.secret().folds.map(fold => "{fold.toward.name} {fold.line}").join(", ")
+  Puzzle { level, number }.secret().sheet.folds
+    .map(fold => "{fold.toward.name} {fold.line}")
+    .join(", ")
 }
 
 test folds_of {

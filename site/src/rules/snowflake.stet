@@ -4,6 +4,8 @@ import random
 import ./cutting { Cut, Die, die_at, opened }
 import ./geometry { Fold, Point, Spot }
 import ./packet { Packet }
+import ./request_model { holes_left, make_a_plain_snowflake, make_a_snowflake }
+import ./request_proofs { has_two_mirrors, order_does_not_matter, two_mirrors_make_eight_arms }
 
 // The points that can be the middle of a snowflake.
 pub const hubs: List<Point> = List.filled_by(9, i => Point { x: 10 + i % 3 * 2, y: 10 + i / 3 * 2 })
@@ -66,9 +68,50 @@ fn hole_count(packet: Packet, motifs: [List<Cut>]) -> Int {
   motifs.sum(cuts => opened(packet, cuts).size)
 }
 
-// Whether there's a full enough snowflake round this hub.
-pub fn can_be_cut(packet: Packet, hub: Point) -> Bool {
-  hole_count(packet, gather(packet, hub, packet.footprint())) >= fewest_holes
+fn is_mirrored(holes: [Cut], mirror: Fold) -> Bool {
+  holes.all(
+    hole => holes.any(
+      image => image.spot == mirror.mirror(hole.spot)
+        and image.die == hole.die.mirrored(mirror.toward)
+    )
+  )
+}
+
+fn has_eight_arms(holes: [Cut], hub: Point) -> Bool {
+  proved require hubs.has(hub)
+  claim if result { has_two_mirrors(holes, hub) }
+
+  [upright, slanted] = mirrors(hub)
+  is_mirrored(holes, upright) and is_mirrored(holes, slanted)
+}
+
+// The search for cuts isn't proved, so all that it finds has to pass this.
+fn is_fit_to_request(packet: Packet, hub: Point, cuts: [Cut]) -> Bool {
+  proved require hubs.has(hub)
+  claim if result { make_a_snowflake(packet, cuts) }
+
+  holes = opened(packet, cuts)
+  if cuts.size > most_cuts or not (fewest_holes <= holes.size <= most_holes) { return false }
+  if not has_eight_arms(holes, hub) { return false }
+  proof two_mirrors_make_eight_arms(holes, hub)
+  proof order_does_not_matter(holes, holes_left(packet, cuts))
+  for i, cut in cuts {
+    if packet.holes(cut.spot).is_empty() or cuts[..i].any(other => other.spot == cut.spot) {
+      return false
+    }
+  }
+
+  true
+}
+
+// The cuts of a snowflake whose holes are all round, if there's a full enough one at this hub.
+pub fn plain_cuts(packet: Packet, hub: Point) -> List<Cut>? {
+  proved require hubs.has(hub)
+  claim if result is some(cuts) { make_a_plain_snowflake(packet, cuts) }
+
+  spots = gather(packet, hub, packet.footprint()).flat_map(cuts => cuts.map(cut => cut.spot))
+  cuts = spots.map(spot => Cut { spot, die: :round })
+  if is_fit_to_request(packet, hub, cuts) { cuts } else { none }
 }
 
 // The petal that points away from the hub.
@@ -104,8 +147,10 @@ fn remoteness(packet: Packet, hub: Point, spot: Spot) -> Int {
   across + down + 3 * min(min(across, down), (across - down).abs())
 }
 
-// The cuts that make a snowflake from this packet.
-pub fn design(packet: Packet, seed: Int) -> List<Cut> {
+// A hub, and the cuts of a decorated snowflake round it, which may turn out too sparse.
+fn sketch(packet: Packet, seed: Int) -> (Point, List<Cut>) {
+  claim hubs.has(result.0)
+
   var rng = random.new(seed)
   spots = packet.footprint()
   hub = hubs.max_by(each => hole_count(packet, gather(packet, each, spots))) else panic("no hubs")
@@ -115,5 +160,17 @@ pub fn design(packet: Packet, seed: Int) -> List<Cut> {
 
   var cuts = List<Cut>()
   for plain in motifs { cuts.extend(decorate(packet, hub, plain, edit rng)) }
-  cuts
+  (hub, cuts)
+}
+
+// The cuts that make a snowflake from this packet. `spare` has those of a plain one.
+//
+// Accepted folds may leave paper to cut where the envelope has creases. Very rarely, that lures the
+// sketch into a snowflake with too few holes.
+pub fn design(packet: Packet, seed: Int, spare: [Cut]) -> List<Cut> {
+  proved require make_a_snowflake(packet, spare)
+  claim make_a_snowflake(packet, result)
+
+  (hub, cuts) = sketch(packet, seed)
+  if is_fit_to_request(packet, hub, cuts) { cuts } else { copy spare }
 }

@@ -19,8 +19,8 @@ test "every puzzle asks for a full, symmetrical snowflake that takes few cuts" {
   set_time_limit(120s)
   level = each(Level.note, Level.letter, Level.parcel, Level.riddle)
   number = each(1..=12)
-  packet = Puzzle { level, number }.secret()
-  cuts = design(packet, number)
+  packet = Puzzle { level, number }.secret().sheet
+  (_, cuts) = sketch(packet, number)
   holes = opened(packet, cuts)
   expect cuts.size <= 11 and 40 <= holes.size <= 56
   expect Set.of(holes.map(hole => hole.spot)).size == holes.size
@@ -34,12 +34,13 @@ test "a sheet that's folded far off center has no snowflake" {
     Fold { toward: :down, line: 3 },
     Fold { toward: :left, line: -9 },
   ])
-  expect hubs.all(hub => not can_be_cut(packet, hub))
+  expect hubs.all(hub => plain_cuts(packet, hub) is none)
 }
 
 // Saved cuts only finish a game for as long as its request stays the same.
 fn cuts_for(level: Level, number: Int) -> Text {
-  cuts = design(Puzzle { level, number }.secret(), number)
+  secret = Puzzle { level, number }.secret()
+  cuts = design(secret.sheet, number, secret.plain_cuts)
   cuts.map(cut => "{spot_name(cut.spot)} {cut.die.name}").join(", ")
 }
 

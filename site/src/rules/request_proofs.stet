@@ -1,0 +1,82 @@
+// The lemmas behind the claims about cutting and requests. Nothing here runs.
+import ./cutting { Cut, Die }
+import ./geometry { Fold, Point, Spot }
+import ./packet { Packet, gives_same_holes, same_holes_are_listed_alike }
+import ./request_model {
+  flipped, has_hole, has_seven_twins, holes_left, holes_of_cut, is_snowflake, is_symmetrical,
+  make_a_plain_snowflake, make_a_snowflake, shape_left, transposed, turned_over,
+}
+
+pub proof fn mirrors_commute(folds: [Fold], home: Point, fold: Fold, die: Die) {
+  claim shape_left(folds, home, turned_over(fold, die))
+    == turned_over(fold, shape_left(folds, home, die))
+
+  last = folds.last() else return
+  mirrors_commute(folds[..folds.size - 1], home, fold, die)
+  mirrors_commute(folds[..folds.size - 1], home, fold, turned_over(last, die))
+}
+
+proof fn round_stays_round(folds: [Fold], home: Point) {
+  claim shape_left(folds, home, :round) == :round
+
+  if folds.size > 0 { round_stays_round(folds[..folds.size - 1], home) }
+}
+
+pub spec fn has_two_mirrors(holes: [Cut], hub: Point) -> Bool {
+  every hole in holes {
+    (x, y) = (hole.spot.x - hub.x, hole.spot.y - hub.y)
+    has_hole(holes, hub, -x, y, flipped(hole.die))
+      and has_hole(holes, hub, -y, -x, transposed(hole.die))
+  }
+}
+
+proof fn reflect(holes: [Cut], hub: Point, x: Int, y: Int, die: Die) {
+  require has_two_mirrors(holes, hub) and has_hole(holes, hub, x, y, die)
+  claim has_hole(holes, hub, -x, y, flipped(die)) and has_hole(holes, hub, -y, -x, transposed(die))
+}
+
+pub proof fn two_mirrors_make_eight_arms(holes: [Cut], hub: Point) {
+  require has_two_mirrors(holes, hub)
+  claim is_symmetrical(holes, hub)
+
+  prove every hole in holes { has_seven_twins(holes, hub, hole) } by {
+    (x, y, die) = (hole.spot.x - hub.x, hole.spot.y - hub.y, hole.die)
+    reflect(holes, hub, -x, y, flipped(die))
+    reflect(holes, hub, -y, -x, transposed(die))
+    reflect(holes, hub, -y, x, transposed(flipped(die)))
+    reflect(holes, hub, y, -x, flipped(transposed(die)))
+    reflect(holes, hub, y, x, transposed(die))
+  }
+}
+
+pub proof fn order_does_not_matter(a: [Cut], b: [Cut]) {
+  require is_permutation(a, b) and is_snowflake(a)
+  claim is_snowflake(b)
+}
+
+proof fn round_cuts_open_alike(a: Packet, b: Packet, cuts: [Cut]) {
+  require every cut in cuts { cut.die == :round and a.holes(cut.spot) == b.holes(cut.spot) }
+  claim holes_left(a, cuts) == holes_left(b, cuts)
+
+  last = cuts.last() else return
+  round_cuts_open_alike(a, b, cuts[..cuts.size - 1])
+  prove every home: Spot {
+    shape_left(a.folds, home, :round) == shape_left(b.folds, home, :round)
+  } by {
+    round_stays_round(a.folds, home)
+    round_stays_round(b.folds, home)
+  }
+
+  prove holes_of_cut(a, last) == holes_of_cut(b, last)
+}
+
+pub proof fn plain_cuts_suit_any_accepted_folds(sheet: Packet, packet: Packet, cuts: [Cut]) {
+  require gives_same_holes(sheet, packet) and make_a_plain_snowflake(sheet, cuts)
+  claim make_a_snowflake(packet, cuts)
+
+  prove every cut in cuts { packet.holes(cut.spot) == sheet.holes(cut.spot) } by {
+    same_holes_are_listed_alike(sheet, packet, cut.spot)
+  }
+
+  round_cuts_open_alike(sheet, packet, cuts)
+}

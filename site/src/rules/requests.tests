@@ -1,0 +1,79 @@
+// The request is designed on the player's folds, which needn't be the envelope's own.
+import ./cutting { Cut, Die }
+import ./game { Game, Move }
+import ./geometry { Direction, Fold, Point }
+import ./puzzle { Level, Puzzle }
+
+// The way that a petal points, or nowhere for a shape that looks the same from every side.
+table axis(die: Die) -> (Int, Int) {
+  :upright => (0, 1)
+  :level   => (1, 0)
+  :rising  => (1, -1)
+  :falling => (1, 1)
+  else     => (0, 0)
+}
+
+// The eight ways to turn or flip a square. The designer works with two mirrors, so this shares none
+// of its code.
+fn images(arrow: (Int, Int)) -> [(Int, Int); 8] {
+  (x, y) = arrow
+  [(x, y), (-y, x), (-x, -y), (y, -x), (-x, y), (y, x), (x, -y), (-y, -x)]
+}
+
+fn is_symmetrical(holes: [Cut]) -> Bool {
+  hub_x = holes.sum(hole => hole.spot.x) / holes.size
+  hub_y = holes.sum(hole => hole.spot.y) / holes.size
+  for hole in holes {
+    for i, (x, y) in images((hole.spot.x - hub_x, hole.spot.y - hub_y)) {
+      at = Point { x: hub_x + x, y: hub_y + y }
+      twin = holes.first_where(other => other.spot == at) else return false
+      (across, down) = images(axis(hole.die))[i]
+      if axis(twin.die) != (across, down) and axis(twin.die) != (-across, -down) { return false }
+      if (across, down) == (0, 0) and twin.die != hole.die { return false }
+    }
+  }
+
+  true
+}
+
+fn expect_a_snowflake(game: Game) {
+  holes = game.request()
+  expect game.stage == :cutting and game.cuts_needed() <= 11
+  expect 40 <= holes.size <= 56
+  expect Set.of(holes.map(hole => hole.spot)).size == holes.size
+  expect is_symmetrical(holes)
+}
+
+fn solved(level: Level, number: Int, folds: [(Direction, Int)]) -> Game {
+  moves = folds.map(((toward, line)) => Move.fold(Fold { toward, line }))
+  Game(Puzzle { level, number }).after(moves + [:check])
+}
+
+test "folds in another order, with other creases, get a full and symmetrical request" {
+  expect_a_snowflake(solved(:letter, 126, [(:down_right, 12), (:down, 3), (:up_right, -2)]))
+}
+
+test "so do fewer folds than the envelope has" {
+  expect_a_snowflake(solved(:parcel, 2, [(:up, -7), (:right, 6), (:down_left, -8)]))
+  expect_a_snowflake(solved(:riddle, 211, [(:up_left, -13), (:up_right, -1), (:down, 4)]))
+}
+
+// These free some spots that the envelope has creases at. Those used up the designer's cuts, and it
+// asked for only 32 holes.
+test "so do more folds" {
+  expect_a_snowflake(solved(:riddle, 7736, [
+    (:up, -11), (:down, 5), (:right, 1), (:up_right, -5), (:down_right, 12), (:left, -7),
+  ]))
+}
+
+test "so does any puzzle, with any two of its folds swapped if that's accepted" (puzzle: Puzzle) {
+  set_time_limit(120s)
+  opened = Game(puzzle).after([:give_up])
+  expect_a_snowflake(opened)
+  for i in 1..opened.practice.folds.size {
+    var moves = opened.practice.folds.map(fold => Move.fold(fold))
+    moves.swap(i - 1, i)
+    game = Game(puzzle).after(moves + [:check])
+    if game.stage == :cutting { expect_a_snowflake(game) }
+  }
+}
