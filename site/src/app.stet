@@ -5,6 +5,7 @@ import widgets/tabs
 import widgets/toasts
 import widgets/tooltips
 import ./folding
+import ./rules/secrecy  // Only for its proofs.
 import ./session
 import ./views/copy_panel { CopyPanel }
 import ./views/cutting_panel { CuttingPanel }
@@ -17,9 +18,13 @@ import ./views/request_panel { RequestPanel }
 import ./views/status { Status }
 import ./workshop
 
+// The envelope is only opened for a player who has just said yes to that.
+claim before session.play(move) { move != :give_up or dialog.confirm returned true }
+
 type Shortcut = unfold | call_off | help
 
-const commands = [
+// As a constant, this would hold up the proof above, which can't see that the keys are well formed.
+live commands = [
   shortcuts.Command { id: Shortcut.unfold, label: "Unfold", keys: "mod+z" },
   shortcuts.Command { id: Shortcut.call_off, label: "Call off a fold", keys: "escape" },
   shortcuts.Command { id: Shortcut.help, label: "How to play", keys: "?" },
@@ -37,7 +42,7 @@ view Page() {
     }
   }
 
-  <div class="page" on.keydown={if @listener.press(event, commands) is some(id) { run(id) }}>
+  <div class="page" on.keydown={if @listener.press(event, @commands) is some(id) { run(id) }}>
     <title>"{session.game.puzzle.title()} · Folded Inside the Envelope"</title>
     <Header on.help={@shows_help = true}/>
     <main>
@@ -46,7 +51,7 @@ view Page() {
       <SnowyWindow/>
     </main>
     if @shows_help {
-      <Help on.close={@shows_help = false}><shortcuts.Sheet commands={commands}/></Help>
+      <Help on.close={@shows_help = false}><shortcuts.Sheet commands={@commands}/></Help>
     }
     <toasts.ToastList/>
     <dialog.ConfirmDialog/>

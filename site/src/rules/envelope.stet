@@ -1,5 +1,5 @@
 // The sealed envelope, and all that the player has learned from it. Its sheet is private to this
-// file, so nothing else can let the secret slip.
+// file, and package.stet lets only the game ask about it.
 import ./geometry { Spot }
 import ./packet { Packet, gives_same_holes }
 

@@ -1,0 +1,50 @@
+// The proof that a game tells nothing of its folds but what the player asks for. Nothing calls
+// this.
+import ./game { Game, Move }
+import ./geometry { Spot }
+import ./packet { same_holes_are_listed_alike }
+
+// All that a view can read of a game, apart from its puzzle's number.
+spec fn look_alike(a: Game, b: Game) -> Bool {
+  a.puzzle.level == b.puzzle.level
+    and a.stage == b.stage
+    and a.has_given_up == b.has_given_up
+    and a.practice.folds == b.practice.folds
+    and a.cuts == b.cuts
+    and a.envelope.punches == b.envelope.punches
+    and a.envelope.creases == b.envelope.creases
+    and a.envelope.wrong_guesses == b.envelope.wrong_guesses
+}
+
+// Take two unsolved games that look alike, however differently their sheets are folded. They still
+// look alike after any move but a check, giving up, or a punch that their sheets answer
+// differently.
+pub fn a_move_tells_no_more(take a: Game, take b: Game, move: Move) -> ProofOnly<Bool> {
+  proved require a.stage == :deducing and look_alike(a, b) and move is not (:check | :give_up)
+  proved require if move is :punch(spot) {
+    (one, other) = (a.envelope.sheet(), b.envelope.sheet())
+    one.is_crease(spot) == other.is_crease(spot)
+      and (every home: Spot { one.holes(spot).has(home) == other.holes(spot).has(home) })
+  }
+
+  claim result
+
+  proof if move is :punch(spot) {
+    same_holes_are_listed_alike(a.envelope.sheet(), b.envelope.sheet(), spot)
+  }
+
+  (first, second) = (a.play(move), b.play(move))
+  proof_only(first == second and look_alike(a, b))
+}
+
+// The functions that views may call add nothing to that.
+pub fn asking_tells_no_more(a: Game, b: Game) -> Bool {
+  proved require a.stage == :deducing and look_alike(a, b)
+  claim result
+
+  a.request() == b.request()
+    and a.cuts_needed() == b.cuts_needed()
+    and a.flake() == b.flake()
+    and a.stars() == b.stars()
+    and a.envelope.cost() == b.envelope.cost()
+}
