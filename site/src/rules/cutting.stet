@@ -3,7 +3,7 @@ import ./geometry { Direction, Point, Spot, all_spots }
 import ./model { landing, position }
 import ./packet { Packet }
 import ./request_model { holes_left, shape_left }
-import ./request_proofs { mirrors_commute }
+import ./request_proofs { is_row_by_row, mirrors_commute }
 
 // The shapes that can be cut. Each fits inside one cell.
 pub table Die | title: Str {
@@ -32,6 +32,7 @@ pub data Cut { spot: Spot, die: Die }
 // The holes that these cuts leave in the opened sheet, in reading order.
 pub fn opened(packet: Packet, cuts: [Cut]) -> List<Cut> {
   claim is_permutation(result, holes_left(packet, cuts))
+  claim is_row_by_row(result)
 
   holes = cuts.flat_map(cut => packet.holes(cut.spot)
     .map(home => Cut { spot: home, die: die_at(packet, home, cut.die) }))

@@ -6,7 +6,11 @@ import ./packet { Packet, gives_same_holes }
 // A miss is a punch with no holes.
 pub data Punch { spot: Spot, holes: List<Spot> }
 
-pub fn Punch.fits(self, guess: Packet) -> Bool { guess.makes(@spot, @holes) }
+pub fn Punch.fits(self, guess: Packet) -> Bool {
+  claim result == (every home: Spot { guess.holes(@spot).has(home) == @holes.has(home) })
+
+  guess.makes(@spot, @holes)
+}
 
 pub type Envelope {
   secret: Packet,

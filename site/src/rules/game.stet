@@ -6,7 +6,10 @@ import ./model { has_crease_at }
 import ./packet { Packet }
 import ./puzzle { Puzzle }
 import ./request_model { holes_left, is_snowflake, make_a_plain_snowflake, make_a_snowflake }
-import ./request_proofs { order_does_not_matter, plain_cuts_suit_any_accepted_folds }
+import ./request_proofs {
+  a_spot_has_one_hole, order_does_not_matter, same_holes_sort_alike,
+  plain_cuts_suit_any_accepted_folds,
+}
 import ./snowflake
 
 pub type Stage = deducing | cutting | finished
@@ -73,6 +76,7 @@ pub fn Game.new(puzzle: Puzzle) -> Game {
 // The holes of the requested snowflake.
 pub fn Game.request(self) -> List<Cut> {
   claim if @stage == :deducing { result.is_empty() } else { is_snowflake(result) }
+  claim is_permutation(result, holes_left(@practice, @solution))
 
   holes = opened(@practice, @solution)
   proof if @stage != :deducing {
@@ -85,7 +89,11 @@ pub fn Game.request(self) -> List<Cut> {
 pub fn Game.cuts_needed(self) -> Int { @solution.size }
 
 // The holes that the player's own cuts have made.
-pub fn Game.flake(self) -> List<Cut> { opened(@practice, @cuts) }
+pub fn Game.flake(self) -> List<Cut> {
+  claim is_permutation(result, holes_left(@practice, @cuts))
+
+  opened(@practice, @cuts)
+}
 
 pub fn Game.play(edit self, move: Move) -> ignorable Reply {
   spec was_deducing = old @stage == :deducing
@@ -156,7 +164,9 @@ pub fn Game.play(edit self, move: Move) -> ignorable Reply {
   claim if old @stage == :finished { result == :not_allowed }
   claim if old @stage == :deducing { @stage != :finished }
   claim if old @stage == :cutting {
-    (@stage == :finished) == (move == :hand_in and old @flake() == old @request())
+    (@stage == :finished)
+      == (move == :hand_in
+        and is_permutation(holes_left(@practice, @cuts), holes_left(@practice, @solution)))
   }
 
   claim @envelope.cost() - old @envelope.cost() == match result {
@@ -221,11 +231,20 @@ fn Game.cut_out(edit self, move: Move) -> Reply {
       if not is_mending { @cuts.push(cut) }
     }
     :mend_all => @cuts.clear()
-    :hand_in if @flake() == @request() => @stage = :finished
+    :hand_in if @is_as_requested() => @stage = :finished
     else => return :not_allowed
   }
 
   :done
+}
+
+fn Game.is_as_requested(self) -> Bool {
+  claim result == is_permutation(holes_left(@practice, @cuts), holes_left(@practice, @solution))
+
+  (made, wanted) = (opened(@practice, @cuts), opened(@practice, @solution))
+  proof a_spot_has_one_hole(@practice, @cuts)
+  proof if is_permutation(made, wanted) { same_holes_sort_alike(made, wanted) }
+  made == wanted
 }
 
 pub fn Game.after(take self, moves: [Move]) -> Game {

@@ -1,6 +1,7 @@
 // The lemmas behind the claims about cutting and requests. Nothing here runs.
 import ./cutting { Cut, Die }
-import ./geometry { Fold, Point, Spot }
+import ./geometry { Fold, Point, Spot, comes_before }
+import ./model { landing, position }
 import ./packet { Packet, gives_same_holes, same_holes_are_listed_alike }
 import ./request_model {
   flipped, has_hole, has_seven_twins, holes_left, holes_of_cut, is_snowflake, is_symmetrical,
@@ -79,4 +80,36 @@ pub proof fn plain_cuts_suit_any_accepted_folds(sheet: Packet, packet: Packet, c
   }
 
   round_cuts_open_alike(sheet, packet, cuts)
+}
+
+pub spec fn is_row_by_row(holes: [Cut]) -> Bool {
+  every i in 1..holes.size { not comes_before(holes[i].spot, holes[i - 1].spot) }
+}
+
+spec fn has_one_shape_a_spot(holes: [Cut]) -> Bool {
+  every a in holes {
+    every b in holes { a.spot != b.spot or a.die == b.die }
+  }
+}
+
+pub proof fn a_spot_has_one_hole(packet: Packet, cuts: [Cut]) {
+  require every i in 0..cuts.size {
+    every j in 0..i { cuts[i].spot != cuts[j].spot }
+  }
+
+  claim has_one_shape_a_spot(holes_left(packet, cuts))
+
+  prove every hole in holes_left(packet, cuts) {
+    any cut in cuts {
+      landing(packet.folds, hole.spot) == position(cut.spot)
+        and hole.die == shape_left(packet.folds, hole.spot, cut.die)
+    }
+  }
+}
+
+pub proof fn same_holes_sort_alike(a: [Cut], b: [Cut]) {
+  require is_permutation(a, b) and is_row_by_row(a) and is_row_by_row(b) and has_one_shape_a_spot(a)
+  claim a == b
+
+  permutation_sorted(a, b, (first, second) => comes_before(first.spot, second.spot))
 }
