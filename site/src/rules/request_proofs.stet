@@ -31,23 +31,9 @@ pub spec fn has_two_mirrors(holes: [Cut], hub: Point) -> Bool {
   }
 }
 
-proof fn reflect(holes: [Cut], hub: Point, x: Int, y: Int, die: Die) {
-  require has_two_mirrors(holes, hub) and has_hole(holes, hub, x, y, die)
-  claim has_hole(holes, hub, -x, y, flipped(die)) and has_hole(holes, hub, -y, -x, transposed(die))
-}
-
 pub proof fn two_mirrors_make_eight_arms(holes: [Cut], hub: Point) {
   require has_two_mirrors(holes, hub)
   claim is_symmetrical(holes, hub)
-
-  prove every hole in holes { has_seven_twins(holes, hub, hole) } by {
-    (x, y, die) = (hole.spot.x - hub.x, hole.spot.y - hub.y, hole.die)
-    reflect(holes, hub, -x, y, flipped(die))
-    reflect(holes, hub, -y, -x, transposed(die))
-    reflect(holes, hub, -y, x, transposed(flipped(die)))
-    reflect(holes, hub, y, -x, flipped(transposed(die)))
-    reflect(holes, hub, y, x, transposed(die))
-  }
 }
 
 pub proof fn order_does_not_matter(a: [Cut], b: [Cut]) {
@@ -65,7 +51,7 @@ proof fn round_cuts_open_alike(a: Packet, b: Packet, cuts: [Cut]) {
     shape_left(a.folds, home, :round) == shape_left(b.folds, home, :round)
   } by {
     round_stays_round(a.folds, home)
-    round_stays_round(b.folds, home)
+    round_stays_round(b.folds, home)  // So both sides are round.
   }
 
   prove holes_of_cut(a, last) == holes_of_cut(b, last)
