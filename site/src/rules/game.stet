@@ -128,6 +128,16 @@ pub fn Game.play(edit self, move: Move) -> ignorable Reply {
 
   claim (result == :checked(:accepted)) == (was_deducing and move == :check and @stage == :cutting)
 
+  // A guess is paid for just when it's wrong and no punch had shown that. Then one does.
+  claim (result == :checked(:disproved))
+    == (was_deducing
+      and move == :check
+      and @stage == :deducing
+      and earlier.all(punch => punch.fits(@practice)))
+  claim if result == :checked(:disproved) {
+    @envelope.punches.any(punch => not punch.fits(@practice))
+  }
+
   // The player's folds change only as they ask, and not at all once they've been accepted.
   claim if was_deducing and move is :fold(fold) and old @practice.can_fold(fold) {
     @practice.folds == old @practice.folds + [fold]

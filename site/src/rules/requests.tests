@@ -2,6 +2,7 @@
 import ./cutting { Cut, Die }
 import ./game { Game, Move }
 import ./geometry { Direction, Fold, Point }
+import ./helpers { spot }
 import ./puzzle { Level, Puzzle }
 
 // The way that a petal points, or nowhere for a shape that looks the same from every side.
@@ -61,9 +62,16 @@ test "so do fewer folds than the envelope has" {
 // These free some spots that the envelope has creases at. Those used up the designer's cuts, and it
 // asked for only 32 holes.
 test "so do more folds" {
-  expect_a_snowflake(solved(:riddle, 7736, [
+  game = solved(:riddle, 7736, [
     (:up, -11), (:down, 5), (:right, 1), (:up_right, -5), (:down_right, 12), (:left, -7),
-  ]))
+  ])
+  expect_a_snowflake(game)
+
+  // Saved games depend on this plain snowflake too.
+  cuts = "C6 D6 E6 D8 G8 C9 E9 G9 D10 G10".split(' ')
+    .list()
+    .map(name => Move.cut(Cut { spot: spot(name), die: :round }))
+  expect game.after(cuts + [:hand_in]).stage == :finished
 }
 
 test "so does any puzzle, with any two of its folds swapped if that's accepted" (puzzle: Puzzle) {
