@@ -9,10 +9,10 @@ A paper-folding puzzle. A square sheet has been folded two to five times and sea
 
 Par is one more than the number of folds. Par or better earns three stars, up to three over earns two, and giving up earns none. Each level has 9,999 numbered envelopes, though the easy levels repeat their folds. An envelope is the same for everyone, so its link can be shared. Games and snowflakes are saved in the browser.
 
-    stet run --watch    # serves it at http://127.0.0.1:8080
-    stet prove          # proves the claims
-    stet test           # some of these need Chromium
-    stet release        # writes the site to site/dist
+    stet run --watch     # serves it at http://127.0.0.1:8080
+    stet prove           # proves the claims
+    stet test --scripts  # some of these need Chromium
+    stet release         # writes the site to site/dist
 
 It's written in Stet, whose pages are experimental. It has only been tried in Chromium.
 
@@ -25,37 +25,60 @@ The brief is SPEC.md. These are the choices that it left open.
 - An *allowed spot* is one where the envelope wouldn't refuse a punch. Only holes are compared there, so a guess may have a crease where the envelope has no paper.
 - Punching a spot a second time is free.
 - The generator only keeps sheets that can be hit under the seal, and from which a fully symmetrical snowflake can be cut.
+- The request is designed on the player's accepted folds, so two players can be asked for different snowflakes. If the design has too few holes, a plain snowflake of round holes is requested instead. That's only known to happen on Riddle no. 7736, with other folds than its own.
+- The punch that a wrong guess makes is at the spot with the most holes, of those where the guess is wrong. That hints at a little more than the punch itself shows.
 
 ## What's proved
 
-These hold for every sequence of folds and moves. They're about the code in site/src/rules, for calls that return. What a fold does is defined apart from that code, in rules/model.stet.
+These hold for every puzzle, and every sequence of folds and moves. They're about the code in site/src/rules, for calls that return. What a fold and a cut do is defined apart from that code, in rules/model.stet and rules/request_model.stet. That the page sends the right move, and draws what the rules say, is only tested.
 
-- A punch makes exactly one hole in each layer beneath it, and no others.
-- A punch is refused just when a crease lies under it, and a refused or repeated punch costs nothing.
-- Every punch that the envelope has recorded is true of its sheet.
-- A guess is accepted just when it gives the same holes at every allowed spot. It's only charged for if no earlier punch ruled it out, and then a new punch does.
-- Every fold of every sheet moves paper, so the generator's do too.
-- Cutting begins only with accepted folds, and no cut is on a crease or off the paper.
-- The game ends just when the sheet that's handed in has the requested holes. Working out those holes' shapes is only tested.
+**Punching and folding**
 
-A puzzle has as many folds as its level says, and can be hit under the seal. That's checked on every call, by a generator that tries again until it's so.
+- A punch makes exactly one hole in each layer beneath it, and no others. It's made at the spot that was asked for.
+- A punch is refused just when a crease lies under it. A refused or repeated punch costs nothing, and any other costs one.
+- The envelope always holds its puzzle's own sheet. Every punch that it has recorded is true of that sheet, and none is ever lost or changed.
+- A guess is accepted just when it gives the same holes at every allowed spot. A wrong one costs two if no earlier punch ruled it out, and then a new punch does. Otherwise it's free.
+- Every fold of every sheet moves paper, so the generator's do too. Fold, Unfold and Flatten do just what they say.
+- Par is one more than the number of folds, and the stars follow it as described above.
+
+**Cutting**
+
+- Cutting begins only with accepted folds, or by giving up. After that, the folds and the request don't change.
+- Whichever folds were accepted, the request has 40 to 56 holes, is the same in all four mirrors and after every quarter turn, and can be cut from those folds in at most 11 cuts. The search for it isn't proved: each design is checked as it's made, by a proved check, and the plain snowflake takes its place if it fails.
+- No cut is on a crease or off the paper, and a cut leaves the other spots alone.
+- The game ends just when the sheet that's handed in has the requested holes, in the requested shapes, whatever the order of the cuts.
+
+**The secret**
+
+- Two unsolved games that look alike still do after the same fold, or after a punch that gives the same answer in both. That covers the order of the holes, and the request, which is empty until the folds are known. It doesn't cover a check, or the puzzle's number.
+- The page never gives up for a player who hasn't just said yes in a dialog. That rests on Stet's experimental model of pages, and doesn't cover replaying a saved game.
+
+## What's checked in other ways
+
+- The compiler lets only rules/game.stet make a puzzle's sheet or open its envelope, and of the page's code only session.stet can play a game. So a view can't reach the folds by itself. The lines are in package.stet. They trust the rules and session.stet not to pass the folds on, in a new field or a var, and only a page test would notice that.
+- A puzzle has as many folds as its level says, can be hit under the seal, and has a plain snowflake. That's checked on every call, by a generator that tries again until it's so.
+
+The folds aren't hidden from someone who runs the page's code, or who gives up in another browser, since they follow from the puzzle's number.
 
 ## What's only tested
 
-- That the generator finishes, and that the requested snowflake is symmetrical and can be cut. The tests try a few dozen puzzles. Generating all 39,996 was tried once, by hand.
+- That the generator and the designer finish without a panic, and that puzzles never change. slow/every_puzzle.stet plays all 39,996 to the end with their own folds, and compares a fingerprint of their folds and requests. The gate does that for one in twenty. Requests for other accepted folds are pinned for only four puzzles.
+- That the page looks the same for two envelopes which the punches haven't told apart. The test compares the text and the drawing's attributes, for two pairs of puzzles.
 - That the layers which are drawn are the ones that are punched, on generated folds.
-- Stars, dragging, saving, links, two tabs at once, and all that the page shows. Page tests read back the holes, rings, dots, folds and scores.
+- Dragging, saving, links, two tabs at once, and all that the page shows. Page tests read back the holes, rings, dots, folds and scores, and open saved games of each level.
 
 ## The code
 
 | In site/src | What it has |
 |-|-|
-| rules/ | The game, with no vars or views. Read geometry, packet, envelope and game, in that order |
+| rules/ | The game, with no vars or views. Read geometry, packet, envelope and game, in that order. The models, the proofs and secrecy.stet never run |
 | drawing/ | Layers, poses and outlines, as plain functions |
 | session.stet, folding.stet, workshop.stet | The state: the saved game, the fold in hand, and the cutting |
 | words.stet | What the page says about each move |
 | views/ | The boards and panels, each with its own style sheet |
 
-Links and saved games hold only a puzzle's number, so a change to the generator changes what they mean.
+Links and saved games hold only a puzzle's number, so a change to the generator or the designer changes what they mean. After any change to site/src/rules, run the full survey, which takes about 40 seconds on four cores:
+
+    stet build slow/every_puzzle.stet && tmp/every_puzzle
 
 The page uses Stet's look, icons, tabs, dialogs, toasts, tooltips and shortcuts. It leaves out extra/undo, since Unfold only drops the last fold of a list, and a punch can't be taken back.
