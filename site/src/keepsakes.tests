@@ -61,3 +61,13 @@ test "the result says when a wrong guess was counted" {
   expect tab.texts(css("#result p"))
     == ["You found its folds in 2 punches, counting two for each wrong guess. Par is 3."]
 }
+
+test "a snowflake that there was no room for is hung at the next visit" {
+  tab = ready_to_open()
+  tab.set_storage_full(true)
+  open_out(tab)
+  tab.set_storage_full(false)
+  tab.click("Open another")
+  tab.reload()
+  expect tab.texts(css(".window a")) == ["Note no. 1"] and tab.count(css(".window .earned")) == 2
+}
