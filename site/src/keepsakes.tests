@@ -1,4 +1,4 @@
-import test_tabs { BrowserTab, css, open_tab, wait }
+import test_tabs { BrowserTab, css, open_blank_tab, open_tab, wait }
 import ./reading { cut_first_snowflake, fold, notice, open_out, solve_first_puzzle }
 
 with test_tabs
@@ -70,4 +70,47 @@ test "a snowflake that there was no room for is hung at the next visit" {
   tab.click("Open another")
   tab.reload()
   expect tab.texts(css(".window a")) == ["Note no. 1"] and tab.count(css(".window .earned")) == 2
+}
+
+const finished_games: [u8] = embed "golden/progress.json"
+
+type Mishap = nothing | storage_fills | storage_frees | reload | window_is_wiped
+
+fn suffer(tab: BrowserTab, mishap: Mishap) {
+  match mishap {
+    :nothing => return
+    :storage_fills => tab.set_storage_full(true)
+    :storage_frees => tab.set_storage_full(false)
+    :reload => tab.reload()
+    :window_is_wiped => tab.store(:local, "collection", none)
+  }
+}
+
+// Two sheets are opened out, one after the other. Five more are cut, but stay folded.
+test "whichever saves fail, the window has just the finished games" (mishaps: [Mishap; 4]) {
+  set_time_limit(120s)
+  tab = open_blank_tab()
+  tab.set_frame_rate(2)
+  tab.store(:local, "progress", finished_games.utf8_lossy().replace(`,"hand_in"`, ""))
+  tab.visit("/?envelope=note-9999")
+  for i, mishap in mishaps {
+    suffer(tab, mishap)
+    if i == 0 or i == 2 {
+      tab.click("Open it out")
+    } else {
+      tab.click(if i == 1 { "Letter 3 folds" } else { "Next envelope" })
+    }
+  }
+
+  tab.set_storage_full(false)
+  tab.visit("/?envelope=riddle-1")
+  wait(1s)
+  hung = tab.texts(css(".window a")).sorted()
+  var finished = List<Text>()
+  for code in ["letter-1", "note-9999"] {
+    tab.visit("/?envelope={code}")
+    finished.extend(tab.texts(css("#result h2")))
+  }
+
+  expect hung == finished
 }
