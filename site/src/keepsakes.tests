@@ -74,11 +74,10 @@ test "a snowflake that there was no room for is hung at the next visit" {
 
 const finished_games: [u8] = embed "golden/progress.json"
 
-type Mishap = nothing | storage_fills | storage_frees | reload | window_is_wiped
+type Mishap = storage_fills | storage_frees | reload | window_is_wiped
 
 fn suffer(tab: BrowserTab, mishap: Mishap) {
   match mishap {
-    :nothing => return
     :storage_fills => tab.set_storage_full(true)
     :storage_frees => tab.set_storage_full(false)
     :reload => tab.reload()
@@ -86,20 +85,18 @@ fn suffer(tab: BrowserTab, mishap: Mishap) {
   }
 }
 
-// Two sheets are opened out, one after the other. Five more are cut, but stay folded.
-test "whichever saves fail, the window has just the finished games" (mishaps: [Mishap; 4]) {
+// Seven snowflakes have been cut, and two of them are opened out.
+test "whichever saves fail, the window has just the finished games" {
   set_time_limit(120s)
   tab = open_blank_tab()
   tab.set_frame_rate(2)
   tab.store(:local, "progress", finished_games.utf8_lossy().replace(`,"hand_in"`, ""))
   tab.visit("/?envelope=note-9999")
-  for i, mishap in mishaps {
-    suffer(tab, mishap)
-    if i == 0 or i == 2 {
-      tab.click("Open it out")
-    } else {
-      tab.click(if i == 1 { "Letter 3 folds" } else { "Next envelope" })
-    }
+  tab.click("Open it out")
+  tab.click("Letter 3 folds")
+  for step in ["Open it out", "Next envelope"] {
+    suffer(tab, each(Mishap.all))
+    tab.click(step)
   }
 
   tab.set_storage_full(false)

@@ -13,6 +13,13 @@ Progress is Json
 
 pub fn Progress.moves(self, puzzle: Puzzle) -> List<Move> { @games.get(puzzle.code()) else [] }
 
+// The puzzles whose games end with the snowflake being handed in.
+pub fn Progress.handed_in(self) -> List<Puzzle> {
+  @games.keys()
+    .filter_map(code => Puzzle.from_code(code))
+    .filter(puzzle => @moves(puzzle).last() == :hand_in)
+}
+
 pub fn Progress.visit(edit self, puzzle: Puzzle) {
   @visited.retain(other => other.level != puzzle.level)
   @visited.push(puzzle)
@@ -30,6 +37,10 @@ pub data Keepsake { puzzle: Puzzle, stars: Int, holes: List<Cut> }
 pub data Collection { keepsakes: List<Keepsake> = [] }
 
 Collection is Json
+
+pub fn Collection.has(self, puzzle: Puzzle) -> Bool {
+  @keepsakes.any(keepsake => keepsake.puzzle == puzzle)
+}
 
 pub fn Collection.add(edit self, game: Game) {
   @keepsakes.retain(keepsake => keepsake.puzzle != game.puzzle)

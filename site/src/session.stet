@@ -114,9 +114,22 @@ pub fn hand_in() {
     return
   }
 
-  finished = @game
-  @collection.change(it => it.add(finished))
+  hang(@game)
   @news = none
+}
+
+fn hang(take finished: Game) { @collection.change(it => it.add(finished)) }
+
+// A game and its snowflake are saved apart, and there may have been room for only the game.
+task hang_missing_snowflakes {
+  for puzzle in @progress.value.handed_in() {
+    if @collection.value.has(puzzle) { continue }
+    saved = restored(puzzle)
+    if saved.stage == :finished { hang(saved) }
+
+    // Each replay takes a moment, and there may be many.
+    await sleep(1ms)
+  }
 }
 
 pub fn clear_news() { @news = none }
