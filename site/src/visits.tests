@@ -94,3 +94,15 @@ test "games that an earlier version saved are still finished" {
   tab.reload()
   expect tab.count(css("#result .earned")) == 3 and cost(tab) == "1"
 }
+
+// A tab that's frozen, or in the back/forward cache, may not hear of another's saves.
+test "a tab that has fallen behind doesn't save over the newer game" {
+  ahead = open_tab("/", browser: "ahead")
+  solve_first_puzzle(ahead)
+  ahead.click("Cut G2")
+  tab = open_tab("/")
+  tab.store(:local, "progress", ahead.stored(:local, "progress"), is_heard: false)
+  tab.click("Punch A1")
+  tab.reload()
+  expect marked(tab, ".cut") == "G2" and cost(tab) == "0"
+}
