@@ -7,11 +7,19 @@ import ./rules/puzzle { Level, Puzzle }
 
 // The games are kept under their puzzles' codes. `visited` has the latest puzzle of each level,
 // with the most recent one last.
-pub data Progress { games: Map<Text, List<Move>> = Map(), visited: List<Puzzle> = [] }
+pub type Progress { games: Map<Text, List<Move>> = Map(), visited: List<Puzzle> = [] }
+  // A saved game only ever grows, whichever tab saves it.
+  claim every method {
+    every code, moves in old @games { @games.get(code) is some(now) and now.starts_with(moves) }
+  }
 
-Progress is Json
+pub Progress is Json
+
+pub fn Progress.new() -> Progress { Progress {} }
 
 pub fn Progress.moves(self, puzzle: Puzzle) -> List<Move> { @games.get(puzzle.code()) else [] }
+
+pub fn Progress.record(edit self, puzzle: Puzzle, moves: [Move]) { @games[puzzle.code()] = moves }
 
 // The puzzles whose games end with the snowflake being handed in.
 pub fn Progress.handed_in(self) -> List<Puzzle> {

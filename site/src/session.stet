@@ -8,7 +8,7 @@ import ./rules/puzzle { Level, Puzzle }
 import ./saving { Collection, Progress }
 import ./words { Notice }
 
-live progress = storage.slot("progress", Progress {}, on.outside_change: follow_other_tab())
+live progress = storage.slot("progress", Progress(), on.outside_change: follow_other_tab())
 live collection = storage.slot("collection", Collection {})
 
 pub live keepsakes = @collection.value.keepsakes
@@ -60,8 +60,8 @@ fn play(move: Move) -> Reply {
   reply = @game.play(move)
   if reply != :not_allowed {
     @moves.push(move)
-    (code, played) = (@game.puzzle.code(), @moves)
-    @progress.change(it => it.games[code] = played)
+    (puzzle, played) = (@game.puzzle, @moves)
+    @progress.change(it => it.record(puzzle, played))
   }
 
   reply
