@@ -19,7 +19,15 @@ pub fn Progress.new() -> Progress { Progress {} }
 
 pub fn Progress.moves(self, puzzle: Puzzle) -> List<Move> { @games.get(puzzle.code()) else [] }
 
-pub fn Progress.record(edit self, puzzle: Puzzle, moves: [Move]) { @games[puzzle.code()] = moves }
+// Returns false, and does nothing, if the saved game has moves that these don't begin with.
+pub fn Progress.record(edit self, puzzle: Puzzle, moves: [Move]) -> Bool {
+  claim result == moves.starts_with(old @moves(puzzle))
+  claim if result { @moves(puzzle) == moves } else { identical(self, old self) }
+
+  if not moves.starts_with(@moves(puzzle)) { return false }
+  @games[puzzle.code()] = moves
+  true
+}
 
 // The puzzles whose games end with the snowflake being handed in.
 pub fn Progress.handed_in(self) -> List<Puzzle> {

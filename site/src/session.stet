@@ -56,19 +56,22 @@ pub fn go_to(puzzle: Puzzle) { router.push(address_of(puzzle)) }
 
 pub fn go_to_level(level: Level) { go_to(@progress.value.latest_at(level)) }
 
-fn play(move: Move) -> Reply {
+// Returns none if another tab has played on without this one hearing of it. The move was meant for
+// a game that's gone, so it's dropped, and the saved game takes its place.
+fn play(move: Move) -> Reply? {
   reply = @game.play(move)
-  if reply != :not_allowed {
-    @moves.push(move)
-    (puzzle, played) = (@game.puzzle, @moves)
-    @progress.change(it => it.record(puzzle, played))
-  }
+  if reply == :not_allowed { return reply }
+  @moves.push(move)
+  (puzzle, played) = (@game.puzzle, @moves)
+  if @progress.change(it => it.record(puzzle, played)) { return reply }
 
-  reply
+  swap_to(puzzle)
+  @news = words.after_falling_behind()
+  none
 }
 
 pub fn punch(spot: Spot) {
-  :punched(punched) = play(:punch(spot)) else return
+  some(:punched(punched)) = play(:punch(spot)) else return
   @news = words.after_punch(@game, spot, punched)
   @spotlight = if punched == :repeated { @game.envelope.find_punch(spot) } else { none }
 }
@@ -82,7 +85,7 @@ pub fn change_folds(move: Move) {
 }
 
 pub fn check() {
-  :checked(verdict) = play(:check) else return
+  some(:checked(verdict)) = play(:check) else return
   @news = words.after_check(@game, verdict)
   if verdict == :accepted { Window.focus("request") }
   @spotlight = match verdict {
@@ -97,11 +100,8 @@ pub fn give_up() {
 }
 
 pub fn cut(wanted: Cut) {
-  @news = if play(:cut(wanted)) == :done {
-    none
-  } else {
-    words.after_refused_cut(@game, wanted.spot)
-  }
+  reply = play(:cut(wanted)) else return
+  @news = if reply == :done { none } else { words.after_refused_cut(@game, wanted.spot) }
 }
 
 pub fn mend_all() {
@@ -109,7 +109,8 @@ pub fn mend_all() {
 }
 
 pub fn hand_in() {
-  if play(:hand_in) != :done {
+  reply = play(:hand_in) else return
+  if reply != :done {
     @news = words.after_wrong_flake(@game)
     return
   }

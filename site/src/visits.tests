@@ -1,5 +1,5 @@
-import test_tabs { css, open_tab, wait }
-import ./reading { cost, fold, folds, marked, notice, solve_first_puzzle }
+import test_tabs { BrowserTab, css, open_tab, wait }
+import ./reading { cost, cut_first_snowflake, fold, folds, marked, notice, solve_first_puzzle }
 
 with test_tabs
 
@@ -96,13 +96,64 @@ test "games that an earlier version saved are still finished" {
 }
 
 // A tab that's frozen, or in the back/forward cache, may not hear of another's saves.
+fn miss_a_save(tab: BrowserTab, ahead: BrowserTab) {
+  tab.store(:local, "progress", ahead.stored(:local, "progress"), is_heard: false)
+}
+
 test "a tab that has fallen behind doesn't save over the newer game" {
   ahead = open_tab("/", browser: "ahead")
   solve_first_puzzle(ahead)
   ahead.click("Cut G2")
   tab = open_tab("/")
-  tab.store(:local, "progress", ahead.stored(:local, "progress"), is_heard: false)
+  miss_a_save(tab, ahead)
   tab.click("Punch A1")
   tab.reload()
   expect marked(tab, ".cut") == "G2" and cost(tab) == "0"
+}
+
+const fell_behind = "Another tab had played on, so that move wasn't made."
+
+test "it drops its move, says so, and goes on from the newer game" {
+  (tab, ahead) = (open_tab("/"), open_tab("/", browser: "ahead"))
+  for each_tab in [tab, ahead] { fold(each_tab, "up", 6) }
+  ahead.click("Punch G6")
+  miss_a_save(tab, ahead)
+  for step in each(
+    "Punch A1",
+    "Flatten",
+    "Check my folds",
+    "Fold left/Fold",
+    "Give up and open the envelope/Open it",
+  ).split('/') {
+    tab.click(step)
+  }
+
+  expect notice(tab) == fell_behind and folds(tab) == ["Fold up, between 6 and 7"]
+  expect tab.count(css("#practice .facet")) == 2
+  tab.click("Punch L1")
+  tab.reload()
+  expect marked(tab, "#envelope .hole") == "L1 G6" and cost(tab) == "2"
+}
+
+test "so does one that's cutting" {
+  (tab, ahead) = (open_tab("/"), open_tab("/", browser: "ahead"))
+  solve_first_puzzle(ahead)
+  cut_first_snowflake(ahead)
+  miss_a_save(tab, ahead)
+  tab.reload()
+  ahead.click("Cut F6")
+  miss_a_save(tab, ahead)
+  tab.click(each("Cut G1", "Mend all", "Open it out"))
+  expect notice(tab) == fell_behind and marked(tab, ".cut") == marked(ahead, ".cut")
+  expect tab.is_visible("Open it out") and tab.count(css(".window a")) == 0
+}
+
+test "a missed save of another envelope stops no move, and isn't lost" {
+  (tab, ahead) = (open_tab("/"), open_tab("/?envelope=note-2", browser: "ahead"))
+  ahead.click("Punch L12")
+  miss_a_save(tab, ahead)
+  tab.click("Punch A1")
+  expect notice(tab) == "A miss. There's no paper under A1."
+  tab.click("Next envelope")
+  expect marked(tab, "#envelope .hole") == "L12"
 }

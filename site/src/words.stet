@@ -103,6 +103,10 @@ pub fn after_wrong_flake(game: Game) -> Notice {
   Notice { text: "It differs from the request at {places}. Fold it up and try again.", tone: :bad }
 }
 
+pub fn after_falling_behind() -> Notice {
+  Notice { text: "Another tab had played on, so that move wasn't made.", tone: :bad }
+}
+
 pub fn result(game: Game) -> Text {
   if game.has_given_up {
     return "You opened the envelope, but the snowflake is your own work."
