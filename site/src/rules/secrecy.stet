@@ -3,6 +3,7 @@
 import ./game { Game, Move }
 import ./geometry { Spot }
 import ./packet { same_holes_are_listed_alike }
+import ./puzzle { Puzzle }
 
 // All that a view can read of a game, apart from its puzzle's number.
 spec fn look_alike(a: Game, b: Game) -> Bool {
@@ -14,6 +15,15 @@ spec fn look_alike(a: Game, b: Game) -> Bool {
     and a.envelope.punches == b.envelope.punches
     and a.envelope.creases == b.envelope.creases
     and a.envelope.wrong_guesses == b.envelope.wrong_guesses
+}
+
+// All the envelopes of a level look alike to begin with.
+pub fn a_new_game_tells_nothing(one: Puzzle, other: Puzzle) -> ProofOnly<Bool> {
+  proved require one.level == other.level
+  claim result
+
+  (a, b) = (Game(one), Game(other))
+  proof_only(look_alike(a, b))
 }
 
 // Take two unsolved games that look alike, however differently their sheets are folded. They still
