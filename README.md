@@ -16,6 +16,19 @@ Par is one more than the number of folds. Par or better earns three stars, up to
 
 It's written in Stet, whose pages are experimental. It has only been tried in Chromium.
 
+## Questions for the owner
+
+The brief doesn't settle these. Changing any of the first four would change what some links or saved games mean.
+
+1. **Should everyone be asked for the same snowflake?** The request follows the player's folds, and at least 1 to 3 in 100 envelopes above Note accept folds that get another, as Letter no. 80 does. The plain snowflake suits any accepted folds, but has only round holes.
+2. **Should a wrong guess's punch be a random one?** It's now the one with the most holes, of those that show the difference, which is a slight hint.
+3. **Should a miss rule out a guess that has a crease there?** Neither makes a hole, so the page says that they fit, and a wrong check still costs two. Letter no. 80 accepts folds that leave creased paper under a miss at C3.
+4. **Should envelopes repeat less?** Note has only 28 different sheets, and 364 of its envelopes are the same as the one before. Letter has 1,569.
+5. **Should a flap be allowed to hang over the edge?** The brief accepts any folds that give the same holes, but the practice sheet can't leave its first square, even if a later fold would bring it back.
+6. **Should the page nudge a player who has too few folds?** It says "the sheet inside has 4 folds" to three that solve Parcel no. 2. At least 1 in 100 Parcels and 3 in 100 Riddles can be solved a fold short.
+7. **Should Flatten and Mend all have an undo?** Each takes effect at once.
+8. **Should games be saved one by one?** They now share two entries in the browser's storage, with room for about 1,700 finished games. One move that can't be read hides every game, though the text is kept under "progress.unread". And if a save fails and another tab then saves, the first tab warns once, and saves no more moves until it's reloaded. `storage.records` should ease these, but people's saves would have to be moved.
+
 ## The rules
 
 The brief is SPEC.md. These are the choices that it left open.
@@ -27,10 +40,12 @@ The brief is SPEC.md. These are the choices that it left open.
 - The generator only keeps sheets that can be hit under the seal, and from which a fully symmetrical snowflake can be cut.
 - The request is designed on the player's accepted folds, so two players can be asked for different snowflakes. If the design has too few holes, a plain snowflake of round holes is requested instead. That's only known to happen on Riddle no. 7736, with other folds than its own.
 - The punch that a wrong guess makes is at the spot with the most holes, of those where the guess is wrong. That hints at a little more than the punch itself shows.
+- Tabs share their games. A move in a tab that has fallen behind isn't made: the tab says so, and shows the newer game.
+- A finished snowflake that there was no room to save is hung in the window at the next visit.
 
 ## What's proved
 
-These hold for every puzzle, and every sequence of folds and moves. They're about the code in site/src/rules, for calls that return. What a fold and a cut do is defined apart from that code, in rules/model.stet and rules/request_model.stet. That the page sends the right move, and draws what the rules say, is only tested.
+These hold for every puzzle, and every sequence of folds and moves. They're about the code in site/src/rules and saving.stet, for calls that return. What a fold and a cut do is defined apart from that code, in rules/model.stet and rules/request_model.stet. That the page sends the right move, and draws what the rules say, is only tested.
 
 **Punching and folding**
 
@@ -50,12 +65,16 @@ These hold for every puzzle, and every sequence of folds and moves. They're abou
 
 **The secret**
 
-- Two unsolved games that look alike still do after the same fold, or after a punch that gives the same answer in both. That covers the order of the holes, and the request, which is empty until the folds are known. It doesn't cover a check, or the puzzle's number.
-- The page never gives up for a player who hasn't just said yes in a dialog. That rests on Stet's experimental model of pages, and doesn't cover replaying a saved game.
+- New games of one level all look alike. Two unsolved games that look alike still do after the same fold, or after a punch that gives the same answer in both. That covers the order of the holes, and the request, which is empty until the folds are known. It doesn't cover a check, or the puzzle's number.
+- The page never gives up for a player who hasn't just said yes in a dialog. That rests on Stet's experimental model of pages, and covers the moves that go through session.stet's `play`, so not the replay of a saved game.
+
+**Saving**
+
+- A game is recorded just when it carries on from the saved one, and recording never loses a saved move. Reading and writing the browser's storage is only tested, and two tabs that save within a few milliseconds can still lose a move.
 
 ## What's checked in other ways
 
-- The compiler lets only rules/game.stet make a puzzle's sheet or open its envelope, and of the page's code only session.stet can play a game. So a view can't reach the folds by itself. The lines are in package.stet. They trust the rules and session.stet not to pass the folds on, in a new field or a var, and only a page test would notice that.
+- The compiler lets only rules/game.stet make a puzzle's sheet or open its envelope, and of the page's code only session.stet can play a game. So a view can't reach the folds by itself. The lines are in package.stet. They trust the rules and session.stet not to pass the folds on, in a new field or a var. The page test below would notice only some such leaks, and not one in a tooltip, for instance.
 - A puzzle has as many folds as its level says, can be hit under the seal, and has a plain snowflake. That's checked on every call, by a generator that tries again until it's so.
 
 The folds aren't hidden from someone who runs the page's code, or who gives up in another browser, since they follow from the puzzle's number.
@@ -63,9 +82,9 @@ The folds aren't hidden from someone who runs the page's code, or who gives up i
 ## What's only tested
 
 - That the generator and the designer finish without a panic, and that puzzles never change. slow/every_puzzle.stet plays all 39,996 to the end with their own folds, and compares a fingerprint of their folds and requests. The gate does that for one in twenty. Requests for other accepted folds are pinned for only four puzzles.
-- That the page looks the same for two envelopes which the punches haven't told apart. The test compares the text and the drawing's attributes, for two pairs of puzzles.
+- That the page looks the same for two envelopes which the punches haven't told apart. The test compares the text and a list of the drawing's attributes, for two pairs of puzzles.
 - That the layers which are drawn are the ones that are punched, on generated folds.
-- Dragging, saving, links, two tabs at once, and all that the page shows. Page tests read back the holes, rings, dots, folds and scores, and open saved games of each level.
+- Dragging, saving, links, two tabs at once, that the window has every finished game, and all that the page shows. Page tests read back the holes, rings, dots, folds and scores, and open saved games of each level.
 
 ## The code
 
@@ -74,6 +93,7 @@ The folds aren't hidden from someone who runs the page's code, or who gives up i
 | rules/ | The game, with no vars or views. Read geometry, packet, envelope and game, in that order. The models, the proofs and secrecy.stet never run |
 | drawing/ | Layers, poses and outlines, as plain functions |
 | session.stet, folding.stet, workshop.stet | The state: the saved game, the fold in hand, and the cutting |
+| saving.stet | What's kept in the browser |
 | words.stet | What the page says about each move |
 | views/ | The boards and panels, each with its own style sheet |
 
