@@ -20,12 +20,12 @@ It's written in Stet, whose pages are experimental. It has only been tried in Ch
 
 The brief doesn't settle these. Changing any of the first four would change what some links or saved games mean.
 
-1. **Should everyone be asked for the same snowflake?** The request follows the player's folds, and at least 1 to 3 in 100 envelopes above Note accept folds that get another, as Letter no. 80 does. The plain snowflake suits any accepted folds, but has only round holes.
+1. **Should everyone be asked for the same snowflake?** The request follows the player's folds, and some envelopes accept folds that get another, as Letter no. 80 does. A partial search of 3,000 envelopes above Note found 56. The plain snowflake suits any accepted folds, but has only round holes.
 2. **Should a wrong guess's punch be a random one?** It's now the one with the most holes, of those that show the difference, which is a slight hint.
 3. **Should a miss rule out a guess that has a crease there?** Neither makes a hole, so the page says that they fit, and a wrong check still costs two. Letter no. 80 accepts folds that leave creased paper under a miss at C3.
 4. **Should envelopes repeat less?** Note has only 28 different sheets, and 364 of its envelopes are the same as the one before. Letter has 1,569.
 5. **Should a flap be allowed to hang over the edge?** The brief accepts any folds that give the same holes, but the practice sheet can't leave its first square, even if a later fold would bring it back.
-6. **Should the page nudge a player who has too few folds?** It says "the sheet inside has 4 folds" to three that solve Parcel no. 2. At least 1 in 100 Parcels and 3 in 100 Riddles can be solved a fold short.
+6. **Should the page nudge a player who has too few folds?** It says "the sheet inside has 4 folds" to three that solve Parcel no. 2. Of the first thousand, at least 10 Parcels and 32 Riddles can be solved with fewer folds.
 7. **Should Flatten and Mend all have an undo?** Each takes effect at once.
 8. **Should games be saved one by one?** They now share two entries in the browser's storage, with room for about 1,700 finished games. One move that can't be read hides every game, though the text is kept under "progress.unread". And if a save fails and another tab then saves, the first tab warns once, and saves no more moves until it's reloaded. `storage.records` should ease these, but people's saves would have to be moved.
 
