@@ -7,7 +7,7 @@ A paper-folding puzzle. A square sheet has been folded two to five times and sea
 3. **Check** your folds. A wrong guess counts as two punches, and makes one that shows the difference. If an earlier punch already rules the guess out, you're told so for nothing.
 4. **Cut** the requested snowflake, and open it out.
 
-Par is one more than the number of folds. Par or better earns three stars, up to three over earns two, and giving up earns none. Each level has 9,999 numbered envelopes, though the easy levels repeat their folds. An envelope is the same for everyone, so its link can be shared. Games and snowflakes are saved in the browser.
+Par is one more than the number of folds. Par or better earns three stars, up to three over earns two, and giving up earns none. Each level has 9,999 numbered envelopes, though the easy levels repeat their folds. An envelope's folds are the same for everyone, so its link can be shared, but its request may differ. Games and snowflakes are saved in the browser.
 
     stet run --watch     # serves it at http://127.0.0.1:8080
     stet prove           # proves the claims
@@ -16,30 +16,20 @@ Par is one more than the number of folds. Par or better earns three stars, up to
 
 It's written in Stet, whose pages are experimental. It has only been tried in Chromium.
 
-## Questions for the owner
-
-The brief doesn't settle these. Changing any of the first four would change what some links or saved games mean.
-
-1. **Should everyone be asked for the same snowflake?** The request follows the player's folds, and some envelopes accept folds that get another, as Letter no. 80 does. A partial search of 3,000 envelopes above Note found 56. The plain snowflake suits any accepted folds, but has only round holes.
-2. **Should a wrong guess's punch be a random one?** It's now the one with the most holes, of those that show the difference, which is a slight hint.
-3. **Should a miss rule out a guess that has a crease there?** Neither makes a hole, so the page says that they fit, and a wrong check still costs two. Letter no. 80 accepts folds that leave creased paper under a miss at C3.
-4. **Should envelopes repeat less?** Note has only 28 different sheets, and 364 of its envelopes are the same as the one before. Letter has 1,569.
-5. **Should a flap be allowed to hang over the edge?** The brief accepts any folds that give the same holes, but the practice sheet can't leave its first square, even if a later fold would bring it back.
-6. **Should the page nudge a player who has too few folds?** It says "the sheet inside has 4 folds" to three that solve Parcel no. 2. Of the first thousand, at least 10 Parcels and 32 Riddles can be solved with fewer folds.
-7. **Should Flatten and Mend all have an undo?** Each takes effect at once.
-8. **Should games be saved one by one?** They now share two entries in the browser's storage, with room for about 1,700 finished games. One move that can't be read hides every game, though the text is kept under "progress.unread". And if a save fails and another tab then saves, the first tab warns once, and saves no more moves until it's reloaded. `storage.records` should ease these, but people's saves would have to be moved.
-
 ## The rules
 
 The brief is SPEC.md. These are the choices that it left open.
 
 - The sheet has 12 by 12 cells, with a spot in the middle of each. A crease follows the grid or a diagonal of its cells, so only diagonal creases run through spots.
-- A fold needs a spot's worth of paper on each side of its crease, and has to keep the paper inside the sheet's first square. That goes for the practice sheet too.
-- An *allowed spot* is one where the envelope wouldn't refuse a punch. Only holes are compared there, so a guess may have a crease where the envelope has no paper.
+- A fold needs a spot's worth of paper on each side of its crease. That goes for the practice sheet too.
+- Paper stays inside its first square, even if a later fold would bring it back. That's a limit on the brief's "any fold sequence".
+- An *allowed spot* is one where the envelope wouldn't refuse a punch. Only holes are compared there, so a miss doesn't rule out a guess that has a crease at that spot.
 - Punching a spot a second time is free.
+- Flatten and Mend all act at once, and have no undo.
 - The generator only keeps sheets that can be hit under the seal, and from which a fully symmetrical snowflake can be cut.
-- The request is designed on the player's accepted folds, so two players can be asked for different snowflakes. If the design has too few holes, a plain snowflake of round holes is requested instead. That's only known to happen on Riddle no. 7736, with other folds than its own.
-- The punch that a wrong guess makes is at the spot with the most holes, of those where the guess is wrong. That hints at a little more than the punch itself shows.
+- Numbered envelopes keep their sheets, repeats and all. Note has only 28 different ones, and Letter has 1,569.
+- The request follows the player's accepted folds, so two players can be asked for different snowflakes. If the design has too few holes, a plain snowflake of round holes is requested instead. That's only known to happen on Riddle no. 7736, with other folds than its own.
+- The punch that a wrong guess makes is at the spot with the most holes, of those where the guess is wrong. That hints at a little more than the punch itself shows, but the player paid two for it.
 - Tabs share their games. A move in a tab that has fallen behind isn't made: the tab says so, and shows the newer game.
 - A finished snowflake that there was no room to save is hung in the window at the next visit.
 
