@@ -11,6 +11,14 @@ pub fn marked(tab: BrowserTab, selector: Str) -> Text {
 
 pub fn notice(tab: BrowserTab) -> Text { tab.texts(css(".status-bar p")).join("") }
 
+pub const fell_behind = "Another tab had played on, so that move wasn't made."
+pub const not_saved = "Your changes couldn't be saved on this device."
+
+// The spots that have been punched, in order. The log has entries such as "1 G6, 4 holes".
+pub fn punched(tab: BrowserTab) -> List<Text> {
+  tab.texts(css(".entry")).map(entry => "{entry.cut(',').0.words().list()[1]}")
+}
+
 pub fn cost(tab: BrowserTab) -> Text { tab.texts(css(".cost b"))[0].cut(' ').0 }
 
 pub fn folds(tab: BrowserTab) -> List<Text> { tab.texts(css(".folds li")) }

@@ -1,5 +1,8 @@
 import test_tabs { BrowserTab, css, open_tab, wait }
-import ./reading { cost, cut_first_snowflake, fold, folds, marked, notice, solve_first_puzzle }
+import ./reading {
+  cost, cut_first_snowflake, fell_behind, fold, folds, marked, not_saved, notice, punched,
+  solve_first_puzzle,
+}
 
 with test_tabs
 
@@ -111,8 +114,6 @@ test "a tab that has fallen behind doesn't save over the newer game" {
   expect marked(tab, ".cut") == "G2" and cost(tab) == "0"
 }
 
-const fell_behind = "Another tab had played on, so that move wasn't made."
-
 test "it drops its move, says so, and goes on from the newer game" {
   (tab, ahead) = (open_tab("/"), open_tab("/", browser: "ahead"))
   for each_tab in [tab, ahead] { fold(each_tab, "up", 6) }
@@ -156,4 +157,32 @@ test "a missed save of another envelope stops no move, and isn't lost" {
   expect notice(tab) == "A miss. There's no paper under A1."
   tab.click("Next envelope")
   expect marked(tab, "#envelope .hole") == "L12"
+}
+
+test "a move that couldn't be saved is saved with the next, though another tab saved in between" {
+  (first, second) = (open_tab("/?envelope=note-1"), open_tab("/?envelope=note-2"))
+  first.click("Punch G6")
+  first.set_storage_full(true)
+  first.click("Punch A1")
+  first.set_storage_full(false)
+  second.click("Punch L12")
+  expect first.is_visible(not_saved)
+  first.click("Punch L1")
+  is_still_warned = first.is_visible(not_saved)
+  for tab in [first, second] { tab.reload() }
+  expect punched(first) == ["G6", "A1", "L1"] and cost(first) == "3" and not is_still_warned
+  expect punched(second) == ["L12"]
+}
+
+test "if that tab saved other moves on the same envelope, this one has fallen behind" {
+  (first, second) = (open_tab("/"), open_tab("/"))
+  first.click("Punch G6")
+  first.set_storage_full(true)
+  first.click("Punch A1")
+  first.set_storage_full(false)
+  second.click("Punch L12")
+  first.click("Punch L1")
+  expect notice(first) == fell_behind and punched(first) == ["G6", "L12"]
+  first.click("Punch F1")
+  expect punched(second) == ["G6", "L12", "F1"]
 }
