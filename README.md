@@ -31,6 +31,7 @@ The brief is SPEC.md. These are the choices that it left open.
 - The request follows the player's accepted folds, so two players can be asked for different snowflakes. If the design has too few holes, a plain snowflake of round holes is requested instead. That's only known to happen on Riddle no. 7736, with other folds than its own.
 - The punch that a wrong guess makes is at the spot with the most holes, of those where the guess is wrong. That hints at a little more than the punch itself shows, but the player paid two for it.
 - Tabs share their games. A move in a tab that has fallen behind isn't made: the tab says so, and shows the newer game.
+- Moves that there was no room to save stay in their tab, which shows a warning. Once there's room, its next move or change of envelope saves them all. If another tab has meanwhile saved other moves on one of those envelopes, the tab has fallen behind on that one alone.
 - A finished snowflake that there was no room to save is hung in the window at the next visit.
 
 ## What's proved
@@ -60,7 +61,10 @@ These hold for every puzzle, and every sequence of folds and moves. They're abou
 
 **Saving**
 
-- A game is recorded just when it carries on from the saved one, and recording never loses a saved move. Reading and writing the browser's storage is only tested, and two tabs that save within a few milliseconds can still lose a move.
+- A game is recorded just when it carries on from the saved one, and recording never loses a saved move.
+- When a tab catches up after a failed save, each envelope is settled by itself. It gets the tab's game if that carries on from the saved one, and is otherwise left alone.
+
+Reading and writing the browser's storage is only tested, and two tabs that save within a few milliseconds can still lose a move.
 
 ## What's checked in other ways
 
@@ -83,7 +87,7 @@ The folds aren't hidden from someone who runs the page's code, or who gives up i
 | rules/ | The game, with no vars or views. Read geometry, packet, envelope and game, in that order. The models, the proofs and secrecy.stet never run |
 | drawing/ | Layers, poses and outlines, as plain functions |
 | session.stet, folding.stet, workshop.stet | The state: the saved game, the fold in hand, and the cutting |
-| saving.stet | What's kept in the browser |
+| saving.stet, shelf.stet | What's kept in the browser, and how it's read and written |
 | words.stet | What the page says about each move |
 | views/ | The boards and panels, each with its own style sheet |
 

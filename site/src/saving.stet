@@ -5,6 +5,12 @@ import ./rules/cutting { Cut }
 import ./rules/game { Game, Move }
 import ./rules/puzzle { Level, Puzzle }
 
+// What shelf.stet needs of a value that it keeps.
+pub trait Shelved {
+  // Adds whatever a tab couldn't save to what has been saved since.
+  take_in(edit self, unsaved: Self) uses nothing
+}
+
 // The games are kept under their puzzles' codes. `visited` has the latest puzzle of each level,
 // with the most recent one last.
 pub type Progress { games: Map<Text, List<Move>> = Map(), visited: List<Puzzle> = [] }
@@ -47,6 +53,27 @@ pub fn Progress.latest_at(self, level: Level) -> Puzzle {
   @visited.first_where(puzzle => puzzle.level == level) else Puzzle { level, number: 1 }
 }
 
+pub Progress is Shelved {
+  fn take_in(edit self, unsaved: Progress) {
+    // Each envelope is settled by itself. It gets its unsaved game if that carries on from the
+    // saved one, and is otherwise left alone.
+    claim every code: Text {
+      saved = (old @games).get(code)
+      if unsaved.games.get(code) is some(moves) and moves.starts_with(saved else []) {
+        @games.get(code) == moves
+      } else {
+        @games.get(code) == saved
+      }
+    }
+
+    for code, moves in unsaved.games {
+      if moves.starts_with(@games.get(code) else []) { @games[code] = moves }
+    }
+
+    for puzzle in unsaved.visited { @visit(puzzle) }
+  }
+}
+
 // A finished snowflake. Its holes are kept, so that showing many doesn't mean replaying them all.
 pub data Keepsake { puzzle: Puzzle, stars: Int, holes: List<Cut> }
 
@@ -61,4 +88,11 @@ pub fn Collection.has(self, puzzle: Puzzle) -> Bool {
 pub fn Collection.add(edit self, game: Game) {
   @keepsakes.retain(keepsake => keepsake.puzzle != game.puzzle)
   @keepsakes.push(Keepsake { puzzle: game.puzzle, stars: game.stars(), holes: game.flake() })
+}
+
+pub Collection is Shelved {
+  fn take_in(edit self, unsaved: Collection) {
+    hung = Set.of(@keepsakes.map(keepsake => keepsake.puzzle))
+    @keepsakes.append(unsaved.keepsakes.filter(keepsake => not hung.has(keepsake.puzzle)))
+  }
 }

@@ -6,10 +6,16 @@ import ./rules/game { Game, Move, Reply }
 import ./rules/geometry { Spot }
 import ./rules/puzzle { Level, Puzzle }
 import ./saving { Collection, Progress }
+import ./shelf { shelf }
 import ./words { Notice }
 
-live progress = storage.slot("progress", Progress(), on.outside_change: follow_other_tab())
-live collection = storage.slot("collection", Collection {})
+const progress_key = "progress"
+live progress_slot = storage.slot(progress_key, Progress(), on.outside_change: follow_other_tab())
+live progress = shelf(progress_key, @progress_slot)
+
+const collection_key = "collection"
+live collection_slot = storage.slot(collection_key, Collection {})
+live collection = shelf(collection_key, @collection_slot)
 
 pub live keepsakes = @collection.value.keepsakes
 
@@ -48,8 +54,10 @@ task follow_address {
   restart on @addressed
 
   puzzle = @addressed else return router.replace(address_of(@game.puzzle))
-  if puzzle != @game.puzzle { swap_to(puzzle) }
+
+  // The visit is saved first, since that also catches up with the other tabs.
   @progress.change(it => it.visit(puzzle))
+  if puzzle != @game.puzzle { swap_to(puzzle) }
 }
 
 pub fn go_to(puzzle: Puzzle) { router.push(address_of(puzzle)) }
@@ -59,13 +67,19 @@ pub fn go_to_level(level: Level) { go_to(@progress.value.latest_at(level)) }
 // Returns none if another tab has played on without this one hearing of it. The move was meant for
 // a game that's gone, so it's dropped, and the saved game takes its place.
 fn play(move: Move) -> Reply? {
-  reply = @game.play(move)
+  var next = @game
+  reply = next.play(move)
   if reply == :not_allowed { return reply }
-  @moves.push(move)
-  (puzzle, played) = (@game.puzzle, @moves)
-  if @progress.change(it => it.record(puzzle, played)) { return reply }
 
-  swap_to(puzzle)
+  // Saving may run follow_other_tab, so the game stays as it was until that's over.
+  played = @moves + [move]
+  if @progress.change(it => it.record(next.puzzle, played)) {
+    @game = next
+    @moves = played
+    return reply
+  }
+
+  swap_to(next.puzzle)
   @news = words.after_falling_behind()
   none
 }

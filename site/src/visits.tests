@@ -154,7 +154,7 @@ test "a missed save of another envelope stops no move, and isn't lost" {
   ahead.click("Punch L12")
   miss_a_save(tab, ahead)
   tab.click("Punch A1")
-  expect notice(tab) == "A miss. There's no paper under A1."
+  expect notice(tab) == "A miss. There's no paper under A1." and punched(tab) == ["A1"]
   tab.click("Next envelope")
   expect marked(tab, "#envelope .hole") == "L12"
 }
