@@ -1,4 +1,4 @@
-import test_tabs { BrowserTab, css, open_tab, wait }
+import test_tabs { BrowserTab, css, open_blank_tab, open_tab, wait }
 import ./reading {
   cost, cut_first_snowflake, fell_behind, fold, folds, marked, not_saved, notice, punched,
   solve_first_puzzle,
@@ -185,4 +185,21 @@ test "if that tab saved other moves on the same envelope, this one has fallen be
   expect notice(first) == fell_behind and punched(first) == ["G6", "L12"]
   first.click("Punch F1")
   expect punched(second) == ["G6", "L12", "F1"]
+}
+
+test "a move that can't be read costs only its own envelope" {
+  damaged = `{"games":{"note-1":[{"punch":{"x":13,"y":11}}],`
+    + `"note-2":[{"punch":{"x":23,"y":23}},{"punch":{"x":2,"y":1}}]},`
+    + `"visited":[{"level":"note","number":2}]}`
+  tab = open_blank_tab()
+  tab.store(:local, "progress", damaged)
+  tab.visit("/?envelope=note-1")
+  expect punched(tab) == ["G6"] and marked(tab, "#copy .hole") == "D6 G6 D7 G7"
+  tab.click("Next envelope")
+  expect punched(tab).is_empty()
+  tab.click("Punch F1")
+  tab.reload()
+  expect punched(tab) == ["F1"]
+  tab.click("Previous envelope")
+  expect punched(tab) == ["G6"] and tab.stored(:local, "progress.unread") == damaged
 }
