@@ -1,10 +1,14 @@
-import test_tabs { BrowserTab, css, open_blank_tab, open_tab }
+import test_tabs { BrowserTab, css, open_blank_tab, open_tab, wait }
 import ./reading { fell_behind, not_saved, notice, punched }
-import ./rules/geometry { spot_name }
+import ./rules/geometry { spot_at, spot_name }
+
+fn saved_progress(tab: BrowserTab) -> Progress {
+  json.decode<Progress>(tab.stored(:local, "progress") else "nothing")
+}
 
 // The punches that the browser has for Note 1 and Note 2.
 fn saved_punches(tab: BrowserTab) -> List<List<Text>> {
-  progress = json.decode<Progress>(tab.stored(:local, "progress") else "nothing")
+  progress = saved_progress(tab)
   List.filled_by(
     2,
     i => progress.moves(Puzzle { level: :note, number: i + 1 })
@@ -71,4 +75,104 @@ test "the window goes on being saved too" with test_tabs {
   first.click("Open it out")
   expect hung(second) == ["Letter no. 1", "Note no. 9999", "Parcel no. 2"]
   expect hung(first) == hung(second) and not first.is_visible(not_saved)
+}
+
+// These turn a move into one that no version knows, or break the JSON round it.
+const junk: [Str; 12] = ["", "2", "x", "null", `"`, `\`, ",", ":", "[", "]", `{`, `}`]
+
+data Damage { at: u16, length: u8, junk: [u8; 2] }
+
+fn Damage.done_to(self, text: Str) -> Text {
+  from = Int(@at) % text.size
+  to = min(from + @length, text.size)
+  "{text[..from]}{@junk.map(i => junk[Int(i) % junk.size]).join("")}{text[to..]}"
+}
+
+// The save has a game on each of lines 1 to 7.
+type GameLine = Int where 1 <= it <= 7
+
+test "however one game is damaged, the others are saved as they were" (
+  line: GameLine,
+  damage: Damage,
+) with test_tabs {
+  set_time_limit(120s)
+  whole = finished_games.replace(`,"hand_in"`, "").replace("[]", `[{"level":"riddle","number":5}]`)
+  (name, some(rest)) = whole.lines()[line].cut('[') else panic("that line has no game")
+  moves = rest.cut(']').0
+  damaged = whole.replace(moves, damage.done_to(moves))
+
+  tab = open_blank_tab()
+  tab.store(:local, "progress", damaged)
+  tab.visit("/")
+  tab.click("Punch A1")
+
+  var (expected, saved) = (json.decode<Progress>(whole), saved_progress(tab))
+  expected.games["riddle-5"] = [:punch(spot_at(0, 0))]
+  code = name[1..name.size - 2]
+  _ = expected.games.swap_remove(code)
+  _ = saved.games.swap_remove(code)
+  expect saved == expected
+  if json.try_decode<Progress>(damaged) is none {
+    expect tab.stored(:local, "progress.unread") == damaged
+  }
+}
+
+fn with_full_window() -> BrowserTab {
+  tab = open_blank_tab()
+  tab.store(:local, "progress", finished_games)
+  tab.visit("/")
+  wait(1s)
+  expect hung(tab).size == 7
+  tab
+}
+
+fn spoil(tab: BrowserTab, key: Str, from: Str, to: Str) {
+  text = tab.stored(:local, key) else ""
+  expect text.count(from) == 1
+  tab.store(:local, key, text.replace(from, to), is_heard: false)
+  tab.visit("/?envelope=letter-1")
+  wait(1s)
+}
+
+test "a damaged game keeps its snowflake, even if another snowflake is then damaged"
+    with test_tabs {
+  tab = with_full_window()
+  before = hung(tab)
+  spoil(tab, "progress", `"letter-1":[{"punch"`, `"letter-1":[{"pinch"`)
+  expect punched(tab).is_empty() and tab.is_visible("The envelope") and hung(tab) == before
+  spoil(tab, "collection", `"number":211`, `"number":0`)
+  expect hung(tab) == before and tab.stored(:local, "collection.unread") is not none
+}
+
+test "with no room to copy a damaged save, its unreadable part is kept, and saving goes on"
+    with test_tabs {
+  tab = with_full_window()
+
+  // Only Chromium has a real limit, which is 5 MiB. This leaves less room than the games take.
+  _ = tab.bounding_box(css("main"))
+  used = tab.stored_keys(:local).sum(key => key.size + (tab.stored(:local, key)?.size else 0))
+  tab.store(:local, "ballast", "x".repeat(5 * 1024 * 1024 - used - 2000))
+
+  spoil(tab, "progress", `"letter-1":[{"punch"`, `"letter-1":[{"pinch"`)
+  spoil(tab, "progress", `"parcel-2":[{"punch"`, `"parcel-2":[{"munch"`)
+  tab.click("Punch A1")
+  expect not tab.is_visible(not_saved) and saved_progress(tab).handed_in().size == 5
+  tab.reload()
+  expect punched(tab) == ["A1"]
+  for (key, word) in [("progress.unread", "pinch"), ("progress.unread.2", "munch")] {
+    kept = tab.stored(:local, key) else ""
+    expect kept.contains(word) and kept.count("hand_in") == 1
+  }
+}
+
+test "a tab that hears of damage to another envelope keeps its own game" with test_tabs {
+  tab = open_tab("/")
+  tab.click("Punch G6")
+  tab.set_storage_full(each(false, true))
+  tab.click("Punch A1")
+  tab.set_storage_full(false)
+  text = tab.stored(:local, "progress") else ""
+  tab.store(:local, "progress", text.replace(`"games":{`, `"games":{"note-2":["tear"],`))
+  tab.click("Punch L1")
+  expect saved_punches(tab) == [["G6", "A1", "L1"], []]
 }
