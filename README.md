@@ -32,6 +32,8 @@ The brief is SPEC.md. These are the choices that it left open.
 - The punch that a wrong guess makes is at the spot with the most holes, of those where the guess is wrong. That hints at a little more than the punch itself shows, but the player paid two for it.
 - Tabs share their games. A move in a tab that has fallen behind isn't made: the tab says so, and shows the newer game.
 - Moves that there was no room to save stay in their tab, which shows a warning. Once there's room, its next move or change of envelope saves them all. If another tab has meanwhile saved other moves on one of those envelopes, the tab has fallen behind on that one alone.
+- A move that can't be read costs only its own envelope, which opens as new and keeps its snowflake. The damaged save's text is kept under "progress.unread", then "progress.unread.2" and so on. If there's no room for all of it, just the unreadable part is kept. The window's save is treated in the same way.
+- The browser has room for about 1,700 finished games.
 - A finished snowflake that there was no room to save is hung in the window at the next visit.
 
 ## What's proved

@@ -7,8 +7,29 @@ import ./rules/puzzle { Level, Puzzle }
 
 // What shelf.stet needs of a value that it keeps.
 pub trait Shelved {
-  // Adds whatever a tab couldn't save to what has been saved since.
-  take_in(edit self, unsaved: Self) uses nothing
+  empty() -> Self uses nothing
+
+  // Adds what the other has and this lacks. Where they clash, this one stands.
+  take_in(edit self, other: Self) uses nothing
+
+  // The text of a save that has just the item at the end of one of `salvage`'s pieces.
+  as_whole_save(piece: Str) -> Text? uses nothing
+}
+
+// Returns all that can be read of a damaged save, and the rest of its text. That may not be JSON at
+// all. But each game and each snowflake ends with its only list, so cutting at every "]" gives each
+// a piece of its own, whatever has become of its neighbors.
+pub fn salvage<T: Shelved + Json + Owned>(text: Str) -> (T, Text) {
+  var readable = T.empty(), unread = List<Str>()
+  for piece in text.split(']') {
+    if T.as_whole_save(piece) is some(whole) and json.try_decode<T>(whole) is some(item) {
+      readable.take_in(item)
+    } else {
+      unread.push(piece)
+    }
+  }
+
+  (readable, unread.join("]"))
 }
 
 // The games are kept under their puzzles' codes. `visited` has the latest puzzle of each level,
@@ -20,8 +41,6 @@ pub type Progress { games: Map<Text, List<Move>> = Map(), visited: List<Puzzle> 
   }
 
 pub Progress is Json
-
-pub fn Progress.new() -> Progress { Progress {} }
 
 pub fn Progress.moves(self, puzzle: Puzzle) -> List<Move> { @games.get(puzzle.code()) else [] }
 
@@ -54,23 +73,34 @@ pub fn Progress.latest_at(self, level: Level) -> Puzzle {
 }
 
 pub Progress is Shelved {
-  fn take_in(edit self, unsaved: Progress) {
-    // Each envelope is settled by itself. It gets its unsaved game if that carries on from the
-    // saved one, and is otherwise left alone.
+  fn empty() -> Progress { Progress {} }
+
+  fn take_in(edit self, other: Progress) {
+    // Each envelope is settled by itself. It gets the other game if that carries on from its
+    // own, and is otherwise left alone.
     claim every code: Text {
       saved = (old @games).get(code)
-      if unsaved.games.get(code) is some(moves) and moves.starts_with(saved else []) {
+      if other.games.get(code) is some(moves) and moves.starts_with(saved else []) {
         @games.get(code) == moves
       } else {
         @games.get(code) == saved
       }
     }
 
-    for code, moves in unsaved.games {
+    for code, moves in other.games {
       if moves.starts_with(@games.get(code) else []) { @games[code] = moves }
     }
 
-    for puzzle in unsaved.visited { @visit(puzzle) }
+    for puzzle in other.visited { @visit(puzzle) }
+  }
+
+  // The piece is such as `,"note-1":["check"`.
+  fn as_whole_save(piece: Str) -> Text? {
+    (head, some(items)) = piece.cut_last('[') else return none
+    [.., name, _] = head.split('"').list() else return none
+    member = "\{\"{name}\":[{items}]\}"
+    if name == "visited" { return member }
+    Puzzle.from_code(name).map(_ => "\{\"games\":{member}\}")
   }
 }
 
@@ -91,8 +121,16 @@ pub fn Collection.add(edit self, game: Game) {
 }
 
 pub Collection is Shelved {
-  fn take_in(edit self, unsaved: Collection) {
+  fn empty() -> Collection { Collection {} }
+
+  fn take_in(edit self, other: Collection) {
     hung = Set.of(@keepsakes.map(keepsake => keepsake.puzzle))
-    @keepsakes.append(unsaved.keepsakes.filter(keepsake => not hung.has(keepsake.puzzle)))
+    @keepsakes.append(other.keepsakes.filter(keepsake => not hung.has(keepsake.puzzle)))
+  }
+
+  // The piece is such as `},{"puzzle":{…},"stars":3,"holes":[{…}`.
+  fn as_whole_save(piece: Str) -> Text? {
+    [_, .., rest] = piece.split_text(`"puzzle"`).list() else return none
+    `{"keepsakes":[{"puzzle"` + rest + `]}]}`
   }
 }

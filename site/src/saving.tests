@@ -99,7 +99,8 @@ test "however one game is damaged, the others are saved as they were" (
   whole = finished_games.replace(`,"hand_in"`, "").replace("[]", `[{"level":"riddle","number":5}]`)
   (name, some(rest)) = whole.lines()[line].cut('[') else panic("that line has no game")
   moves = rest.cut(']').0
-  damaged = whole.replace(moves, damage.done_to(moves))
+  spoiled = damage.done_to(moves)
+  damaged = whole.replace(moves, spoiled)
 
   tab = open_blank_tab()
   tab.store(:local, "progress", damaged)
@@ -110,10 +111,14 @@ test "however one game is damaged, the others are saved as they were" (
   expected.games["riddle-5"] = [:punch(spot_at(0, 0))]
   code = name[1..name.size - 2]
   _ = expected.games.swap_remove(code)
-  _ = saved.games.swap_remove(code)
+  remnant = saved.games.swap_remove(code)
   expect saved == expected
+
   if json.try_decode<Progress>(damaged) is none {
     expect tab.stored(:local, "progress.unread") == damaged
+
+    // A stray bracket may close the game early, which leaves its first moves readable.
+    expect remnant is none or spoiled.has(']')
   }
 }
 

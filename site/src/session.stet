@@ -10,11 +10,17 @@ import ./shelf { shelf }
 import ./words { Notice }
 
 const progress_key = "progress"
-live progress_slot = storage.slot(progress_key, Progress(), on.outside_change: follow_other_tab())
+
+live progress_slot =
+  storage.slot(progress_key, Progress.empty(), on.outside_change: follow_other_tab())
+
 live progress = shelf(progress_key, @progress_slot)
 
 const collection_key = "collection"
-live collection_slot = storage.slot(collection_key, Collection {})
+
+live collection_slot =
+  storage.slot(collection_key, Collection.empty(), on.outside_change: follow_window())
+
 live collection = shelf(collection_key, @collection_slot)
 
 pub live keepsakes = @collection.value.keepsakes
@@ -44,8 +50,11 @@ fn swap_to(puzzle: Puzzle) {
 }
 
 fn follow_other_tab() {
+  @progress.catch_up()
   if @progress.value.moves(@game.puzzle) != @moves { swap_to(@game.puzzle) }
 }
+
+fn follow_window() { @collection.catch_up() }
 
 pub fn address_of(puzzle: Puzzle) -> Href { "?envelope={puzzle.code()}" }
 
