@@ -57,3 +57,13 @@ test "a strip that's one cell wide can't be folded any narrower" {
   expect tab.is_disabled("Fold right") and tab.is_disabled("Fold left")
   expect not tab.is_disabled("Fold up")
 }
+
+test "Ctrl+Z calls off the fold that's being aimed, and only then unfolds" {
+  tab = open_tab("/")
+  fold(tab, "up", 6)
+  tab.click("Fold right")
+  tab.press("ctrl+z")
+  expect folds(tab) == ["Fold up, between 6 and 7"]
+  tab.press("ctrl+z")
+  expect folds(tab).is_empty()
+}
