@@ -1,5 +1,5 @@
 import test_tabs { BrowserTab, css, open_tab, wait }
-import ./reading { folds }
+import ./reading { fold, folds }
 
 with test_tabs
 
@@ -54,4 +54,29 @@ test "a click on the paper doesn't make a fold that the arrows were aiming" {
   tab.click("Fold down")
   tab.click(css(".draggable"))
   expect folds(tab).is_empty()
+}
+
+type Aiming = not_at_all | by_arrow | by_slider | by_dragging
+
+fn aim(tab: BrowserTab, way: Aiming) {
+  if way is (:by_arrow | :by_slider) { tab.click("Fold right") }
+  if way == :by_slider { tab.press("left") }
+  if way == :by_dragging { begin_drag(tab) }
+}
+
+test "however a fold is aimed, a key takes away at most the last fold in the list" {
+  tab = open_wide()
+  for _ in 0..each(0, 2) { fold(tab, "up", 1) }
+  (way, key) = (each(Aiming.all), each("ctrl+z", "escape"))
+  aim(tab, way)
+  var expected = folds(tab)
+  if way != :not_at_all or key == "ctrl+z" { _ = expected.pop() }
+
+  tab.press(key)
+  if way == :by_dragging {
+    point(tab, 9.8, 6.0)
+    tab.pointer_up()
+  }
+
+  expect folds(tab) == expected and tab.count(css(".aimed")) == 0
 }
