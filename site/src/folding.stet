@@ -66,7 +66,10 @@ pub fn finish_fold() {
   animate(@made, F64(@made.size - 1) + hover, F64(@made.size), 900.0)
 }
 
-pub fn unfold() { open_up(:unfold, 420.0) }
+// A fold that's being aimed counts as the last one.
+pub fn unfold() {
+  if @aim is none { open_up(:unfold, 420.0) } else { let_go() }
+}
 
 pub fn flatten() { open_up(:flatten, 220.0) }
 
