@@ -61,3 +61,12 @@ test "each level shows its own par, and loses a star one punch past it" {
   tab.click("Punch A12")
   expect tab.count(css(".score .earned")) == 2
 }
+
+test "a punch is answered while a fold is aimed" {
+  tab = open_tab("/?envelope=note-3")
+  for step in ["Punch A12", "Fold right", "Punch H8"] { tab.click(step) }
+  expect notice(tab) == "H8 is on a crease, so the punch was refused. That cost nothing."
+  expect cost(tab) == "1" and tab.texts(css(".aimed")) == ["Fold right, between F and G"]
+  tab.type("Size of the flap", "5")
+  expect notice(tab) == "This fold would explain 0 of 1 punch."
+}
