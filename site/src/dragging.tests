@@ -16,10 +16,11 @@ fn point(tab: BrowserTab, column: F64, row: F64) {
 }
 
 fn begin_drag(tab: BrowserTab) {
+  made = folds(tab)
   point(tab, 0.2, 6.0)
   tab.pointer_down()
   point(tab, 7.8, 6.5)
-  expect folds(tab) == ["Fold right, between D and E"]
+  expect folds(tab) == made + ["Fold right, between D and E"]
 }
 
 test "a drag previews a fold, and makes it when it's let go" {
