@@ -1,5 +1,5 @@
 import test_tabs { BrowserTab, css, open_tab, wait }
-import ./reading { fold, folds }
+import ./reading { fold, folds, notice }
 
 with test_tabs
 
@@ -80,4 +80,28 @@ test "however a fold is aimed, a key takes away at most the last fold in the lis
   }
 
   expect folds(tab) == expected and tab.count(css(".aimed")) == 0
+}
+
+test "every punch gets its usual answer, which shows until the aim changes" {
+  (tab, unaimed) = (open_wide(), open_tab("/?envelope=note-3", browser: "unaimed"))
+  tab.visit("/?envelope=note-3")
+  for each_tab in [tab, unaimed] { each_tab.click("Punch A12") }
+  way = each(Aiming.by_arrow, :by_slider, :by_dragging)
+  aim(tab, way)
+  aimed = folds(tab)
+
+  // These are a repeat, a crease, and a spot on each side of it, only one of which has paper.
+  for name in ["A12", "H8", "G6", "F7"] {
+    for each_tab in [tab, unaimed] { each_tab.press_in("Punch {name}", "enter") }
+    if way == :by_dragging { point(tab, 7.9, 6.4) }  // That's still the same fold.
+    expect notice(tab) == notice(unaimed) and tab.texts(css(".aimed")) == aimed
+  }
+
+  match way {
+    :by_dragging => point(tab, 9.8, 6.0)
+    :by_slider => tab.press_in("Size of the flap", "left")
+    else => tab.click("Fold left")
+  }
+
+  expect notice(tab).starts_with("This fold would explain") and folds(tab) != aimed
 }
