@@ -26,6 +26,7 @@ The brief is SPEC.md. These are the choices that it left open.
 - An *allowed spot* is one where the envelope wouldn't refuse a punch. Only holes are compared there, so a miss doesn't rule out a guess that has a crease at that spot.
 - Punching a spot a second time is free.
 - Ctrl+Z calls off a fold that's being aimed. Otherwise it unfolds.
+- A punch leaves a fold aimed, and its answer shows until the aim next changes.
 - Flatten and Mend all act at once, and have no undo.
 - The generator only keeps sheets that can be hit under the seal, and from which a fully symmetrical snowflake can be cut.
 - Numbered envelopes keep their sheets, repeats and all. Note has only 28 different ones, and Letter has 1,569.

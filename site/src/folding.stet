@@ -2,7 +2,7 @@
 import ./drawing/drag { fold_for_drag }
 import ./drawing/pose { Pose, Vector }
 import ./rules/game { Move }
-import ./rules/geometry { Direction, Fold }
+import ./rules/geometry { Direction, Fold, Spot }
 import ./rules/packet { Packet }
 import ./session
 
@@ -15,6 +15,9 @@ data Grip { pointer: Int, at: Vector }
 pub var aim: Fold? = none
 var grip: Grip? = none
 var frame = Pose { folds: [] }
+
+// Whether the player has punched since the aim last changed.
+pub var has_just_punched = false
 
 live made = session.game.practice.folds
 
@@ -45,12 +48,20 @@ pub action animate(folds: List<Fold>, from: F64, to: F64, ms_per_fold: F64) {
   }
 }
 
-pub fn aim_at(fold: Fold?) { @aim = fold }
+pub fn punch(spot: Spot) {
+  session.punch(spot)
+  @has_just_punched = true
+}
+
+pub fn aim_at(fold: Fold?) {
+  if fold != @aim { @has_just_punched = false }
+  @aim = fold
+}
 
 // Begins with the largest flap, since that's most often the one that's wanted.
 pub fn aim_toward(toward: Direction) {
   largest = session.game.practice.possible_folds(toward).last()
-  @aim = if @aim?.toward == toward { none } else { largest }
+  aim_at(if @aim?.toward == toward { none } else { largest })
 }
 
 pub fn let_go() {
@@ -88,7 +99,7 @@ pub fn take_hold(pointer: Int, at: Vector) {
 
 pub fn drag(pointer: Int, to: Vector) {
   if @grip is some(held) and held.pointer == pointer {
-    @aim = fold_for_drag(session.game.practice, held.at, to)
+    aim_at(fold_for_drag(session.game.practice, held.at, to))
   }
 }
 

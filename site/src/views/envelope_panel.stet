@@ -1,5 +1,6 @@
 // The sealed envelope, where the player punches.
 import widgets/dialog
+import ../folding
 import ../rules/geometry { Spot, all_spots, spot_name }
 import ../session
 import ../workshop
@@ -26,7 +27,7 @@ pub view EnvelopePanel() {
           </g>
         }
       </Drawing>
-      <SpotButtons verb="Punch" on.pick={session.punch(value)}/>
+      <SpotButtons verb="Punch" on.pick={folding.punch(value)}/>
     </Board>
     <ul class="legend">
       <li><span class="hit"></span>"Hit"</li>

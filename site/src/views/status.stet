@@ -7,9 +7,10 @@ import ../workshop
 
 pub view Status() {
   live game = session.game
+  live is_aiming_news = folding.aim is not none and not folding.has_just_punched
   live notice = if workshop.is_opening {
     Notice { text: "Opening it out…" }
-  } else if folding.aim is not none and not @game.envelope.punches.is_empty() {
+  } else if @is_aiming_news and not @game.envelope.punches.is_empty() {
     words.while_aiming(@game.envelope.punches, folding.trial)
   } else {
     session.notice
