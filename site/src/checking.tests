@@ -1,5 +1,5 @@
 import test_tabs { BrowserTab, css, open_tab, wait }
-import ./reading { cost, fold, marked, notice, solve_first_puzzle }
+import ./reading { cost, fold, folds, marked, notice, solve_first_puzzle }
 
 with test_tabs
 
@@ -74,4 +74,23 @@ test "the news counts the fold that's being aimed" {
   expect notice(tab) == "This fold would explain 1 of 1 punch."
   tab.type("Size of the flap", "5")
   expect notice(tab) == "This fold would explain 0 of 1 punch."
+}
+
+test "a Parcel that takes three folds doesn't send the player after a fourth" {
+  may_be_enough = "That explains every punch so far. The sheet has 4 folds, but a few take fewer."
+  tab = open_tab("/?envelope=parcel-2")
+  tab.click("Punch G6")
+  fold(tab, "up", 5)
+  fold(tab, "right", 6)
+  expect folds(tab) == ["Fold up, between 7 and 8", "Fold right, between F and G"]
+  is_right = each(false, true)
+  if is_right {
+    fold(tab, "down and left", 3)
+    expect folds(tab).last() == "Fold down and left, along I1 to L4"
+  }
+
+  expect notice(tab) == may_be_enough and tab.count(css("p[data-tone=plain]")) == 1
+  tab.click("Check my folds")
+  expect notice(tab).starts_with(if is_right { "Solved!" } else { "Not quite." })
+  expect cost(tab) == if is_right { "1" } else { "3" }
 }
