@@ -24,6 +24,7 @@ The brief is SPEC.md. These are the choices that it left open.
 - A fold needs a spot's worth of paper on each side of its crease. That goes for the practice sheet too.
 - Paper stays inside its first square, even if a later fold would bring it back. That's a limit on the brief's "any fold sequence".
 - An *allowed spot* is one where the envelope wouldn't refuse a punch. Only holes are compared there, so a miss doesn't rule out a guess that has a crease at that spot.
+- A few Parcels and Riddles can be solved with fewer folds than their sheets have. The page says so in the same words on all of them, whether or not the player's folds would be accepted.
 - Punching a spot a second time is free.
 - Ctrl+Z calls off a fold that's being aimed. Otherwise it unfolds.
 - A punch leaves a fold aimed, and its answer shows until the aim next changes.

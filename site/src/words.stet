@@ -32,6 +32,10 @@ fn progress(game: Game) -> Notice {
     Notice { text: "Fold the practice sheet so that each dot lands in its own ring." }
   } else if fitting < punches.size {
     Notice { text: "Your folds explain {fitting} of {punches.size.with_noun("punch", "punches")}." }
+  } else if game.practice.folds.size < folds and game.puzzle.level is (:parcel | :riddle) {
+    Notice {
+      text: "That explains every punch so far. The sheet has {folds} folds, but a few take fewer.",
+    }
   } else if game.practice.folds.size < folds {
     Notice { text: "That explains every punch so far, but the sheet inside has {folds} folds." }
   } else {
