@@ -1,5 +1,5 @@
 import test_tabs { css, open_blank_tab, open_tab, wait }
-import ./reading { cost, folds, solve_first_puzzle }
+import ./reading { cost, fold, folds, notice, solve_first_puzzle }
 
 with test_tabs
 
@@ -41,4 +41,15 @@ test "random presses break nothing, at either stage" {
   tab = open_tab("/")
   if each(false, true) { solve_first_puzzle(tab) }
   tab.run_random_steps(60)
+}
+
+test "a wrong guess doesn't shift the boards on the narrowest phone" {
+  tab = open_tab("/")
+  tab.resize(320, 640)
+  height = tab.bounding_box(css(".status-bar")).height
+  tab.click("Punch L1")
+  fold(tab, "up", 6)
+  tab.click("Check my folds")
+  expect notice(tab) == "Not quite. Punch 2, at F1, shows the difference. That counts as two."
+  expect tab.bounding_box(css(".status-bar")).height == height
 }
