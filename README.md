@@ -33,6 +33,7 @@ The brief is SPEC.md. These are the choices that it left open.
 - Numbered envelopes keep their sheets, repeats and all. Note has only 28 different ones, and Letter has 1,569.
 - The request follows the player's accepted folds, so two players can be asked for different snowflakes. If the design has too few holes, a plain snowflake of round holes is requested instead. That's only known to happen on Riddle no. 7736, with other folds than its own.
 - The punch that a wrong guess makes is at the spot with the most holes, of those where the guess is wrong. That hints at a little more than the punch itself shows, but the player paid two for it.
+- From 320 px wide, every message shows in full without changing the status bar's height.
 - Tabs share their games. A move in a tab that has fallen behind isn't made: the tab says so, and shows the newer game.
 - Moves that there was no room to save stay in their tab, which shows a warning. Once there's room, its next move or change of envelope saves them all. If another tab has meanwhile saved other moves on one of those envelopes, the tab has fallen behind on that one alone.
 - A move that can't be read costs only its own envelope, which opens as new and keeps its snowflake. The damaged save's text is kept under "progress.unread", then "progress.unread.2" and so on. If there's no room for all of it, just the unreadable part is kept. The window's save is treated in the same way.

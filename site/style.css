@@ -29,7 +29,7 @@
 
 html {
   /* What's scrolled to stays clear of the status bar, and a new scroll bar doesn't move the boards. */
-  scroll-padding-top: 5rem;
+  scroll-padding-top: 6rem;
   scrollbar-gutter: stable;
 }
 

@@ -39,3 +39,10 @@ p[data-tone="bad"] { color: var(--bad); }
   .score { flex-direction: column; align-items: end; gap: 0.15rem; }
   .cost, .cost b { font-size: 0.8125rem; }
 }
+
+/* On a phone the message needs the bar's whole width, for up to three lines above the score. */
+@media (max-width: 30rem) {
+  .status-bar { flex-direction: column; align-items: stretch; gap: 0; padding-block: 0.15rem 0.4rem; }
+  p { min-height: 3.6em; align-content: center; }
+  .score { flex-direction: row; align-items: center; justify-content: space-between; }
+}
