@@ -38,6 +38,12 @@ pub type Envelope {
 // This lets other files' claims name the sheet. No code can call it.
 pub spec fn Envelope.sheet(self) -> Packet { @secret }
 
+// As in Game.looks_like, this has to name every field, and compare each that isn't private.
+pub spec fn Envelope.looks_like(self, other: Envelope) -> Bool {
+  Envelope { punches, creases, wrong_guesses, secret: _ } = self
+  punches == other.punches and creases == other.creases and wrong_guesses == other.wrong_guesses
+}
+
 pub fn Envelope.sealed(take secret: Packet) -> Envelope {
   claim identical(result.secret, secret) and result.cost() == 0
 

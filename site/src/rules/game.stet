@@ -60,6 +60,19 @@ pub type Game {
     every j in 0..i { @cuts[i].spot != @cuts[j].spot }
   }
 
+// Whether all that a view can read of two games is the same, apart from their puzzles' numbers.
+pub spec fn Game.looks_like(self, other: Game) -> Bool {
+  // A new field won't compile until it's named here. Unless it's private, compare it below, so that
+  // secrecy.stet has to prove that it tells nothing.
+  Game { puzzle, envelope, practice, stage, has_given_up, cuts, solution: _, spare: _ } = self
+  puzzle.level == other.puzzle.level
+    and envelope.looks_like(other.envelope)
+    and practice == other.practice
+    and stage == other.stage
+    and has_given_up == other.has_given_up
+    and cuts == other.cuts
+}
+
 pub fn Game.new(puzzle: Puzzle) -> Game {
   claim result.puzzle == puzzle and result.stage == :deducing and not result.has_given_up
   claim result.envelope.cost() == 0 and result.practice.folds.is_empty()

@@ -5,32 +5,20 @@ import ./geometry { Spot }
 import ./packet { same_holes_are_listed_alike }
 import ./puzzle { Puzzle }
 
-// All that a view can read of a game, apart from its puzzle's number.
-spec fn look_alike(a: Game, b: Game) -> Bool {
-  a.puzzle.level == b.puzzle.level
-    and a.stage == b.stage
-    and a.has_given_up == b.has_given_up
-    and a.practice.folds == b.practice.folds
-    and a.cuts == b.cuts
-    and a.envelope.punches == b.envelope.punches
-    and a.envelope.creases == b.envelope.creases
-    and a.envelope.wrong_guesses == b.envelope.wrong_guesses
-}
-
 // All the envelopes of a level look alike to begin with.
 pub fn a_new_game_tells_nothing(one: Puzzle, other: Puzzle) -> ProofOnly<Bool> {
   proved require one.level == other.level
   claim result
 
   (a, b) = (Game(one), Game(other))
-  proof_only(look_alike(a, b))
+  proof_only(a.looks_like(b))
 }
 
 // Take two unsolved games that look alike, however differently their sheets are folded. They still
 // look alike after any move but a check, giving up, or a punch that their sheets answer
 // differently.
 pub fn a_move_tells_no_more(take a: Game, take b: Game, move: Move) -> ProofOnly<Bool> {
-  proved require a.stage == :deducing and look_alike(a, b) and move is not (:check | :give_up)
+  proved require a.stage == :deducing and a.looks_like(b) and move is not (:check | :give_up)
   proved require if move is :punch(spot) {
     (one, other) = (a.envelope.sheet(), b.envelope.sheet())
     one.is_crease(spot) == other.is_crease(spot)
@@ -44,12 +32,12 @@ pub fn a_move_tells_no_more(take a: Game, take b: Game, move: Move) -> ProofOnly
   }
 
   (first, second) = (a.play(move), b.play(move))
-  proof_only(first == second and look_alike(a, b))
+  proof_only(first == second and a.looks_like(b))
 }
 
 // The functions that views may call add nothing to that.
 pub fn asking_tells_no_more(a: Game, b: Game) -> Bool {
-  proved require a.stage == :deducing and look_alike(a, b)
+  proved require a.stage == :deducing and a.looks_like(b)
   claim result
 
   a.request() == b.request()
