@@ -74,7 +74,8 @@ Reading and writing the browser's storage is only tested, and two tabs that save
 
 ## What's checked in other ways
 
-- The compiler lets only rules/game.stet make a puzzle's sheet or open its envelope, and of the page's code only session.stet can play a game. So a view can't reach the folds by itself. The lines are in package.stet. They trust the rules and session.stet not to pass the folds on, in a new field or a var. The page test below would notice only some such leaks, and not one in a tooltip, for instance.
+- The compiler lets only rules/game.stet make a puzzle's sheet or open its envelope, and of the page's code only session.stet can play a game. So a view can't reach the folds by itself. The lines are in package.stet.
+- A new field of Game or Envelope doesn't compile until it's named in their `looks_like`, which is what the proofs of the secret compare.
 - A puzzle has as many folds as its level says, can be hit under the seal, and has a plain snowflake. That's checked on every call, by a generator that tries again until it's so.
 
 The folds aren't hidden from someone who runs the page's code, or who gives up in another browser, since they follow from the puzzle's number.
@@ -82,9 +83,16 @@ The folds aren't hidden from someone who runs the page's code, or who gives up i
 ## What's only tested
 
 - That the generator and the designer finish without a panic, and that puzzles never change. slow/every_puzzle.stet plays all 39,996 to the end with their own folds, and compares a fingerprint of their folds and requests. The gate does that for one in twenty. Requests for other accepted folds are pinned for only four puzzles.
-- That the page looks the same for two envelopes which the punches haven't told apart. The test compares the text and a list of the drawing's attributes, for two pairs of puzzles.
+- That the page looks the same for two envelopes which the punches haven't told apart. The test compares the title, the text, every element of the body, and every attribute that app.stet or views/ names. It tries two Letters in four scenes, and two Riddles in one.
 - That the layers which are drawn are the ones that are punched, on generated folds.
 - Dragging, saving, links, two tabs at once, that the window has every finished game, and all that the page shows. Page tests read back the holes, rings, dots, folds and scores, and open saved games of each level.
+
+## How the folds could still slip through
+
+A leak has to get past both the compiler and the page test.
+
+- The compiler and the proofs miss a private field that's made public, a new field that's named as `_` and not compared, and a new function or var by which the rules or session.stet pass the folds on.
+- The page test misses a leak that only shows on other puzzles or in other scenes, such as after a paid wrong guess, on hover, in an animation or at another width. It doesn't read hidden text, the document's head apart from its title, attributes of `<html>` and `<body>`, or an attribute that's only named outside app.stet and views/. Nor does it look at the focus, the clipboard or storage.
 
 ## The code
 

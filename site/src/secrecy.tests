@@ -1,60 +1,117 @@
 import test_tabs { BrowserTab, css, open_tab, wait }
 import ./reading { cost, fold, folds, marked }
+import ./rules/puzzle { Puzzle }
 
 with test_tabs
 
-const attributes = [
-  "class", "style", "aria-label", "disabled", "data-spot", "transform", "d", "points", "x", "y",
-  "x1", "y1", "x2", "y2", "cx", "cy", "r", "width", "height",
-]
+const views: [(Str, Str)] = embed "views/"
+const app: Str = embed "app.stet"
+const drawn_by_widgets = "points aria-selected aria-controls aria-labelledby aria-describedby"
 
-// A line for each element inside `parent`, with the attributes that could draw or name a crease.
-// Each question takes a while, so this only asks for the ones that something there has.
-fn outline(tab: BrowserTab, parent: Str, names: [Str]) -> List<Text> {
-  present = names.filter(name => tab.count(css("{parent} [{name}]")) > 0)
+// A test can't list an element's attributes, and can only ask for them by name. So it tries every
+// word of the views' source, which takes in any attribute that's added later.
+fn attribute_names() -> List<Text> {
+  source = "{app} {drawn_by_widgets} {views.map(((_, text)) => text).join(" ")}"
+  spaced = source.bytes.map(byte => {
+    if byte is ('a'..='z' | 'A'..='Z' | '0'..='9' | '-' | '_') { byte } else { ' ' }
+  })
+
+  var names = List<Text>()
+  for word in spaced.utf8_lossy().words() {
+    if word[0] is 'a'..='z' and not names.has(word) { names.push(word) }
+  }
+
+  names
+}
+
+// Those of these attributes that some match for `selector` has. Each question takes a while, so
+// this rules out many at a time.
+fn present(tab: BrowserTab, selector: Str, names: [Text]) -> List<Text> {
+  if names.is_empty() { return [] }
+  any_of = names.map(name => "[{name}]").join(",")
+  if tab.count(css("{selector}:is({any_of})")) == 0 { return [] }
+  if names.size == 1 { return names }
+  half = names.size / 2
+  present(tab, selector, names[..half]) + present(tab, selector, names[half..])
+}
+
+// A line for each element inside `parent`, with all its attributes.
+fn outline(tab: BrowserTab, parent: Str, names: [Text]) -> List<Text> {
+  here = present(tab, "{parent} > *", names)
   has_grandchildren = tab.count(css("{parent} > * > *")) > 0
   var lines = List<Text>()
+  if tab.count(css("{parent} > title")) > 0 { lines.push(tab.name_of(css(parent))) }
   for i in 1..=tab.count(css("{parent} > *")) {
     child = "{parent} > :nth-child({i})"
-    values =
-      present.filter_map(name => tab.attribute(css(child), name).map(value => "{name}={value}"))
+    values = here.filter_map(name => tab.attribute(css(child), name).map(value => "{name}={value}"))
     lines.push("{child} {values.join(" ")}")
     if has_grandchildren and tab.count(css("{child} > *")) > 0 {
-      lines.append(outline(tab, child, present))
+      lines.append(outline(tab, child, names))
     }
   }
 
   lines
 }
 
-fn played(code: Str, spots: [Str]) -> BrowserTab {
-  tab = open_tab("/?envelope={code}", browser: code)
-  for spot in spots { tab.click("Punch {spot}") }
-  fold(tab, "left", 1)
-  tab.click("Check my folds")
-  tab.click("Fold down")
-  wait(2s)
-  tab
+// The whole page, apart from its envelope's number and link.
+fn page(tab: BrowserTab) -> List<Text> {
+  puzzle =
+    Puzzle.from_code(tab.address().cut('=').1 else "") else panic("the address has no puzzle")
+  names = present(tab, "*", attribute_names())
+  lines = [tab.title()] + tab.texts(css("body")) + outline(tab, "body", names)
+  lines.map(
+    line => line
+      .replace(puzzle.title(), "TITLE")
+      .replace("No. {puzzle.number}", "NUMBER")
+      .replace(puzzle.code(), "CODE")
+  )
 }
 
 fn folds_revealed(tab: BrowserTab) -> List<Text> {
+  tab.show()
+  tab.reload()
   tab.click("Give up and open the envelope")
   tab.click("Open it")
   folds(tab)
 }
 
+type Scene = reading_help | punched | aiming | asked_to_give_up
+
+fn played(code: Str, spots: [Str], scene: Scene) -> BrowserTab {
+  tab = open_tab("/?envelope={code}", browser: code)
+  if scene == :reading_help {
+    tab.click("How to play")
+    tab.hide()  // This stops the help's film.
+    return tab
+  }
+
+  for spot in spots { tab.click("Punch {spot}") }
+  expect cost(tab) == "2" and marked(tab, ".refusal") == spots[2]
+  if scene == :punched { return tab }
+
+  fold(tab, "left", 1)
+  if scene == :aiming {
+    for step in ["Check my folds", "Fold down"] { tab.click(step) }
+  } else {
+    tab.click("Give up and open the envelope")
+  }
+
+  tab
+}
+
 // The envelopes of each pair happen to agree on a hit, a miss and a crease.
+const letters = ("letter-28", "letter-30", ["B2", "C1", "B1"])
+const riddles = ("riddle-9", "riddle-15", ["C6", "A1", "D3"])
+
 test "two envelopes look the same until a punch tells them apart" {
-  set_time_limit(240s)
-  (one, other, spots) = each(
-    ("letter-28", "letter-30", ["B2", "C1", "B1"]),
-    ("riddle-9", "riddle-15", ["C6", "A1", "D3"]),
-  )
-  (first, second) = (played(one, spots), played(other, spots))
-  expect cost(first) == "2" and marked(first, ".refusal") == spots[2]
-  expect first.texts(css("main")) == second.texts(css("main"))
-  drawn = outline(first, "main", attributes)
-  expect drawn == outline(second, "main", attributes)
-  expect drawn.any(line => line.contains("class=hole"))
+  set_time_limit(10m)
+  scene = each(Scene.all)
+  (one, other, spots) = if scene == :aiming { each(letters, riddles) } else { letters }
+  (first, second) = (played(one, spots, scene), played(other, spots, scene))
+  wait(2s)
+  drawn = page(first)
+  expect drawn == page(second)
+  expect drawn.any(line => line.contains("data-tip=Copy a link"))
+  expect drawn.any(line => line.contains("class=hole")) == (scene != :reading_help)
   expect folds_revealed(first) != folds_revealed(second)
 }
