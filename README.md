@@ -85,6 +85,8 @@ The folds aren't hidden from someone who runs the page's code, or who gives up i
 - That the generator and the designer finish without a panic, and that puzzles never change. slow/every_puzzle.stet plays all 39,996 to the end with their own folds, and compares a fingerprint of their folds and requests. The gate does that for one in twenty. Requests for other accepted folds are pinned for only four puzzles.
 - That the page looks the same for two envelopes which the punches haven't told apart. The test compares the title, the text, every element of the body, and every attribute that app.stet or views/ names. It tries two Letters in four scenes, and two Riddles in one.
 - That the layers which are drawn are the ones that are punched, on generated folds.
+- That failed saves are made good, on generated turns of two tabs, and that damage to one game spares the others, on generated damage. A stray `]` between two moves can leave that game's first moves in place.
+- That the status bar keeps its height, for the long messages at six widths. It has room for three lines on a phone, so add any longer message to status.tests.
 - Dragging, saving, links, two tabs at once, that the window has every finished game, and all that the page shows. Page tests read back the holes, rings, dots, folds and scores, and open saved games of each level.
 
 ## How the folds could still slip through
