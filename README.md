@@ -18,7 +18,13 @@ It's written in Stet, whose pages are experimental. It has only been tried in Ch
 
 ## The rules
 
-The brief is SPEC.md. These are the choices that it left open.
+The brief is SPEC.md. These must always hold too:
+
+- Every link, saved game and snowflake from an earlier version means what it did, with the same request and stars.
+- Trouble with one envelope's save never costs another's saved game.
+- Nothing on the page tells about the folds before a punch, a check or giving up does.
+
+These are the choices that the brief left open.
 
 - The sheet has 12 by 12 cells, with a spot in the middle of each. A crease follows the grid or a diagonal of its cells, so only diagonal creases run through spots.
 - A fold needs a spot's worth of paper on each side of its crease. That goes for the practice sheet too.
