@@ -7,7 +7,9 @@ A paper-folding puzzle. A square sheet has been folded two to five times and sea
 3. **Check** your folds. A wrong guess counts as two punches, and makes one that shows the difference. If an earlier punch already rules the guess out, you're told so for nothing.
 4. **Cut** the requested snowflake, and open it out.
 
-Par is one more than the number of folds. Par or better earns three stars, up to three over earns two, and giving up earns none. Each level has 9,999 numbered envelopes, though the easy levels repeat their folds. An envelope's folds are the same for everyone, so its link can be shared, but its request may differ. Games and snowflakes are saved in the browser.
+If you're stuck, press **Hint**. While you're folding, it keeps as many of your folds as it can and gives the next one, which **Follow** makes for you. While you're cutting, it names and marks the first spot that's wrong.
+
+Par is one more than the number of folds. Par or better earns three stars, up to three over earns two, and giving up earns none. Each new hint takes one star, but never the last. Each level has 9,999 numbered envelopes, though the easy levels repeat their folds. An envelope's folds are the same for everyone, so its link can be shared, but its request may differ. Games and snowflakes are saved in the browser.
 
     stet run --watch     # serves it at http://127.0.0.1:8080
     stet prove           # proves the claims
@@ -22,7 +24,25 @@ The brief is SPEC.md. These must always hold too:
 
 - Every link, saved game and snowflake from an earlier version means what it did, with the same request and stars.
 - Trouble with one envelope's save never costs another's saved game.
-- Nothing on the page tells about the folds before a punch, a check or giving up does.
+- Nothing on the page tells about the folds before a punch, a check, a hint or giving up does, and a hint tells no more than its words.
+- A hint never drops a fold that's on track. From any folds or cuts, following hints always ends in accepted folds and the requested snowflake.
+
+These are the rules for hints.
+
+- Folds are *on track* if they'd be accepted, or if more folds could get them accepted within the level's number of folds in all. They needn't be the envelope's own.
+- A hint keeps the longest start of the player's folds that's on track, and gives the next fold: the one that gets to accepted folds in the fewest more. Ties go by the arrows' order, then to the smallest flap. If the kept folds would be accepted, it says to check them.
+- It leaves the folds alone, and joins a list. Follow is free, and turns the sheet into that hint's kept folds and next fold. Both call off a fold that's being aimed.
+- While cutting, a hint names and marks the first spot of the folded sheet, row by row, whose cut is missing, unwanted or the wrong shape. The mark goes once that spot is right.
+- If the folds would be accepted as they stand, Hint just checks them, and if the cuts are right, it says so. Those are free, and aren't hints.
+- A hint with the same kept folds as an earlier one, or for the same spot, is shown again for nothing. Hints don't change the count of punches, par, or what a check costs.
+- Until an envelope has a hint, Hint asks first, unless the player has given up. No changes nothing.
+- Hint and Follow are moves, so they're saved, shared between tabs and refused like any other. A hint should come within about a second on any envelope.
+
+These are the choices that the request for hints left open.
+
+- Hint asks even if the folds would be accepted. Otherwise the question itself would be a free check.
+- Hints about cuts are listed too, under the sheet and with no Follow, since several spots can be marked at once. A mark comes back, for nothing, if its spot goes wrong again.
+- If the sheet has been opened out, Hint folds it up again, so that the mark can be seen.
 
 These are the choices that the brief left open.
 
