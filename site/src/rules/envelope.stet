@@ -2,6 +2,7 @@
 // file, and package.stet lets only the game ask about it.
 import ./geometry { Spot }
 import ./packet { Packet, gives_same_holes }
+import ./search { FoldHint, fold_hint }
 
 // A miss is a punch with no holes.
 pub data Punch { spot: Spot, holes: List<Spot> }
@@ -108,6 +109,9 @@ pub fn Envelope.check(edit self, guess: Packet) -> Verdict {
   @wrong_guesses += 1
   :disproved
 }
+
+// How to go on from these folds.
+pub fn Envelope.advise(self, guess: Packet) -> FoldHint { fold_hint(@secret, guess) }
 
 // The sheet itself, for a player who gives up.
 pub fn Envelope.tear_open(self) -> Packet {

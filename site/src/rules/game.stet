@@ -10,6 +10,7 @@ import ./request_proofs {
   a_spot_has_one_hole, order_does_not_matter, same_holes_sort_alike,
   plain_cuts_suit_any_accepted_folds,
 }
+import ./search { FoldHint }
 import ./snowflake
 
 pub type Stage = deducing | cutting | finished
@@ -24,8 +25,11 @@ pub type Move =
   | cut(Cut)
   | mend_all
   | hand_in
+  | hint
+  // This has the hint's position in `fold_hints`.
+  | follow(Int)
 
-pub type Reply = punched(Punched) | checked(Verdict) | done | not_allowed
+pub type Reply = punched(Punched) | checked(Verdict) | fold_hint(FoldHint) | done | not_allowed
 
 pub type Game {
   pub readonly puzzle: Puzzle,
@@ -39,6 +43,7 @@ pub type Game {
   // These are requested instead if the designer finds no snowflake in the player's folds.
   spare: List<Cut>,
   pub readonly cuts: List<Cut> = [],
+  pub readonly fold_hints: List<FoldHint> = [],
 }
   claim identical(@envelope.sheet(), @puzzle.secret().sheet)
   claim make_a_plain_snowflake(@envelope.sheet(), @spare)
@@ -64,13 +69,25 @@ pub type Game {
 pub spec fn Game.looks_like(self, other: Game) -> Bool {
   // A new field won't compile until it's named here. Unless it's private, compare it below, so that
   // secrecy.stet has to prove that it tells nothing.
-  Game { puzzle, envelope, practice, stage, has_given_up, cuts, solution: _, spare: _ } = self
+  Game {
+    puzzle,
+    envelope,
+    practice,
+    stage,
+    has_given_up,
+    cuts,
+    fold_hints,
+    solution: _,
+    spare: _,
+  } = self
+
   puzzle.level == other.puzzle.level
     and envelope.looks_like(other.envelope)
     and practice == other.practice
     and stage == other.stage
     and has_given_up == other.has_given_up
     and cuts == other.cuts
+    and fold_hints == other.fold_hints
 }
 
 pub fn Game.new(puzzle: Puzzle) -> Game {
@@ -135,11 +152,12 @@ pub fn Game.play(edit self, move: Move) -> ignorable Reply {
     }
   }
 
-  claim if move == :check and old @stage == :deducing {
+  claim if was_deducing and move is (:check | :hint) {
     (@stage == :cutting) == old @envelope.accepts(@practice)
   }
 
-  claim (result == :checked(:accepted)) == (was_deducing and move == :check and @stage == :cutting)
+  claim (result == :checked(:accepted))
+    == (was_deducing and move is (:check | :hint) and @stage == :cutting)
 
   // A guess is paid for just when it's wrong and no punch had shown that. Then one does.
   claim (result == :checked(:disproved))
@@ -160,6 +178,8 @@ pub fn Game.play(edit self, move: Move) -> ignorable Reply {
     @practice.folds == (old @practice.folds)[..old @practice.folds.size - 1]
   } else if was_deducing and move == :give_up {
     identical(@practice, @envelope.sheet())
+  } else if was_deducing and move is :follow(index) and 0 <= index < @fold_hints.size {
+    @practice.folds == @fold_hints[index].folds()
   } else {
     identical(@practice, old @practice)
   }
@@ -178,9 +198,11 @@ pub fn Game.play(edit self, move: Move) -> ignorable Reply {
     @cuts == old @cuts
   }
 
-  // The only way to see the folds without finding them is to give up, and that's never forgotten.
+  // Giving up is never forgotten, and is the only way on to the snowflake without accepted folds.
   claim @has_given_up == (old @has_given_up or (was_deducing and move == :give_up))
-  claim if was_deducing and move != :check { (@stage == :cutting) == (move == :give_up) }
+  claim if was_deducing and move is not (:check | :hint) {
+    (@stage == :cutting) == (move == :give_up)
+  }
 
   // The stages come in order, and the request never changes once it has been shown.
   claim if not was_deducing { @stage != :deducing and @solution == old @solution }
@@ -217,11 +239,9 @@ fn Game.deduce(edit self, move: Move) -> Reply {
       @practice = Packet.of(@practice.folds[..@practice.folds.size - 1])
     }
     :flatten => @practice = Packet.flat()
-    :check => {
-      verdict = @envelope.check(@practice)
-      if verdict == :accepted { @begin_cutting() }
-      return :checked(verdict)
-    }
+    :check => return @check()
+    :hint => return @hint_at_folds()
+    :follow(index) if @fold_hints.get(index) is some(hint) => @practice = Packet.of(hint.folds())
     :give_up => {
       @practice = @envelope.tear_open()
       @has_given_up = true
@@ -231,6 +251,23 @@ fn Game.deduce(edit self, move: Move) -> Reply {
   }
 
   :done
+}
+
+fn Game.check(edit self) -> Reply {
+  require @stage == :deducing
+
+  verdict = @envelope.check(@practice)
+  if verdict == :accepted { @begin_cutting() }
+  :checked(verdict)
+}
+
+fn Game.hint_at_folds(edit self) -> Reply {
+  require @stage == :deducing
+
+  hint = @envelope.advise(@practice)
+  if hint.next is none and hint.kept == @practice.folds { return @check() }
+  if not @fold_hints.any(earlier => earlier.kept == hint.kept) { @fold_hints.push(hint) }
+  :fold_hint(hint)
 }
 
 // The snowflake is designed on the player's own packet, so it can be cut from whichever folds were
@@ -277,15 +314,21 @@ pub fn Game.after(take self, moves: [Move]) -> Game {
   self
 }
 
+pub fn Game.hints_taken(self) -> Int { @fold_hints.size }
+
 // The stars that the game has earned, or would earn if it were solved now.
 pub fn Game.stars(self) -> Int {
   spec over_par = @envelope.punches.size + @envelope.wrong_guesses - (@puzzle.level.folds + 1)
+  spec hints = @fold_hints.size
   claim 0 <= result <= 3
   claim (result == 0) == @has_given_up
-  claim (result == 3) == (not @has_given_up and over_par <= 0)
-  claim (result == 2) == (not @has_given_up and 1 <= over_par <= 3)
+  claim (result == 3) == (not @has_given_up and over_par <= 0 and hints == 0)
+  claim (result == 2)
+    == (not @has_given_up
+      and ((1 <= over_par <= 3 and hints == 0) or (over_par <= 0 and hints == 1)))
 
-  if @has_given_up { 0 } else { stars_for(@envelope.cost() - @puzzle.level.par) }
+  if @has_given_up { return 0 }
+  max(stars_for(@envelope.cost() - @puzzle.level.par) - @hints_taken(), 1)
 }
 
 table stars_for(over_par: Int) -> Int {

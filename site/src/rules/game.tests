@@ -61,3 +61,42 @@ test "nothing is cut before the folds are known, or where there's no paper" {
   expect quartered().after([:give_up, :cut(Cut { spot: spot("L12"), die: :round })]).cuts.is_empty()
   expect quartered().request().is_empty()
 }
+
+test "a hint leaves the folds alone, and Follow makes them whatever the sheet holds" {
+  game = quartered().after([leftward, :fold(Fold { toward: :down, line: 1 }), :hint])
+  expect game.practice.folds.size == 2 and game.envelope.cost() == 0 and game.stars() == 2
+  followed = game.after([each(Move.flatten, Move.unfold, upward), :follow(0)])
+  expect followed.practice.folds.map(fold => Move.fold(fold)) == [leftward, upward]
+  expect followed.stars() == 2
+}
+
+test "a hint that hasn't been given can't be followed" {
+  var game = quartered().after([:hint])
+  expect game.play(:follow(each(-1, 1))) == :not_allowed
+}
+
+test "a hint with the same kept folds isn't new" {
+  var game = quartered()
+  first = game.play(:hint)
+  game.play(:fold(Fold { toward: :down, line: 1 }))
+  expect game.play(:hint) == first and game.hints_taken() == 1 and game.stars() == 2
+}
+
+test "folds that would be accepted are just checked" {
+  var game = quartered().after([upward, leftward])
+  expect game.play(:hint) == :checked(:accepted)
+  expect game == quartered().after([upward, leftward, :check])
+}
+
+test "each new hint takes a star, but never the last" {
+  (punches, expected) = each((3, [3, 2, 1, 1]), (4, [2, 1, 1, 1]), (7, [1, 1, 1, 1]))
+  var game = quartered().after(List.filled_by(punches, row => Move.punch(spot("A{row + 1}"))))
+  var stars = List<Int>()
+  for moves in [List<Move>(), [:hint], [leftward, :hint], [:flatten, upward, :hint]] {
+    game = game.after(moves)
+    stars.push(game.stars())
+  }
+
+  expect stars == expected and game.hints_taken() == 3 and game.envelope.cost() == punches
+  expect game.after([:give_up]).stars() == 0
+}

@@ -15,10 +15,10 @@ pub fn a_new_game_tells_nothing(one: Puzzle, other: Puzzle) -> ProofOnly<Bool> {
 }
 
 // Take two unsolved games that look alike, however differently their sheets are folded. They still
-// look alike after any move but a check, giving up, or a punch that their sheets answer
+// look alike after any move but a check, a hint, giving up, or a punch that their sheets answer
 // differently.
 pub fn a_move_tells_no_more(take a: Game, take b: Game, move: Move) -> ProofOnly<Bool> {
-  proved require a.stage == :deducing and a.looks_like(b) and move is not (:check | :give_up)
+  proved require a.stage == :deducing and a.looks_like(b) and move is not (:check | :hint | :give_up)
   proved require if move is :punch(spot) {
     (one, other) = (a.envelope.sheet(), b.envelope.sheet())
     one.is_crease(spot) == other.is_crease(spot)
@@ -43,6 +43,7 @@ pub fn asking_tells_no_more(a: Game, b: Game) -> Bool {
   a.request() == b.request()
     and a.cuts_needed() == b.cuts_needed()
     and a.flake() == b.flake()
+    and a.hints_taken() == b.hints_taken()
     and a.stars() == b.stars()
     and a.envelope.cost() == b.envelope.cost()
 }
