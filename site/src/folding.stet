@@ -84,6 +84,13 @@ pub fn unfold() {
 
 pub fn flatten() { open_up(:flatten, 220.0) }
 
+// Sets the sheet as the hint at `index` says, and shows the last of its folds being made.
+pub fn follow_hint(index: Int) {
+  let_go()
+  session.change_folds(:follow(index))
+  animate(@made, F64(@made.size - 1), F64(@made.size), 800.0)
+}
+
 fn open_up(move: Move, ms_per_fold: F64) {
   let_go()
   before = @made

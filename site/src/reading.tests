@@ -58,3 +58,26 @@ pub fn open_out(tab: BrowserTab) {
   tab.click("Open it out")
   wait(2s)
 }
+
+pub fn stars(tab: BrowserTab) -> Int { tab.count(css(".score .earned")) }
+
+pub fn hints(tab: BrowserTab) -> List<Text> { tab.texts(css(".hints span")) }
+
+pub const hint_question = "A hint can cost a star. Take one?"
+
+// Presses Hint for an envelope's first, and says yes.
+pub fn first_hint(tab: BrowserTab) -> Text {
+  tab.click("Hint")
+  expect tab.is_visible(hint_question)
+  tab.click("Yes")
+  notice(tab)
+}
+
+// Presses Hint where it shouldn't ask.
+pub fn hint(tab: BrowserTab) -> Text {
+  tab.click("Hint")
+  expect not tab.is_visible(hint_question)
+  notice(tab)
+}
+
+pub fn follow_last(tab: BrowserTab) { tab.click("Follow hint {hints(tab).size}") }

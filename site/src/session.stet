@@ -2,6 +2,7 @@
 import router
 import storage
 import ./rules/cutting { Cut }
+import ./rules/envelope { Verdict }
 import ./rules/game { Game, Move, Reply }
 import ./rules/geometry { Spot }
 import ./rules/puzzle { Level, Puzzle }
@@ -100,21 +101,34 @@ pub fn punch(spot: Spot) {
 }
 
 pub fn change_folds(move: Move) {
-  if play(move) != :done { return }
+  if play(move) == :done { change_subject(none) }
+}
 
-  // A failed check picks out a punch, but only for as long as it's being talked about.
+// A failed check picks out a punch, but only for as long as it's being talked about.
+fn change_subject(take latest: Notice?) {
   if @news?.tone == :bad { @spotlight = none }
-  @news = none
+  @news = latest
 }
 
 pub fn check() {
-  some(:checked(verdict)) = play(:check) else return
+  if play(:check) is some(:checked(verdict)) { announce(verdict) }
+}
+
+fn announce(verdict: Verdict) {
   @news = words.after_check(@game, verdict)
   if verdict == :accepted { Window.focus("request") }
   @spotlight = match verdict {
     :accepted => none
     :contradicted(index) => index
     :disproved => @game.envelope.punches.size - 1
+  }
+}
+
+pub fn hint() {
+  match play(:hint) {
+    some(:checked(verdict)) => announce(verdict)
+    some(:fold_hint(given)) => change_subject(Notice { text: words.describe_fold_hint(given) })
+    else => {}
   }
 }
 

@@ -4,6 +4,7 @@ import ./rules/envelope { Punch, Punched, Verdict }
 import ./rules/game { Game }
 import ./rules/geometry { Fold, Spot, all_spots, column_name, spot_name }
 import ./rules/packet { Packet }
+import ./rules/search { FoldHint }
 
 pub type Tone = plain | good | bad
 pub data Notice { text: Text, tone: Tone = :plain }
@@ -148,4 +149,10 @@ pub fn describe_fold(fold: Fold) -> Text {
   }
 
   "Fold {fold.toward.label}, {place}"
+}
+
+pub fn describe_fold_hint(hint: FoldHint) -> Text {
+  keep = "Keep {hint.kept.size.with_noun("fold", "folds")}."
+  next = hint.next else return "{keep} Then check."
+  "{if hint.kept.is_empty() { "Start with:" } else { "{keep} Then:" }} {describe_fold(next)}."
 }

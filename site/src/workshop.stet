@@ -35,6 +35,11 @@ pub fn fold_up() {
   folding.animate(@folds, 0.0, F64(@folds.size), ms_per_fold / 2.0)
 }
 
+pub fn take_hint() {
+  folding.let_go()
+  session.hint()
+}
+
 // Shows the secret folds being made, one by one.
 pub fn give_up() {
   folding.let_go()

@@ -6,6 +6,8 @@
 .actions:not(:has(input)) button { flex: 1; }
 .actions input { flex: 1; width: 0; min-width: 4rem; }
 
+.asking { display: grid; grid-template-columns: 1fr 2fr; gap: 0.375rem; }
+
 .folds { margin: 0; padding-left: 1.4rem; color: var(--faint); font-size: 0.875rem; }
 .folds li { margin: 0; }
 .aimed { color: var(--gold); }

@@ -4,6 +4,7 @@ import ../folding
 import ../rules/geometry { Direction, Fold }
 import ../session
 import ../words
+import ./hints { HintButton }
 
 pub view FoldControls() {
   live practice = session.game.practice
@@ -35,14 +36,17 @@ pub view FoldControls() {
     </div>
   }
 
-  // This has a row of its own, so that a double click on Fold can't land on it and cost a guess.
-  <button
-    class="primary"
-    disabled={@practice.folds.is_empty() or folding.aim is not none}
-    on.click={session.check()}
-  >
-    "Check my folds"
-  </button>
+  // These have a row of their own, so that a double click on Fold can't cost a guess or a star.
+  <div class="asking">
+    <HintButton/>
+    <button
+      class="primary"
+      disabled={@practice.folds.is_empty() or folding.aim is not none}
+      on.click={session.check()}
+    >
+      "Check my folds"
+    </button>
+  </div>
 }
 
 view Aiming(fold: Fold) {

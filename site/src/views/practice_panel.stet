@@ -6,6 +6,7 @@ import ../rules/geometry { Fold, spot_name }
 import ../session
 import ./board { Board, Panel, ink, pointed_at }
 import ./fold_controls { FoldControls, FoldList }
+import ./hints { FoldHints }
 import ./mat { Mat }
 
 pub view PracticePanel() {
@@ -30,6 +31,8 @@ pub view PracticePanel() {
       </Mat>
     </Board>
     <FoldControls/>
+    // These come first, so that a Follow button stays put as the folds change.
+    <FoldHints/>
     <FoldList/>
   </Panel>
 }

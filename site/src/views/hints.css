@@ -1,0 +1,14 @@
+.hints { display: grid; gap: 0.375rem; margin: 0; padding: 0; list-style: none; font-size: 0.875rem; }
+
+.hints li {
+  display: flex;
+  align-items: center;
+  justify-content: space-between;
+  gap: 0.5rem;
+  margin: 0;
+  padding: 0.375rem 0.375rem 0.375rem 0.75rem;
+  border-radius: var(--radius);
+  background: var(--glass);
+}
+
+.hints button { flex: none; }

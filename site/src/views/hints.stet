@@ -1,0 +1,35 @@
+// The Hint button, and the hints that it has given.
+import icons { Icon }
+import widgets/dialog
+import ../folding
+import ../session
+import ../words
+import ../workshop
+
+pub view HintButton() {
+  <button on.click={await offer_hint()}><Icon name={icons.lightbulb}/>"Hint"</button>
+}
+
+// This asks even if the hint would be free. Otherwise the question would give away whether the folds
+// are right.
+fn offer_hint() {
+  if session.game.hints_taken() > 0
+      or session.game.has_given_up
+      or await dialog.confirm("A hint can cost a star. Take one?", accept: "Yes", decline: "No") {
+    workshop.take_hint()
+  }
+}
+
+pub view FoldHints() {
+  if session.game.fold_hints.is_empty() { return }
+  <ol class="hints" aria-label="Your hints">
+    for i, hint in session.game.fold_hints key i {
+      <li>
+        <span>{words.describe_fold_hint(hint)}</span>
+        <button class="small" aria-label="Follow hint {i + 1}" on.click={folding.follow_hint(i)}>
+          "Follow"
+        </button>
+      </li>
+    }
+  </ol>
+}
