@@ -128,6 +128,8 @@ pub fn hint() {
   match play(:hint) {
     some(:checked(verdict)) => announce(verdict)
     some(:fold_hint(given)) => change_subject(Notice { text: words.describe_fold_hint(given) })
+    some(:cut_hint(given)) => change_subject(Notice { text: words.describe_cut_hint(given) })
+    some(:cuts_are_right) => change_subject(words.when_cuts_are_right())
     else => {}
   }
 }

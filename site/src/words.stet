@@ -1,5 +1,5 @@
 // What the page says about each move.
-import ./rules/cutting { Cut, mistakes }
+import ./rules/cutting { Cut, CutHint, mistakes }
 import ./rules/envelope { Punch, Punched, Verdict }
 import ./rules/game { Game }
 import ./rules/geometry { Fold, Spot, all_spots, column_name, spot_name }
@@ -108,6 +108,10 @@ pub fn after_wrong_flake(game: Game) -> Notice {
   Notice { text: "It differs from the request at {places}. Fold it up and try again.", tone: :bad }
 }
 
+pub fn when_cuts_are_right() -> Notice {
+  Notice { text: "Your cuts are right. Open it out.", tone: :good }
+}
+
 pub fn after_falling_behind() -> Notice {
   Notice { text: "Another tab had played on, so that move wasn't made.", tone: :bad }
 }
@@ -155,4 +159,10 @@ pub fn describe_fold_hint(hint: FoldHint) -> Text {
   keep = "Keep {hint.kept.size.with_noun("fold", "folds")}."
   next = hint.next else return "{keep} Then check."
   "{if hint.kept.is_empty() { "Start with:" } else { "{keep} Then:" }} {describe_fold(next)}."
+}
+
+pub fn describe_cut_hint(hint: CutHint) -> Text {
+  name = spot_name(hint.spot)
+  die = hint.die else return "Mend {name}."
+  "Cut {name} with the {die.title.lower_ascii()}."
 }

@@ -37,6 +37,9 @@ pub fn fold_up() {
 
 pub fn take_hint() {
   folding.let_go()
+
+  // A hint about a cut is marked on the folded sheet.
+  if @has_opened { fold_up() }
   session.hint()
 }
 

@@ -65,3 +65,16 @@ pub fn mistakes(made: [Cut], wanted: [Cut]) -> List<Spot> {
       != wanted.first_where(hole => hole.spot == spot)
   )
 }
+
+// The shape that a spot of the folded sheet should be cut with, or none if it should be whole.
+pub data CutHint { spot: Spot, die: Die? }
+
+fn die_cut_at(cuts: [Cut], spot: Spot) -> Die? { cuts.first_where(cut => cut.spot == spot)?.die }
+
+pub fn CutHint.is_followed(self, cuts: [Cut]) -> Bool { die_cut_at(cuts, @spot) == @die }
+
+// The hint for the first spot that's wrong, row by row.
+pub fn cut_hint(made: [Cut], wanted: [Cut]) -> CutHint? {
+  spot = try mistakes(made, wanted).first()
+  CutHint { spot, die: die_cut_at(wanted, spot) }
+}

@@ -1,5 +1,5 @@
 // One puzzle, played from start to finish. Everything that a player does is a Move.
-import ./cutting { Cut, opened }
+import ./cutting { Cut, CutHint, cut_hint, opened }
 import ./envelope { Envelope, Punched, Verdict }
 import ./geometry { Fold, Spot }
 import ./model { has_crease_at }
@@ -29,7 +29,14 @@ pub type Move =
   // This has the hint's position in `fold_hints`.
   | follow(Int)
 
-pub type Reply = punched(Punched) | checked(Verdict) | fold_hint(FoldHint) | done | not_allowed
+pub type Reply =
+  | punched(Punched)
+  | checked(Verdict)
+  | fold_hint(FoldHint)
+  | cut_hint(CutHint)
+  | cuts_are_right
+  | done
+  | not_allowed
 
 pub type Game {
   pub readonly puzzle: Puzzle,
@@ -44,6 +51,7 @@ pub type Game {
   spare: List<Cut>,
   pub readonly cuts: List<Cut> = [],
   pub readonly fold_hints: List<FoldHint> = [],
+  pub readonly cut_hints: List<CutHint> = [],
 }
   claim identical(@envelope.sheet(), @puzzle.secret().sheet)
   claim make_a_plain_snowflake(@envelope.sheet(), @spare)
@@ -77,6 +85,7 @@ pub spec fn Game.looks_like(self, other: Game) -> Bool {
     has_given_up,
     cuts,
     fold_hints,
+    cut_hints,
     solution: _,
     spare: _,
   } = self
@@ -88,6 +97,7 @@ pub spec fn Game.looks_like(self, other: Game) -> Bool {
     and has_given_up == other.has_given_up
     and cuts == other.cuts
     and fold_hints == other.fold_hints
+    and cut_hints == other.cut_hints
 }
 
 pub fn Game.new(puzzle: Puzzle) -> Game {
@@ -291,6 +301,11 @@ fn Game.cut_out(edit self, move: Move) -> Reply {
       if not is_mending { @cuts.push(cut) }
     }
     :mend_all => @cuts.clear()
+    :hint => {
+      hint = cut_hint(@cuts, @solution) else return :cuts_are_right
+      if not @cut_hints.any(earlier => earlier.spot == hint.spot) { @cut_hints.push(hint) }
+      return :cut_hint(hint)
+    }
     :hand_in if @is_as_requested() => @stage = :finished
     else => return :not_allowed
   }
@@ -314,12 +329,12 @@ pub fn Game.after(take self, moves: [Move]) -> Game {
   self
 }
 
-pub fn Game.hints_taken(self) -> Int { @fold_hints.size }
+pub fn Game.hints_taken(self) -> Int { @fold_hints.size + @cut_hints.size }
 
 // The stars that the game has earned, or would earn if it were solved now.
 pub fn Game.stars(self) -> Int {
   spec over_par = @envelope.punches.size + @envelope.wrong_guesses - (@puzzle.level.folds + 1)
-  spec hints = @fold_hints.size
+  spec hints = @fold_hints.size + @cut_hints.size
   claim 0 <= result <= 3
   claim (result == 0) == @has_given_up
   claim (result == 3) == (not @has_given_up and over_par <= 0 and hints == 0)

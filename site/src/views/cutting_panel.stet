@@ -8,6 +8,7 @@ import ../rules/geometry { Point, spot_name }
 import ../session
 import ../workshop
 import ./board { Board, Panel, SpotButtons }
+import ./hints { CutHints, HintButton, HintMarks }
 import ./mat { Mat }
 
 pub view CuttingPanel() {
@@ -29,6 +30,7 @@ pub view CuttingPanel() {
             <circle class="mistake" cx={spot.x} cy={spot.y} r="1" data-spot={spot_name(spot)}/>
           }
         } else if @is_still {
+          <HintMarks/>
           <Cuts/>
         }
       </Mat>
@@ -36,7 +38,7 @@ pub view CuttingPanel() {
         <SpotButtons verb="Cut" on.pick={workshop.cut(value)}/>
       }
     </Board>
-    if @game.stage == :cutting { <Dies/> <Actions/> }
+    if @game.stage == :cutting { <Dies/> <Actions/> <HintButton/> <CutHints/> }
   </Panel>
 }
 

@@ -12,3 +12,6 @@
 }
 
 .hints button { flex: none; }
+.followed { color: var(--faint); text-decoration: line-through; }
+
+.mark { fill: rgb(240 160 32 / 30%); stroke: #c25e00; stroke-width: 0.2; }

@@ -2,6 +2,7 @@
 import icons { Icon }
 import widgets/dialog
 import ../folding
+import ../rules/geometry { spot_name }
 import ../session
 import ../words
 import ../workshop
@@ -32,4 +33,22 @@ pub view FoldHints() {
       </li>
     }
   </ol>
+}
+
+pub view CutHints() {
+  if session.game.cut_hints.is_empty() { return }
+  <ol class="hints" aria-label="Your hints">
+    for i, hint in session.game.cut_hints key i {
+      <li class.followed={hint.is_followed(session.game.cuts)}><span>{words.describe_cut_hint(hint)}</span></li>
+    }
+  </ol>
+}
+
+// A mark on the folded sheet, at each hinted spot that's still wrong.
+pub view HintMarks() {
+  for i, hint in session.game.cut_hints key i {
+    if hint.is_followed(session.game.cuts) { continue }
+    spot = hint.spot
+    <rect class="mark" x={spot.x - 1} y={spot.y - 1} width="2" height="2" rx="0.3" data-spot={spot_name(spot)}/>
+  }
 }

@@ -1,0 +1,75 @@
+import test_tabs { BrowserTab, css, open_tab, wait }
+import ./reading {
+  cut_first_snowflake, first_hint, hint, hints, marked, open_out, solve_first_puzzle, stars,
+}
+
+with test_tabs
+
+const cut_f3 = "Cut F3 with the level petal."
+const all_right = "Your cuts are right. Open it out."
+
+fn solved() -> BrowserTab {
+  tab = open_tab("/")
+  solve_first_puzzle(tab)
+  tab
+}
+
+fn cut(tab: BrowserTab, name: Str, shape: Str) {
+  tab.click(shape)
+  tab.click("Cut {name}")
+}
+
+test "a hint names and marks the first spot that's missing, misshapen or unwanted" {
+  tab = solved()
+  expect first_hint(tab) == cut_f3 and marked(tab, ".mark") == "F3" and stars(tab) == 2
+  expect marked(tab, ".cut") == ""
+  cut(tab, "F3", "Round")
+  expect hint(tab) == cut_f3 and marked(tab, ".mark") == "F3" and stars(tab) == 2
+  cut(tab, "F3", "Level petal")
+  expect marked(tab, ".mark") == ""
+  cut(tab, "G1", "Star")
+  expect hint(tab) == "Mend G1." and marked(tab, ".mark") == "G1" and stars(tab) == 1
+  tab.click("Mend all")
+  cut_first_snowflake(tab)
+  expect tab.count(css(".cut")) == 11 and marked(tab, ".mark") == ""
+  expect hint(tab) == all_right and hints(tab) == [cut_f3, "Mend G1."]
+  open_out(tab)
+  expect not tab.is_visible("Hint") and hints(tab).is_empty()
+}
+
+test "being told that the cuts are right is free" {
+  tab = solved()
+  cut_first_snowflake(tab)
+  expect first_hint(tab) == all_right and stars(tab) == 3 and hints(tab).is_empty()
+  expect first_hint(tab) == all_right
+}
+
+test "after giving up Hint doesn't ask, and names the shape for the folded sheet" {
+  tab = open_tab("/?envelope=riddle-5")
+  tab.click("Give up and open the envelope")
+  tab.click("Open it")
+  expect hint(tab) == "Cut F9 with the falling petal." and stars(tab) == 0
+  wait(5s)
+  expect marked(tab, ".mark") == "F9" and tab.count(css(".wanted.rising[data-spot=F9]")) == 1
+}
+
+test "each mark stays until its own spot is right, even after a reload" {
+  tab = solved()
+  _ = first_hint(tab)
+  cut(tab, "G1", "Round")
+  _ = hint(tab)
+  tab.reload()
+  expect marked(tab, ".mark") == "G1 F3" and stars(tab) == 1
+  tab.click("Cut G1")
+  expect marked(tab, ".mark") == "F3" and tab.texts(css(".followed")) == ["Mend G1."]
+}
+
+test "a sheet that's open is folded up again, to show the mark" {
+  tab = solved()
+  cut(tab, "G1", "Round")
+  tab.click("Open it out")
+  wait(each(100ms, 2s))
+  expect first_hint(tab) == "Mend G1."
+  wait(1s)
+  expect marked(tab, ".mark") == "G1" and tab.is_visible("Open it out")
+}
