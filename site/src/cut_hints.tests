@@ -35,6 +35,7 @@ test "a hint names and marks the first spot that's missing, misshapen or unwante
   expect hint(tab) == all_right and hints(tab) == [cut_f3, "Mend G1."]
   open_out(tab)
   expect not tab.is_visible("Hint") and hints(tab).is_empty()
+  expect tab.texts(css("#result p"))[0].ends_with(" You took 2 hints.")
 }
 
 test "being told that the cuts are right is free" {

@@ -11,6 +11,7 @@ test "the help shows a sheet being folded, punched and opened" {
   wait(4s)
   expect tab.is_visible("One punch makes 4 holes.")
   expect (tab.attribute(css("figure .facet"), "d") else "").count("z") == 4
+  expect tab.has_text(css("dialog"), "Each new hint takes a star, but never the last.")
   tab.click("Got it")
   expect tab.count(css("dialog")) == 0
 }

@@ -1,5 +1,7 @@
 import test_tabs { BrowserTab, css, open_blank_tab, open_tab, wait }
-import ./reading { cut_first_snowflake, fold, notice, open_out, solve_first_puzzle }
+import ./reading {
+  cut_first_snowflake, first_hint, fold, follow_last, hint, notice, open_out, solve_first_puzzle,
+}
 
 with test_tabs
 
@@ -110,4 +112,46 @@ test "whichever saves fail, the window has just the finished games" {
   }
 
   expect hung == finished
+}
+
+fn expect_to_finish(tab: BrowserTab, stars: Int, card: Str) {
+  cut_first_snowflake(tab)
+  open_out(tab)
+  expect tab.texts(css("#result p")) == [card] and tab.count(css("#result .earned")) == stars
+  tab.reload()
+  expect tab.texts(css("#result p")) == [card] and tab.count(css(".window .earned")) == stars
+}
+
+test "the card counts a hint, and the snowflake hangs with the stars that are left" {
+  tab = open_tab("/")
+  tab.click("Punch G6")
+  fold(tab, "right", 5)
+  _ = first_hint(tab)
+  _ = hint(tab)
+  follow_last(tab)
+  tab.click("Check my folds")
+  wait(1s)
+  expect_to_finish(tab, 2, "You found its folds in 1 punch. Par is 3. You took 1 hint.")
+}
+
+test "it counts hints about folds and about cuts alike" {
+  tab = open_tab("/")
+  steps = each(
+    "Hint/Yes/Follow hint 1/Hint/Follow hint 2/Hint",
+    "Fold up/Fold/Hint/Yes/Follow hint 1/Hint/Hint",
+  )
+  for step in steps.split('/') { tab.click(step) }
+  wait(1s)
+  expect_to_finish(tab, 1, "You found its folds in 0 punches. Par is 3. You took 2 hints.")
+}
+
+test "and those that were taken after giving up" {
+  tab = open_tab("/")
+  for step in ["Give up and open the envelope", "Open it", "Hint"] { tab.click(step) }
+  wait(2s)
+  expect_to_finish(
+    tab,
+    0,
+    "You opened the envelope, but the snowflake is your own work. You took 1 hint.",
+  )
 }

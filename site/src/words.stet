@@ -117,6 +117,12 @@ pub fn after_falling_behind() -> Notice {
 }
 
 pub fn result(game: Game) -> Text {
+  hints = game.hints_taken()
+  if hints == 0 { return how_it_went(game) }
+  "{how_it_went(game)} You took {hints.with_noun("hint", "hints")}."
+}
+
+fn how_it_went(game: Game) -> Text {
   if game.has_given_up {
     return "You opened the envelope, but the snowflake is your own work."
   }

@@ -29,6 +29,10 @@ pub view Help(on.close, children: view()) {
           <b>"Cut the snowflake "</b>
           "that's requested. Par or better earns three stars, and up to three over par earns two."
         </li>
+        <li>
+          <b>"Stuck? Take a hint. "</b>
+          "It keeps as many of your folds as it can and gives the next, which Follow makes for you. While you cut, it marks the first spot that's wrong. Each new hint takes a star, but never the last. It's free to see one again, or if nothing is wrong."
+        </li>
       </ol>
     </div>
     <footer><button class="primary" on.click={on.close()}>"Got it"</button></footer>
