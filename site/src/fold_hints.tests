@@ -152,3 +152,28 @@ test "a hint stops picking out the punch that a failed check was about" {
   _ = first_hint(tab)
   expect tab.count(css(".dimmed")) == 0
 }
+
+test "Follow brings the sheet into sight on the narrowest phone" {
+  tab = open_tab("/?envelope=riddle-2")
+  tab.resize(320, 568)
+  _ = first_hint(tab)
+  for _ in 0..4 {
+    follow_last(tab)
+    _ = hint(tab)
+  }
+
+  follow_last(tab)
+  (bar, sheet) = (tab.bounding_box(css(".status-bar")), tab.bounding_box(css("#practice .board")))
+  expect 0.0 <= bar.y and bar.y + bar.height <= sheet.y and sheet.y + sheet.height <= 568.0
+}
+
+test "hints can be taken and followed by keyboard" {
+  tab = open_tab("/")
+  tab.press_in("Hint", "enter")
+  tab.press_in("Yes", "enter")
+  expect notice(tab) == start_up and tab.is_focused("Hint")
+  for key in ["tab", "enter"] { tab.press(key) }
+  expect folds(tab) == ["Fold up, between 6 and 7"] and tab.is_focused("Follow hint 1")
+  for key in ["shift+tab", "shift+tab", "enter", "tab", "tab", "tab", "space"] { tab.press(key) }
+  expect folds(tab) == ["Fold up, between 6 and 7", "Fold right, between E and F"]
+}

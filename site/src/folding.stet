@@ -88,6 +88,9 @@ pub fn flatten() { open_up(:flatten, 220.0) }
 pub fn follow_hint(index: Int) {
   let_go()
   session.change_folds(:follow(index))
+
+  // On a phone, a long list of hints pushes the sheet out of sight.
+  Window.scroll_into_view("practice-sheet")
   animate(@made, F64(@made.size - 1), F64(@made.size), 800.0)
 }
 

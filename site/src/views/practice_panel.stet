@@ -20,6 +20,7 @@ pub view PracticePanel() {
   <Panel title="Your practice sheet" hint={@hint} id="practice">
     <Board
       class="draggable"
+      id="practice-sheet"
       on.pointerdown={if event.button == 0 { folding.take_hold(event.id, pointed_at(event)) }}
       on.pointermove={folding.drag(event.id, pointed_at(event))}
       on.pointerup={folding.release(event.id)}
