@@ -81,8 +81,10 @@ fn play(move: Move) -> Reply? {
   reply = next.play(move)
   if reply == :not_allowed { return reply }
 
+  // A hint that changes nothing is left out, or every visit would have to search for it again.
+  played = if move == :hint and next == @game { @moves } else { @moves + [move] }
+
   // Saving may run follow_other_tab, so the game stays as it was until that's over.
-  played = @moves + [move]
   if @progress.change(it => it.record(next.puzzle, played)) {
     @game = next
     @moves = played

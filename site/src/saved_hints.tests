@@ -1,0 +1,104 @@
+import test_tabs { BrowserTab, css, open_blank_tab, open_tab, wait }
+import ./reading {
+  cut_first_snowflake, fell_behind, first_hint, folds, follow_last, hint, hints, marked, not_saved,
+  notice, punched, solve_first_puzzle, stars,
+}
+
+with test_tabs
+
+const start_up = "Start with: Fold up, between 6 and 7."
+
+// Another tab on the same game punches G6, and this one isn't told.
+fn miss_a_punch(tab: BrowserTab) {
+  ahead = open_blank_tab(browser: "ahead")
+  ahead.store(:local, "progress", tab.stored(:local, "progress"))
+  ahead.visit("/")
+  ahead.click("Punch G6")
+  tab.store(:local, "progress", ahead.stored(:local, "progress"), is_heard: false)
+}
+
+test "two tabs share their hints, and one that has fallen behind gets none" {
+  (first, second) = (open_tab("/"), open_tab("/"))
+  _ = first_hint(first)
+  expect hints(second) == [start_up] and stars(first) == 2 and stars(second) == 2
+  follow_last(first)
+  expect folds(second) == ["Fold up, between 6 and 7"]
+  miss_a_punch(second)
+  expect hint(second) == fell_behind and punched(second) == ["G6"]
+  expect hints(second) == [start_up] and stars(second) == 2
+}
+
+test "nor can it see a hint again, or follow one" {
+  tab = open_tab("/")
+  _ = first_hint(tab)
+  miss_a_punch(tab)
+  tab.click(each("Hint", "Follow hint 1"))
+  wait(1s)
+  expect notice(tab) == fell_behind and punched(tab) == ["G6"] and folds(tab).is_empty()
+  expect tab.count(css("#practice .facet")) == 1
+}
+
+test "nor is it told that its cuts are right, when another tab has changed them" {
+  (tab, ahead) = (open_tab("/"), open_tab("/", browser: "ahead"))
+  solve_first_puzzle(ahead)
+  cut_first_snowflake(ahead)
+  tab.store(:local, "progress", ahead.stored(:local, "progress"))
+  ahead.click("Cut G1")
+  tab.store(:local, "progress", ahead.stored(:local, "progress"), is_heard: false)
+  expect first_hint(tab) == fell_behind and stars(tab) == 3 and marked(tab, ".mark") == ""
+  expect first_hint(tab) == "Mend G1."
+}
+
+test "two tabs that both say yes pay for one hint" {
+  (first, second) = (open_tab("/"), open_tab("/"))
+  for step in ["Hint", "Yes"] {
+    for tab in [first, second] { tab.click(step) }
+  }
+
+  for tab in [first, second] { expect hints(tab) == [start_up] and stars(tab) == 2 }
+}
+
+test "a hint that there was no room to save is saved with the next move" {
+  tab = open_tab("/")
+  tab.set_storage_full(true)
+  expect first_hint(tab) == start_up and stars(tab) == 2 and tab.is_visible(not_saved)
+  tab.set_storage_full(false)
+  tab.click(each("Hint", "Follow hint 1", "Punch G6"))
+  expect not tab.is_visible(not_saved)
+  tab.reload()
+  expect hints(tab) == [start_up] and stars(tab) == 2
+}
+
+test "a hint that's shown again doesn't make the save longer" {
+  tab = open_tab("/")
+  _ = first_hint(tab)
+  saved = tab.stored(:local, "progress")
+  expect hint(tab) == start_up and tab.stored(:local, "progress") == saved
+}
+
+test "a game with hints is read from a save in which another is damaged" {
+  tab = open_blank_tab()
+  tab.store(
+    :local,
+    "progress",
+    `{"games":{"note-2":["tear"],"note-1":["hint",{"follow":0},"hint"]}}`,
+  )
+  tab.visit("/")
+  expect hints(tab) == [start_up, "Keep 1 fold. Then: Fold right, between E and F."]
+  expect folds(tab) == ["Fold up, between 6 and 7"] and stars(tab) == 1
+}
+
+test "each envelope has its own hints, and asks before its first" {
+  tab = open_tab("/")
+  _ = first_hint(tab)
+  tab.click("Next envelope")
+  expect hints(tab).is_empty() and stars(tab) == 3
+
+  // Going back drops the question, so that a yes can't be taken for another envelope.
+  tab.click("Hint")
+  expect tab.is_visible("Yes")
+  tab.back()
+  expect not tab.is_visible("Yes") and hints(tab) == [start_up]
+  tab.click("Hint")
+  expect not tab.is_visible("Yes") and notice(tab) == start_up
+}
