@@ -1,5 +1,5 @@
 import test_tabs { BrowserTab, css, open_tab, wait }
-import ./reading { cost, fold, folds, marked }
+import ./reading { cost, fold, folds, hint, hint_question, marked, notice }
 import ./rules/puzzle { Puzzle }
 
 with test_tabs
@@ -114,4 +114,36 @@ test "two envelopes look the same until a punch tells them apart" {
   expect drawn.any(line => line.contains("data-tip=Copy a link"))
   expect drawn.any(line => line.contains("class=hole")) == (scene != :reading_help)
   expect folds_revealed(first) != folds_revealed(second)
+}
+
+test "nor does a hint that's the same on both, or following it" {
+  set_time_limit(10m)
+  (one, other, spots) = letters
+  (first, second) = (played(one, spots, :punched), played(other, spots, :punched))
+  for (step, shown) in [
+    ("Hint", hint_question),
+    ("Yes", "Start with: Fold up and left, along L2 to B12."),
+    ("Follow hint 1", "Fold up and left, along L2 to B12"),
+  ] {
+    for tab in [first, second] { tab.click(step) }
+    wait(2s)
+    expect first.is_visible(shown) and page(first) == page(second)
+  }
+
+  expect hint(first) == "Keep 1 fold. Then: Fold down and left, along I1 to L4."
+  expect hint(second) == "Keep 1 fold. Then: Fold down and left, along B1 to L11."
+}
+
+test "the question before a hint doesn't tell whether the folds are right" {
+  set_time_limit(10m)
+  (right, wrong) = (open_tab("/?envelope=note-6"), open_tab("/?envelope=note-3"))
+  for tab in [right, wrong] {
+    fold(tab, "up", 6)
+    fold(tab, "left", 6)
+    tab.click("Hint")
+  }
+
+  expect right.is_visible(hint_question) and page(right) == page(wrong)
+  for tab in [right, wrong] { tab.click("Yes") }
+  expect notice(right).starts_with("Solved!") and notice(wrong).starts_with("Start with:")
 }

@@ -18,7 +18,9 @@ pub fn a_new_game_tells_nothing(one: Puzzle, other: Puzzle) -> ProofOnly<Bool> {
 // look alike after any move but a check, a hint, giving up, or a punch that their sheets answer
 // differently.
 pub fn a_move_tells_no_more(take a: Game, take b: Game, move: Move) -> ProofOnly<Bool> {
-  proved require a.stage == :deducing and a.looks_like(b) and move is not (:check | :hint | :give_up)
+  proved require a.stage == :deducing
+    and a.looks_like(b)
+    and move is not (:check | :hint | :give_up)
   proved require if move is :punch(spot) {
     (one, other) = (a.envelope.sheet(), b.envelope.sheet())
     one.is_crease(spot) == other.is_crease(spot)

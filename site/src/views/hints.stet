@@ -11,8 +11,8 @@ pub view HintButton() {
   <button on.click={await offer_hint()}><Icon name={icons.lightbulb}/>"Hint"</button>
 }
 
-// This asks even if the hint would be free. Otherwise the question would give away whether the folds
-// are right.
+// This asks even if the hint would be free. Otherwise the question would give away whether the
+// folds are right.
 fn offer_hint() {
   if session.game.hints_taken() > 0
       or session.game.has_given_up
@@ -39,7 +39,9 @@ pub view CutHints() {
   if session.game.cut_hints.is_empty() { return }
   <ol class="hints" aria-label="Your hints">
     for i, hint in session.game.cut_hints key i {
-      <li class.followed={hint.is_followed(session.game.cuts)}><span>{words.describe_cut_hint(hint)}</span></li>
+      <li class.followed={hint.is_followed(session.game.cuts)}>
+        <span>{words.describe_cut_hint(hint)}</span>
+      </li>
     }
   </ol>
 }
@@ -49,6 +51,14 @@ pub view HintMarks() {
   for i, hint in session.game.cut_hints key i {
     if hint.is_followed(session.game.cuts) { continue }
     spot = hint.spot
-    <rect class="mark" x={spot.x - 1} y={spot.y - 1} width="2" height="2" rx="0.3" data-spot={spot_name(spot)}/>
+    <rect
+      class="mark"
+      x={spot.x - 1}
+      y={spot.y - 1}
+      width="2"
+      height="2"
+      rx="0.3"
+      data-spot={spot_name(spot)}
+    />
   }
 }
