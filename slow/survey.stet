@@ -2,7 +2,7 @@
 import codec
 import cores
 import sha256
-import ../site/src/rules/cutting { Cut, die_at }
+import ../site/src/rules/cutting { Cut, CutHint, die_at }
 import ../site/src/rules/game { Game }
 import ../site/src/rules/geometry { spot_name }
 import ../site/src/rules/puzzle { Level, Number, Puzzle }
@@ -19,12 +19,33 @@ fn played(puzzle: Puzzle) -> Game {
   game.after([:hand_in])
 }
 
+// Does only what the hints say, from a flat sheet to the snowflake.
+fn played_by_hints(puzzle: Puzzle) -> Game {
+  var game = Game(puzzle)
+
+  // There are at most five folds, a check, eleven cuts, and being told to open it out.
+  for _ in 0..18 {
+    match game.play(:hint) {
+      :fold_hint(_) => game.play(:follow(game.fold_hints.size - 1))
+      :cut_hint(CutHint { spot, die: some(die) }) => game.play(:cut(Cut { spot, die }))
+      :cuts_are_right => game.play(:hand_in)
+      else => {}
+    }
+  }
+
+  game
+}
+
 // All that a link or a saved game takes for granted about its puzzle.
 fn description(puzzle: Puzzle) -> Text {
   game = played(puzzle)
   request = game.request()
   if game.stage != :finished or game.cuts.size != game.cuts_needed() {
     panic("{puzzle.title()} can't be cut in as many cuts as it says")
+  }
+
+  if played_by_hints(puzzle).stage != :finished {
+    panic("{puzzle.title()} can't be finished by hints")
   }
 
   if not (40 <= request.size <= 56) { panic("{puzzle.title()} asks for {request.size} holes") }
