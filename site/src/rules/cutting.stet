@@ -1,5 +1,6 @@
 // Cutting shapes through a folded sheet.
 import ./geometry { Direction, Point, Spot, all_spots }
+import ./hint_model { has_no_spot_twice, is_first_wrong }
 import ./model { landing, position }
 import ./packet { Packet }
 import ./request_model { holes_left, shape_left }
@@ -69,12 +70,27 @@ pub fn mistakes(made: [Cut], wanted: [Cut]) -> List<Spot> {
 // The shape that a spot of the folded sheet should be cut with, or none if it should be whole.
 pub data CutHint { spot: Spot, die: Die? }
 
+pub spec fn CutHint.is_true_to(self, cuts: [Cut]) -> Bool {
+  every die: Die { cuts.has(Cut { spot: @spot, die }) == (@die == die) }
+}
+
 fn die_cut_at(cuts: [Cut], spot: Spot) -> Die? { cuts.first_where(cut => cut.spot == spot)?.die }
 
-pub fn CutHint.is_followed(self, cuts: [Cut]) -> Bool { die_cut_at(cuts, @spot) == @die }
+pub fn CutHint.is_followed(self, cuts: [Cut]) -> Bool {
+  claim if has_no_spot_twice(cuts) { result == @is_true_to(cuts) }
+
+  die_cut_at(cuts, @spot) == @die
+}
 
 // The hint for the first spot that's wrong, row by row.
 pub fn cut_hint(made: [Cut], wanted: [Cut]) -> CutHint? {
+  proved require has_no_spot_twice(made) and has_no_spot_twice(wanted)
+  claim if result is some(hint) {
+    is_first_wrong(made, wanted, hint.spot) and hint.is_true_to(wanted)
+  } else {
+    every cut: Cut { made.has(cut) == wanted.has(cut) }
+  }
+
   spot = try mistakes(made, wanted).first()
   CutHint { spot, die: die_cut_at(wanted, spot) }
 }

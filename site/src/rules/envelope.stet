@@ -1,6 +1,8 @@
 // The sealed envelope, and all that the player has learned from it. Its sheet is private to this
 // file, and package.stet lets only the game ask about it.
 import ./geometry { Spot }
+import ./hint_model { is_good_advice, is_longest_start }
+import ./hint_proofs { accepted_is_the_same_holes }
 import ./packet { Packet, gives_same_holes }
 import ./search { FoldHint, fold_hint }
 
@@ -111,7 +113,14 @@ pub fn Envelope.check(edit self, guess: Packet) -> Verdict {
 }
 
 // How to go on from these folds.
-pub fn Envelope.advise(self, guess: Packet) -> FoldHint { fold_hint(@secret, guess) }
+pub fn Envelope.advise(self, guess: Packet) -> FoldHint {
+  claim is_longest_start(@secret.folds, guess.folds, result.kept)
+  claim is_good_advice(@secret.folds, result.kept, result.next)
+  claim @accepts(guess) == (result.kept == guess.folds and result.next is none)
+
+  proof accepted_is_the_same_holes(@secret, guess)
+  fold_hint(@secret, guess)
+}
 
 // The sheet itself, for a player who gives up.
 pub fn Envelope.tear_open(self) -> Packet {

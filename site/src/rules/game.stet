@@ -2,6 +2,8 @@
 import ./cutting { Cut, CutHint, cut_hint, opened }
 import ./envelope { Envelope, Punched, Verdict }
 import ./geometry { Fold, Spot }
+import ./hint_model { is_first_wrong, is_good_advice, is_longest_start }
+import ./hint_proofs { only_one_fold_is_best }
 import ./model { has_crease_at }
 import ./packet { Packet }
 import ./puzzle { Puzzle }
@@ -72,6 +74,12 @@ pub type Game {
   claim every i in 0..@cuts.size {
     every j in 0..i { @cuts[i].spot != @cuts[j].spot }
   }
+  // Every hint is true, and none is listed or paid for twice.
+  claim every hint in @fold_hints {
+    is_good_advice(@envelope.sheet().folds, hint.kept, hint.next)
+  }
+  claim every hint in @cut_hints { @stage != :deducing and hint.is_true_to(@solution) }
+  claim @fold_hints.all_distinct(hint => hint.kept) and @cut_hints.all_distinct(hint => hint.spot)
 
 // Whether all that a view can read of two games is the same, apart from their puzzles' numbers.
 pub spec fn Game.looks_like(self, other: Game) -> Bool {
@@ -208,6 +216,30 @@ pub fn Game.play(edit self, move: Move) -> ignorable Reply {
     @cuts == old @cuts
   }
 
+  // A hint about folds keeps all that it can. It joins the list, unless it's there already.
+  claim if move == :hint and was_deducing and @stage == :deducing {
+    result is :fold_hint(hint)
+      and is_longest_start(@envelope.sheet().folds, @practice.folds, hint.kept)
+      and @fold_hints
+        == (if (old @fold_hints).has(hint) { old @fold_hints } else { old @fold_hints + [hint] })
+  } else {
+    @fold_hints == old @fold_hints
+  }
+
+  // So does one about the first wrong cut, if any is wrong.
+  claim if move == :hint and old @stage == :cutting and result != :cuts_are_right {
+    result is :cut_hint(hint)
+      and is_first_wrong(@cuts, @solution, hint.spot)
+      and @cut_hints
+        == (if (old @cut_hints).has(hint) { old @cut_hints } else { old @cut_hints + [hint] })
+  } else {
+    @cut_hints == old @cut_hints
+  }
+
+  claim if result == :cuts_are_right {
+    every cut: Cut { @cuts.has(cut) == @solution.has(cut) }
+  }
+
   // Giving up is never forgotten, and is the only way on to the snowflake without accepted folds.
   claim @has_given_up == (old @has_given_up or (was_deducing and move == :give_up))
   claim if was_deducing and move is not (:check | :hint) {
@@ -276,7 +308,13 @@ fn Game.hint_at_folds(edit self) -> Reply {
 
   hint = @envelope.advise(@practice)
   if hint.next is none and hint.kept == @practice.folds { return @check() }
-  if not @fold_hints.any(earlier => earlier.kept == hint.kept) { @fold_hints.push(hint) }
+  prove every earlier in @fold_hints {
+    if earlier.kept == hint.kept { earlier == hint }
+  } by {
+    only_one_fold_is_best(@envelope.sheet().folds, hint.kept, earlier.next, hint.next)
+  }
+
+  if not @fold_hints.has(hint) { @fold_hints.push(hint) }
   :fold_hint(hint)
 }
 
@@ -303,7 +341,7 @@ fn Game.cut_out(edit self, move: Move) -> Reply {
     :mend_all => @cuts.clear()
     :hint => {
       hint = cut_hint(@cuts, @solution) else return :cuts_are_right
-      if not @cut_hints.any(earlier => earlier.spot == hint.spot) { @cut_hints.push(hint) }
+      if not @cut_hints.has(hint) { @cut_hints.push(hint) }
       return :cut_hint(hint)
     }
     :hand_in if @is_as_requested() => @stage = :finished

@@ -1,6 +1,7 @@
 // What a hint has to be, for claims to refer to. Nothing here runs, and it shares no code with the
 // search.
-import ./geometry { Fold, Spot }
+import ./cutting { Cut, Die }
+import ./geometry { Fold, Spot, comes_before }
 import ./model { has_crease_at, is_possible, landing, position }
 
 pub spec fn gets_hole(folds: [Fold], spot: Spot, home: Spot) -> Bool {
@@ -68,4 +69,22 @@ pub spec fn is_good_advice(secret: [Fold], kept: [Fold], next: Fold?) -> Bool {
 pub spec fn is_longest_start(secret: [Fold], folds: [Fold], kept: [Fold]) -> Bool {
   folds.starts_with(kept)
     and (every count in kept.size + 1..=folds.size { not is_on_track(secret, folds[..count]) })
+}
+
+pub spec fn has_no_spot_twice(cuts: [Cut]) -> Bool {
+  every i in 0..cuts.size {
+    every j in 0..i { cuts[i].spot != cuts[j].spot }
+  }
+}
+
+// No cut at this spot is missing, unwanted or the wrong shape.
+pub spec fn is_right(made: [Cut], wanted: [Cut], spot: Spot) -> Bool {
+  every die: Die { made.has(Cut { spot, die }) == wanted.has(Cut { spot, die }) }
+}
+
+pub spec fn is_first_wrong(made: [Cut], wanted: [Cut], spot: Spot) -> Bool {
+  not is_right(made, wanted, spot)
+    and (every earlier: Spot {
+      if comes_before(earlier, spot) { is_right(made, wanted, earlier) }
+    })
 }

@@ -43,8 +43,9 @@ pub proof fn more_folds_do_no_harm(secret: [Fold], folds: [Fold], fewer: Int, mo
 
 // So a hint with the same kept folds is the same hint.
 pub proof fn only_one_fold_is_best(secret: [Fold], kept: [Fold], one: Fold?, other: Fold?) {
-  require is_good_advice(secret, kept, one) and is_good_advice(secret, kept, other)
-  claim one == other
+  claim if is_good_advice(secret, kept, one) and is_good_advice(secret, kept, other) {
+    one == other
+  }
 
   prove every fewer: Int {
     every more: Int {
