@@ -5,7 +5,8 @@ import widgets/tabs
 import widgets/toasts
 import widgets/tooltips
 import ./folding
-import ./rules/secrecy  // Only for its proofs.
+import ./rules/guidance  // Only for its proofs.
+import ./rules/secrecy   // Only for its proofs.
 import ./session
 import ./views/copy_panel { CopyPanel }
 import ./views/cutting_panel { CuttingPanel }

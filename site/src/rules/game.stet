@@ -56,6 +56,7 @@ pub type Game {
   pub readonly cut_hints: List<CutHint> = [],
 }
   claim identical(@envelope.sheet(), @puzzle.secret().sheet)
+  claim @envelope.sheet().folds.size == @puzzle.level.folds
   claim make_a_plain_snowflake(@envelope.sheet(), @spare)
   // Nobody gets to the snowflake with the wrong folds.
   claim @stage == :deducing or @envelope.accepts(@practice)
@@ -107,6 +108,9 @@ pub spec fn Game.looks_like(self, other: Game) -> Bool {
     and fold_hints == other.fold_hints
     and cut_hints == other.cut_hints
 }
+
+// This lets other files' claims name the cuts. No code can call it.
+pub spec fn Game.wanted_cuts(self) -> [Cut] { @solution }
 
 pub fn Game.new(puzzle: Puzzle) -> Game {
   claim result.puzzle == puzzle and result.stage == :deducing and not result.has_given_up

@@ -1,8 +1,12 @@
 // The lemmas that let the search pass over a fold. Nothing here runs.
+import ./cutting { Cut }
 import ./geometry { Fold, Point, Spot }
-import ./hint_model { can_finish, gets_hole, is_accepted, is_good_advice, leads_on }
+import ./hint_model {
+  can_finish, gets_hole, has_no_spot_twice, is_accepted, is_good_advice, leads_on,
+}
 import ./model { after_fold, is_creased, is_possible, landing, past_crease, position }
 import ./packet { Packet, gives_same_holes }
+import ./request_model { holes_left, holes_of_cut }
 
 pub proof fn accepted_is_the_same_holes(sheet: Packet, guess: Packet) {
   claim gives_same_holes(sheet, guess) == is_accepted(sheet.folds, guess.folds)
@@ -78,4 +82,21 @@ pub proof fn spoiled_for_good(
   prove every fold: Fold { not can_finish(secret, folds + [fold], more - 1) } by {
     spoiled_for_good(secret, folds + [fold], more - 1, goal, home, other)
   }
+}
+
+pub proof fn same_cuts_open_alike(packet: Packet, a: [Cut], b: [Cut]) {
+  require has_no_spot_twice(a) and has_no_spot_twice(b)
+  require every cut: Cut { a.has(cut) == b.has(cut) }
+  claim is_permutation(holes_left(packet, a), holes_left(packet, b))
+  decreases a.size
+
+  last = a.last() else return
+  at = b.find(last) else return
+  (before, after) = (b[..at], b[at + 1..])
+  same_cuts_open_alike(packet, a[..a.size - 1], before + after)
+  prove b == before + [last] + after
+  prove holes_left(packet, a) == holes_left(packet, a[..a.size - 1]) + holes_of_cut(packet, last)
+  prove holes_left(packet, before + after) == holes_left(packet, before) + holes_left(packet, after)
+  prove holes_left(packet, b)
+    == holes_left(packet, before) + holes_of_cut(packet, last) + holes_left(packet, after)
 }
