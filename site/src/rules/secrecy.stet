@@ -37,6 +37,15 @@ pub fn a_move_tells_no_more(take a: Game, take b: Game, move: Move) -> ProofOnly
   proof_only(first == second and a.looks_like(b))
 }
 
+// A hint tells no more than its words: two games that get the same one still look alike.
+pub fn a_hint_tells_no_more(take a: Game, take b: Game) -> ProofOnly<Bool> {
+  proved require a.stage == :deducing and a.looks_like(b)
+  claim result
+
+  (first, second) = (a.play(:hint), b.play(:hint))
+  proof_only(first != second or first == :checked(:accepted) or a.looks_like(b))
+}
+
 // The functions that views may call add nothing to that.
 pub fn asking_tells_no_more(a: Game, b: Game) -> Bool {
   proved require a.stage == :deducing and a.looks_like(b)
