@@ -17,13 +17,14 @@ pub fn hints_lead_to_accepted_folds(take game: Game) -> Game {
     invariant game.stage == :deducing
       and identical(game.envelope, old game.envelope)
       and game.has_given_up == old game.has_given_up
+
+    // Each round adds a fold and stays on track, and there's only room for the level's number.
     invariant round == 0 or has_come_this_far(secret, game.practice.folds, round)
 
     follow_a_hint(edit game, round)
     if game.stage == :cutting { return game }
   }
 
-  proof accepted_is_the_same_holes(game.envelope.sheet(), game.practice)
   game.play(:hint)
   game
 }

@@ -27,7 +27,6 @@ pub proof fn own_folds_finish(sheet: Packet, count: Int) {
 
   if count == sheet.folds.size { return }
   own_folds_finish(sheet, count + 1)
-  prove sheet.folds[..count] + [sheet.folds[count]] == sheet.folds[..count + 1]
 }
 
 pub proof fn more_folds_do_no_harm(secret: [Fold], folds: [Fold], fewer: Int, more: Int) {
@@ -94,9 +93,7 @@ pub proof fn same_cuts_open_alike(packet: Packet, a: [Cut], b: [Cut]) {
   at = b.find(last) else return
   (before, after) = (b[..at], b[at + 1..])
   same_cuts_open_alike(packet, a[..a.size - 1], before + after)
-  prove b == before + [last] + after
   prove holes_left(packet, a) == holes_left(packet, a[..a.size - 1]) + holes_of_cut(packet, last)
-  prove holes_left(packet, before + after) == holes_left(packet, before) + holes_left(packet, after)
   prove holes_left(packet, b)
     == holes_left(packet, before) + holes_of_cut(packet, last) + holes_left(packet, after)
 }

@@ -255,7 +255,6 @@ proof fn skipping_is_safe(secret: [Fold], folds: [Fold], layout: Layout, fold: F
     carrying_is_folding(folds, errand.home, errand.place, fold)
   }
 
-  prove not is_accepted(secret, folds + [fold])
   prove every last: Fold { not can_finish(secret, folds + [fold] + [last], 0) } by {
     a_stray_is_not_accepted(secret, folds, layout, fold, last)
   }
@@ -275,7 +274,6 @@ proof fn a_stray_is_not_accepted(
     position(last.carry(fold.carry(errand.place))) == landing(folds + [fold] + [last], errand.home)
   } by {
     carrying_is_folding(folds, errand.home, errand.place, fold)
-    carrying_is_folding(folds + [fold], errand.home, fold.carry(errand.place), last)
   }
 }
 
