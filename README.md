@@ -42,7 +42,8 @@ These are the choices that the request for hints left open.
 
 - Hint asks even if the folds would be accepted. Otherwise the question itself would be a free check.
 - Hints about cuts are listed too, under the sheet and with no Follow, since several spots can be marked at once. A mark comes back, for nothing, if its spot goes wrong again.
-- If the sheet has been opened out, Hint folds it up again, so that the mark can be seen.
+- If the sheet has been opened out, Hint folds it up again, so that the mark can be seen. Follow scrolls the sheet into sight.
+- Follow on "Keep 2 folds. Then check." leaves the check to the player.
 
 These are the choices that the brief left open.
 
@@ -68,7 +69,7 @@ These are the choices that the brief left open.
 
 ## What's proved
 
-These hold for every puzzle, and every sequence of folds and moves. They're about the code in site/src/rules and saving.stet, for calls that return. What a fold and a cut do is defined apart from that code, in rules/model.stet and rules/request_model.stet. That the page sends the right move, and draws what the rules say, is only tested.
+These hold for every puzzle, and every sequence of folds and moves. They're about the code in site/src/rules and saving.stet, for calls that return. What a fold, a cut and a hint do is defined apart from that code, in rules/model.stet, rules/request_model.stet and rules/hint_model.stet. That the page sends the right move, and draws what the rules say, is only tested.
 
 **Punching and folding**
 
@@ -77,7 +78,7 @@ These hold for every puzzle, and every sequence of folds and moves. They're abou
 - The envelope always holds its puzzle's own sheet. Every punch that it has recorded is true of that sheet, and none is ever lost or changed.
 - A guess is accepted just when it gives the same holes at every allowed spot. A wrong one costs two if no earlier punch ruled it out, and then a new punch does. Otherwise it's free.
 - Every fold of every sheet moves paper, so the generator's do too. Fold, Unfold and Flatten do just what they say.
-- Par is one more than the number of folds, and the stars follow it as described above.
+- Par is one more than the number of folds, and the stars follow it and the listed hints as described above.
 
 **Cutting**
 
@@ -86,9 +87,17 @@ These hold for every puzzle, and every sequence of folds and moves. They're abou
 - No cut is on a crease or off the paper, and a cut leaves the other spots alone.
 - The game ends just when the sheet that's handed in has the requested holes, in the requested shapes, whatever the order of the cuts.
 
+**Hints**
+
+- A hint keeps the longest start of the player's folds that's on track. Its next fold gets to accepted folds in the fewest more, and wins any tie. The search for it always ends with an answer.
+- Hint accepts the folds just when a check would. It never changes the folds, the cuts or the count of punches, and Follow makes just its hint's folds.
+- A hint about cuts is for the first wrong spot, row by row, and says what the request needs there. The cuts are only called right when they are.
+- Each hint is listed and counted once, and no two have the same kept folds or the same spot.
+- From any folds, following hints gets to accepted ones, in at most the level's number of hints. From any cuts, doing as they say finishes the snowflake.
+
 **The secret**
 
-- New games of one level all look alike. Two unsolved games that look alike still do after the same fold, or after a punch that gives the same answer in both. That covers the order of the holes, and the request, which is empty until the folds are known. It doesn't cover a check, or the puzzle's number.
+- New games of one level all look alike. Two unsolved games that look alike still do after the same fold or Follow, or after a punch or a hint that gives the same answer in both. That covers the order of the holes, and the request, which is empty until the folds are known. It doesn't cover a check, folds that Hint accepts, or the puzzle's number.
 - The page never gives up for a player who hasn't just said yes in a dialog. That rests on Stet's experimental model of pages, and covers the moves that go through session.stet's `play`, so not the replay of a saved game.
 
 **Saving**
@@ -108,32 +117,35 @@ The folds aren't hidden from someone who runs the page's code, or who gives up i
 
 ## What's only tested
 
-- That the generator and the designer finish without a panic, and that puzzles never change. slow/every_puzzle.stet plays all 39,996 to the end with their own folds, and compares a fingerprint of their folds and requests. The gate does that for one in twenty. Requests for other accepted folds are pinned for only four puzzles.
-- That the page looks the same for two envelopes which the punches haven't told apart. The test compares the title, the text, every element of the body, and every attribute that app.stet or views/ names. It tries two Letters in four scenes, and two Riddles in one.
+- That the generator and the designer finish without a panic, and that puzzles never change. slow/every_puzzle.stet plays all 39,996 to the end with their own folds, and compares a fingerprint of their folds and requests. It also finishes each by hints alone. The gate does that for one in twenty. Requests for other accepted folds are pinned for only four puzzles.
+- That the page looks the same for two envelopes which the punches haven't told apart. The test compares the title, the text, every element of the body, and every attribute that app.stet or views/ names. It tries two Letters in seven scenes, three of them with a hint, and two Riddles in one. Two Notes show that the question before a hint is the same for right and wrong folds.
+- That Hint asks first, that its words and marks match the hint, and that the arrows are on the page in the order that breaks ties. The search is also compared with a model that tries every fold, for the last two folds of generated puzzles.
 - That the layers which are drawn are the ones that are punched, on generated folds.
 - That failed saves are made good, on generated turns of two tabs, and that damage to one game spares the others, on generated damage. A stray `]` between two moves can leave that game's first moves in place.
 - That the status bar keeps its height, for the long messages at six widths. It has room for three lines on a phone, so add any longer message to status.tests.
 - Dragging, saving, links, two tabs at once, that the window has every finished game, and all that the page shows. Page tests read back the holes, rings, dots, folds and scores, and open saved games of each level.
+
+A hint's speed was only measured by hand. Every Riddle was timed from a flat sheet and after each possible first fold. The slowest, no. 343, takes about 0.15 seconds in Chromium.
 
 ## How the folds could still slip through
 
 A leak has to get past both the compiler and the page test.
 
 - The compiler and the proofs miss a private field that's made public, a new field that's named as `_` and not compared, and a new function or var by which the rules or session.stet pass the folds on.
-- The page test misses a leak that only shows on other puzzles or in other scenes, such as after a paid wrong guess, on hover, in an animation or at another width. It doesn't read hidden text, the document's head apart from its title, attributes of `<html>` and `<body>`, or an attribute that's only named outside app.stet and views/. Nor does it look at the focus, the clipboard or storage.
+- The page test misses a leak that only shows on other puzzles or in other scenes, such as after a paid wrong guess, on hover, in an animation or at another width. It doesn't read hidden text, the document's head apart from its title, attributes of `<html>` and `<body>`, or an attribute that's only named outside app.stet and views/. Nor does it look at the focus, the clipboard, storage, or how long a hint takes.
 
 ## The code
 
 | In site/src | What it has |
 |-|-|
-| rules/ | The game, with no vars or views. Read geometry, packet, envelope and game, in that order. The models, the proofs and secrecy.stet never run |
+| rules/ | The game, with no vars or views. Read geometry, packet, envelope, search and game, in that order. The models, the proofs, secrecy.stet and guidance.stet never run |
 | drawing/ | Layers, poses and outlines, as plain functions |
 | session.stet, folding.stet, workshop.stet | The state: the saved game, the fold in hand, and the cutting |
 | saving.stet, shelf.stet | What's kept in the browser, and how it's read and written |
 | words.stet | What the page says about each move |
 | views/ | The boards and panels, each with its own style sheet |
 
-Links and saved games hold only a puzzle's number, so a change to the generator or the designer changes what they mean. After any change to site/src/rules, run the full survey, which takes about 40 seconds on four cores:
+Links and saved games hold only a puzzle's number, so a change to the generator or the designer changes what they mean. A save has only the presses of Hint and Follow, so the same goes for a change to which hint is given. After any change to site/src/rules, run the full survey, which takes about 40 seconds on four cores:
 
     stet build slow/every_puzzle.stet && tmp/every_puzzle
 

@@ -116,7 +116,7 @@ test "two envelopes look the same until a punch tells them apart" {
   expect folds_revealed(first) != folds_revealed(second)
 }
 
-test "nor does a hint that's the same on both, or following it" {
+test "they still do after a hint that's the same on both, and after following it" {
   set_time_limit(10m)
   (one, other, spots) = letters
   (first, second) = (played(one, spots, :punched), played(other, spots, :punched))
