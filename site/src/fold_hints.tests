@@ -1,5 +1,6 @@
 import test_tabs { BrowserTab, css, open_tab, wait }
 import ./reading { cost, first_hint, fold, folds, follow_last, hint, hints, notice, stars }
+import ./rules/geometry { Direction }
 
 with test_tabs
 
@@ -176,4 +177,11 @@ test "hints can be taken and followed by keyboard" {
   expect folds(tab) == ["Fold up, between 6 and 7"] and tab.is_focused("Follow hint 1")
   for key in ["shift+tab", "shift+tab", "enter", "tab", "tab", "tab", "space"] { tab.press(key) }
   expect folds(tab) == ["Fold up, between 6 and 7", "Fold right, between E and F"]
+}
+
+test "the arrows are on the page in the order that breaks ties" {
+  tab = open_tab("/")
+  for i, toward in Direction.all {
+    expect tab.name_of(css(".arrows button:nth-child({i + 1})")) == "Fold {toward.label}"
+  }
 }
