@@ -7,7 +7,7 @@ A paper-folding puzzle. A square sheet has been folded two to five times and sea
 3. **Check** your folds. A wrong guess counts as two punches, and makes one that shows the difference. If an earlier punch already rules the guess out, you're told so for nothing.
 4. **Cut** the requested snowflake, and open it out.
 
-If you're stuck, press **Hint**. While you're folding, it keeps as many of your folds as it can and gives the next one, which **Follow** makes for you. While you're cutting, it names and marks the first spot that's wrong.
+If you're stuck, press **Hint**. While you're folding, it keeps as many of your folds as it can and gives the next one, which **Follow** makes for you. While you're cutting, it names and marks the first spot that's wrong. When the button reads **Free hint**, pressing it won't cost a star. Plain **Hint** promises nothing.
 
 Par is one more than the number of folds. Par or better earns three stars, up to three over earns two, and giving up earns none. Each new hint takes one star, but never the last. Each level has 9,999 numbered envelopes, though the easy levels repeat their folds. An envelope's folds are the same for everyone, so its link can be shared, but its request may differ. Games and snowflakes are saved in the browser.
 
@@ -26,24 +26,37 @@ The brief is SPEC.md. These must always hold too:
 - Trouble with one envelope's save never costs another's saved game.
 - Nothing on the page tells about the folds before a punch, a check, a hint or giving up does, and a hint tells no more than its words.
 - A hint never drops a fold that's on track. From any folds or cuts, following hints always ends in accepted folds and the requested snowflake.
+- Pressing "Free hint" never lowers the stars.
 
 These are the rules for hints.
 
 - Folds are *on track* if they'd be accepted, or if more folds could get them accepted within the level's number of folds in all. They needn't be the envelope's own.
 - A hint keeps the longest start of the player's folds that's on track, and gives the next fold: the one that gets to accepted folds in the fewest more. Ties go by the arrows' order, then to the smallest flap. If the kept folds would be accepted, it says to check them.
 - It leaves the folds alone, and joins a list. Follow is free, and turns the sheet into that hint's kept folds and next fold. Both call off a fold that's being aimed.
-- While cutting, a hint names and marks the first spot of the folded sheet, row by row, whose cut is missing, unwanted or the wrong shape. The mark goes once that spot is right.
+- While cutting, a hint names and marks the first spot of the folded sheet, row by row, whose cut is missing, unwanted or the wrong shape. The mark goes once that spot is right. The list draws the shape that a hint names.
 - If the folds would be accepted as they stand, Hint just checks them, and if the cuts are right, it says so. Those are free, and aren't hints.
 - A hint with the same kept folds as an earlier one, or for the same spot, is shown again for nothing. Hints don't change the count of punches, par, or what a check costs.
-- Until an envelope has a hint, Hint asks first, unless the player has given up. No changes nothing.
+- Until an envelope has a hint, plain "Hint" asks first. No changes nothing. "Free hint" never asks.
 - Hint and Follow are moves, so they're saved, shared between tabs and refused like any other. A hint should come within about a second on any envelope.
 
-These are the choices that the request for hints left open.
+These are the rules for the button's label. It changes neither which hint is given nor its price.
 
-- Hint asks even if the folds would be accepted. Otherwise the question itself would be a free check.
+- It reads "Free hint" on the last star, and after giving up. A new hint is still listed and counted then.
+- While cutting, it reads "Free hint" just when a press would be free.
+- While folding, it goes only by what the player has been shown, or it would tell for nothing whether their folds are on track. So a plain "Hint" may turn out to be free. It reads "Free hint" when the punches and hints so far show that a press can only repeat a hint or accept the folds:
+  - The folds give the same holes as some that a hint has shown would be accepted.
+  - Or they begin with a listed hint's kept folds, and every longer start is known to be off track. The whole sequence needn't be, if it has the level's number of folds or more, since then it's either accepted or off track.
+- A start is known to be off track if a hint has dropped it, or if it carries on from a dropped one within the level's number of folds. It also is if it has no folds to spare and doesn't explain a punch, or if it puts a punch's dot on a crease or on paper without that dot.
+- The label keeps up with every move, a reload and other tabs, and ignores a fold that's being aimed. It's one button, which keeps its size and the focus, and both labels fit on one line from 320 px wide.
+
+These are the choices that the requests for hints left open.
+
+- Before the first hint, the button reads "Hint" and asks even if the folds would be accepted, unless there's no star to lose. Otherwise the label or the question would be a free check.
+- The label doesn't solve the puzzle. It tries out no further folds, and draws nothing from the order of ties or from which sheets the generator makes.
 - Hints about cuts are listed too, under the sheet and with no Follow, since several spots can be marked at once. A mark comes back, for nothing, if its spot goes wrong again.
 - If the sheet has been opened out, Hint folds it up again, so that the mark can be seen. Follow scrolls the sheet into sight.
 - Follow on "Keep 2 folds. Then check." leaves the check to the player.
+- A version of the page from before hints can't read a game that has one. If it's still open in a tab, or is put back, it sets that game aside as damaged, and the envelope opens as new.
 
 These are the choices that the brief left open.
 
