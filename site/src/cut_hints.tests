@@ -2,6 +2,7 @@ import test_tabs { BrowserTab, css, open_tab, wait }
 import ./reading {
   cut_first_snowflake, first_hint, hint, hints, marked, open_out, solve_first_puzzle, stars,
 }
+import ./rules/cutting { Die }
 
 with test_tabs
 
@@ -17,6 +18,13 @@ fn solved() -> BrowserTab {
 fn cut(tab: BrowserTab, name: Str, shape: Str) {
   tab.click(shape)
   tab.click("Cut {name}")
+}
+
+// The titles of the shape buttons that have the same picture as this listed hint.
+fn pictured(tab: BrowserTab, number: Int) -> List<Text> {
+  outline = tab.attribute(css(".hints li:nth-child({number}) svg path"), "d")
+  titles = Die.all.map(die => "{die.title}")
+  titles.filter(title => tab.attribute(css(".dies [aria-label='{title}'] path"), "d") == outline)
 }
 
 test "a hint names and marks the first spot that's missing, misshapen or unwanted" {
@@ -52,6 +60,15 @@ test "after giving up Hint doesn't ask, and names the shape for the folded sheet
   expect hint(tab) == "Cut F9 with the falling petal." and stars(tab) == 0
   wait(5s)
   expect marked(tab, ".mark") == "F9" and tab.count(css(".wanted.rising[data-spot=F9]")) == 1
+  expect pictured(tab, 1) == ["Falling petal"]
+}
+
+test "the list draws the shape that a hint names, and none for a spot to mend" {
+  tab = solved()
+  expect first_hint(tab) == cut_f3 and pictured(tab, 1) == ["Level petal"]
+  cut(tab, "G1", "Star")
+  expect hint(tab) == "Mend G1." and pictured(tab, 1) == ["Level petal"]
+  expect tab.count(css(".hints svg")) == 1
 }
 
 test "each mark stays until its own spot is right, even after a reload" {

@@ -4,7 +4,6 @@
 .dies { display: grid; grid-template-columns: repeat(7, 1fr); gap: 0.25rem; }
 .dies button { min-width: 0; height: 2.75rem; padding: 0; }
 .dies button[aria-pressed="true"] { background: var(--gold); color: var(--deep); }
-.dies svg { width: 1.6rem; height: 1.6rem; fill: currentColor; }
 
 .actions { display: grid; grid-template-columns: 1fr 2fr; gap: 0.375rem; }
 

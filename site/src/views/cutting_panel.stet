@@ -4,10 +4,11 @@ import ../drawing/pose { Pose }
 import ../drawing/shapes { die_path, paper_path }
 import ../folding
 import ../rules/cutting { Die, mistakes }
-import ../rules/geometry { Point, spot_name }
+import ../rules/geometry { spot_name }
 import ../session
 import ../workshop
 import ./board { Board, Panel, SpotButtons }
+import ./die_picture { DiePicture }
 import ./hints { CutHints, HintButton, HintMarks }
 import ./mat { Mat }
 
@@ -68,9 +69,7 @@ view Dies() {
         aria-pressed={workshop.die == die}
         on.click={workshop.pick_up(die)}
       >
-        <svg viewBox="-1.1 -1.1 2.2 2.2" aria-hidden="true">
-          <path d={die_path(die, Point { x: 0, y: 0 })}/>
-        </svg>
+        <DiePicture die={die}/>
       </button>
     }
   </div>

@@ -3,7 +3,6 @@
 .hints li {
   display: flex;
   align-items: center;
-  justify-content: space-between;
   gap: 0.5rem;
   margin: 0;
   padding: 0.375rem 0.375rem 0.375rem 0.75rem;
@@ -11,7 +10,7 @@
   background: var(--glass);
 }
 
-.hints button { flex: none; }
+.hints button { flex: none; margin-inline-start: auto; }
 .followed { color: var(--faint); text-decoration: line-through; }
 
 .mark { fill: rgb(240 160 32 / 30%); stroke: #c25e00; stroke-width: 0.2; }

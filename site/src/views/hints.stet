@@ -6,6 +6,7 @@ import ../rules/geometry { spot_name }
 import ../session
 import ../words
 import ../workshop
+import ./die_picture { DiePicture }
 
 pub view HintButton() {
   <button on.click={await offer_hint()}><Icon name={icons.lightbulb}/>"Hint"</button>
@@ -41,6 +42,7 @@ pub view CutHints() {
     for i, hint in session.game.cut_hints key i {
       <li class.followed={hint.is_followed(session.game.cuts)}>
         <span>{words.describe_cut_hint(hint)}</span>
+        if hint.die is some(die) { <DiePicture die={die}/> }
       </li>
     }
   </ol>

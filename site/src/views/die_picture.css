@@ -1,0 +1,1 @@
+svg { flex: none; width: 1.6rem; height: 1.6rem; fill: currentColor; }
