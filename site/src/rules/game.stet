@@ -1,4 +1,5 @@
 // One puzzle, played from start to finish. Everything that a player does is a Move.
+import ./clues { Clues }
 import ./cutting { Cut, CutHint, cut_hint, opened }
 import ./envelope { Envelope, Punched, Verdict }
 import ./geometry { Fold, Spot }
@@ -372,6 +373,20 @@ pub fn Game.after(take self, moves: [Move]) -> Game {
 }
 
 pub fn Game.hints_taken(self) -> Int { @fold_hints.size + @cut_hints.size }
+
+// A promise that Hint won't cost a star now. While folding, it may be free without the promise.
+pub fn Game.is_hint_free(self) -> Bool {
+  if @stars() <= 1 { return true }
+  if @stage == :deducing { return @clues().promise_free_hint(@practice) }
+
+  // The request is on show by now, so an exact answer gives nothing away.
+  hint = cut_hint(@cuts, @solution) else return true
+  @cut_hints.has(hint)
+}
+
+fn Game.clues(self) -> Clues {
+  Clues { level_folds: @puzzle.level.folds, punches: @envelope.punches, hints: @fold_hints }
+}
 
 // The stars that the game has earned, or would earn if it were solved now.
 pub fn Game.stars(self) -> Int {

@@ -100,3 +100,18 @@ test "each new hint takes a star, but never the last" {
   expect stars == expected and game.hints_taken() == 3 and game.envelope.cost() == punches
   expect game.after([:give_up]).stars() == 0
 }
+
+test "any hint is free on the last star, or after giving up" {
+  six = quartered().after(List.filled_by(6, row => Move.punch(spot("A{row + 1}"))))
+  expect not six.is_hint_free()
+  expect six.after([each(Move.punch(spot("A7")), Move.give_up)]).is_hint_free()
+}
+
+test "a hint about cuts is free if it's a repeat, or if they're right" {
+  game = quartered().after([upward, leftward, :check])
+  cuts = game.solution.sorted_by(cut => (cut.spot.y, cut.spot.x)).map(cut => Move.cut(cut))
+  expect not game.is_hint_free() and game.after([:hint]).is_hint_free()
+  expect not game.after([:hint, cuts[0]]).is_hint_free()
+  expect game.after([:hint, cuts[1]]).is_hint_free()
+  expect game.after(cuts).is_hint_free() and not game.after(cuts[1..]).is_hint_free()
+}

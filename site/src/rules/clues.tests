@@ -1,0 +1,85 @@
+import ./game { Game, Move }
+import ./geometry { Direction }
+import ./helpers { Choice, spot }
+import ./puzzle { Level, Puzzle }
+
+fn fold(toward: Direction, line: Int) -> Move { :fold(Fold { toward, line }) }
+
+// Note 1's own folds, and one that's off track.
+const upward = fold(:up, -6)
+const rightward = fold(:right, 5)
+const astray = fold(:left, -11)
+
+fn note(moves: [Move]) -> Game { Game(Puzzle { level: :note, number: 1 }).after(moves) }
+
+fn would_cost(game: Game) -> Bool { game.after([:hint]).stars() < game.stars() }
+
+test "before the first hint, right folds get no more of a promise than wrong ones" {
+  expect not note([upward, each(rightward, astray)]).is_hint_free()
+}
+
+test "with a hint's kept folds a press repeats it, but with fewer or more it may not" {
+  game = note([upward, :hint])
+  expect game.is_hint_free() and not game.after([:unfold]).is_hint_free()
+  expect not note([:hint, each(upward, astray)]).is_hint_free()
+}
+
+test "any last fold after a hint's kept ones is accepted or dropped" {
+  game = note([upward, :hint, each(rightward, astray)])
+  expect game.stars() == 2 and game.is_hint_free() and not would_cost(game)
+}
+
+test "but one fold more may need a new hint, to take it back" {
+  game = note([upward, :hint, rightward, astray])
+  expect not game.is_hint_free() and would_cost(game)
+}
+
+test "folds with the same holes as a hint's finished ones are sure to be accepted" {
+  hinted = note(each([upward, :hint], [upward, rightward, astray, :hint]))
+  expect hinted.after([:flatten, rightward, upward]).is_hint_free()
+  expect not hinted.after([:flatten, rightward, astray]).is_hint_free()
+}
+
+test "a punch can show that a fold is off track" {
+  // Punch L1 has dots at L1 and L12, and the fold astray lays them on column K.
+  expect note([:punch(spot("L1")), :hint, astray]).is_hint_free()
+  expect not note([:punch(spot("G6")), :hint, astray]).is_hint_free()
+
+  // This crease runs through both A1 and L12.
+  expect note([:punch(spot("L1")), :hint, fold(:down_left, 0)]).is_hint_free()
+
+  // A miss only rules out folds that have none to spare.
+  three = [upward, :hint, astray, fold(:down, 1)]
+  expect note([Move.punch(spot("A1"))] + three).is_hint_free() and not note(three).is_hint_free()
+  expect not note([:punch(spot("A1")), :hint, astray]).is_hint_free()
+}
+
+type Step = own_fold(u8) | other_fold(Choice) | punch(u8) | unfold | flatten | hint | follow
+type Steps = List<Step> where it.size <= 10
+
+fn move_for(game: Game, own: [Fold], step: Step) -> Move {
+  match step {
+    :own_fold(index) => :fold(own[Int(index) % own.size])
+    :other_fold(choice) => {
+      possible = game.practice.possible_folds(choice.toward)
+      if possible.is_empty() { :unfold } else { :fold(possible[Int(choice.index) % possible.size]) }
+    }
+    :punch(index) => :punch(all_spots()[Int(index) % all_spots().size])
+    :unfold => :unfold
+    :flatten => :flatten
+    :hint => :hint
+    :follow => :follow(0)
+  }
+}
+
+// The promise is only in doubt between the first hint and the last star, so each game begins there.
+test "a promised hint never costs a star" (puzzle: Puzzle, known: u8, steps: Steps) {
+  set_time_limit(120s)
+  own = Game(puzzle).after([:give_up]).practice.folds
+  start = own[..Int(known) % own.size].map(each => Move.fold(each))
+  var game = Game(puzzle).after(start + [Move.hint])
+  for step in steps {
+    game.play(move_for(game, own, step))
+    if game.stars() > 1 and game.is_hint_free() { expect not would_cost(game) }
+  }
+}
