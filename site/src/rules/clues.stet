@@ -7,8 +7,8 @@ import ./geometry { Fold, all_spots }
 import ./packet { Packet }
 import ./search { FoldHint }
 
-// `level_folds` is the level's number of folds.
-pub data Clues { level_folds: Int, punches: [Punch], hints: [FoldHint] }
+// `level_folds` is the level's number of folds, and `dropped` has folds that a hint didn't keep.
+pub data Clues { level_folds: Int, punches: [Punch], hints: [FoldHint], dropped: [List<Fold>] }
 
 // Whether a press of Hint can only accept these folds, or repeat a hint.
 pub fn Clues.promise_free_hint(self, guess: Packet) -> Bool {
@@ -36,6 +36,10 @@ fn Clues.lead_back_to(self, hint: FoldHint, folds: [Fold]) -> Bool {
 
 // Whether these folds are known to be off track.
 pub fn Clues.rule_out(self, folds: [Fold]) -> Bool {
+  if @dropped.has(folds) { return true }
+
+  // Past the level's number, folds that begin off track may yet be accepted.
+  if folds.size <= @level_folds and @dropped.any(start => folds.starts_with(start)) { return true }
   packet = Packet.of(folds)
   has_none_to_spare = folds.size >= @level_folds
   @punches.any(punch => spoils(packet, punch) or (has_none_to_spare and not punch.fits(packet)))

@@ -54,6 +54,39 @@ test "a punch can show that a fold is off track" {
   expect not note([:punch(spot("A1")), :hint, astray]).is_hint_free()
 }
 
+test "folds that a hint has dropped are known to be off track" {
+  game = note([astray, :hint])
+  expect game.is_hint_free() and game.after([:flatten, astray]).is_hint_free()
+  expect game.after([upward]).is_hint_free() and game.after([upward, rightward]).is_hint_free()
+  expect not game.after([:flatten, rightward]).is_hint_free()
+}
+
+test "a hint that's shown again can drop other folds" {
+  game = note([:hint, astray])
+  expect not game.is_hint_free() and game.after([:hint]).is_hint_free()
+}
+
+test "it only changes the game if that's news, and there's a star to lose" {
+  game = note(each([astray, :hint, upward], [:hint, upward, :hint, :flatten, astray]))
+  expect game.after([:hint]) == game
+}
+
+test "folds that begin off track can still need a new hint, once they're past the level's number" {
+  six = [
+    (Direction.up, -11),
+    (:down, 5),
+    (:right, 1),
+    (:up_right, -5),
+    (:down_right, 12),
+    (:left, -7),
+  ].map(((toward, line)) => fold(toward, line))
+  game = Game(Puzzle { level: :riddle, number: 7736 }).after(six[..5] + [Move.hint, six[5]])
+  expect game.fold_hints[0].kept.size < 5 and game.is_hint_free() and not would_cost(game)
+  spoiler = game.practice.possible_folds(:up).last() else panic("it can't be folded up")
+  spoiled = game.after([:fold(spoiler)])
+  expect not spoiled.is_hint_free() and would_cost(spoiled)
+}
+
 type Step = own_fold(u8) | other_fold(Choice) | punch(u8) | unfold | flatten | hint | follow
 type Steps = List<Step> where it.size <= 10
 
@@ -81,5 +114,6 @@ test "a promised hint never costs a star" (puzzle: Puzzle, known: u8, steps: Ste
   for step in steps {
     game.play(move_for(game, own, step))
     if game.stars() > 1 and game.is_hint_free() { expect not would_cost(game) }
+    if step == :hint and game.stage == :deducing { expect game.is_hint_free() }
   }
 }

@@ -55,6 +55,8 @@ pub type Game {
   pub readonly cuts: List<Cut> = [],
   pub readonly fold_hints: List<FoldHint> = [],
   pub readonly cut_hints: List<CutHint> = [],
+  // Starts of the player's folds that a hint has shown to be off track, by keeping fewer.
+  dropped: List<List<Fold>> = [],
 }
   claim identical(@envelope.sheet(), @puzzle.secret().sheet)
   claim @envelope.sheet().folds.size == @puzzle.level.folds
@@ -96,6 +98,7 @@ pub spec fn Game.looks_like(self, other: Game) -> Bool {
     cuts,
     fold_hints,
     cut_hints,
+    dropped,
     solution: _,
     spare: _,
   } = self
@@ -108,6 +111,7 @@ pub spec fn Game.looks_like(self, other: Game) -> Bool {
     and cuts == other.cuts
     and fold_hints == other.fold_hints
     and cut_hints == other.cut_hints
+    and dropped == other.dropped
 }
 
 // This lets other files' claims name the cuts. No code can call it.
@@ -320,7 +324,18 @@ fn Game.hint_at_folds(edit self) -> Reply {
   }
 
   if not @fold_hints.has(hint) { @fold_hints.push(hint) }
+  @note_dropped(hint)
   :fold_hint(hint)
+}
+
+// A hint that changes the game has to be saved, and searched for at every visit. So this leaves out
+// what was known already, and does nothing on the last star, when any hint is free.
+fn Game.note_dropped(edit self, hint: FoldHint) {
+  if @stars() <= 1 { return }
+  for count in hint.kept.size + 1..=@practice.folds.size {
+    start = @practice.folds[..count]
+    if not @clues().rule_out(start) { @dropped.push(start) }
+  }
 }
 
 // The snowflake is designed on the player's own packet, so it can be cut from whichever folds were
@@ -385,7 +400,12 @@ pub fn Game.is_hint_free(self) -> Bool {
 }
 
 fn Game.clues(self) -> Clues {
-  Clues { level_folds: @puzzle.level.folds, punches: @envelope.punches, hints: @fold_hints }
+  Clues {
+    level_folds: @puzzle.level.folds,
+    punches: @envelope.punches,
+    hints: @fold_hints,
+    dropped: @dropped,
+  }
 }
 
 // The stars that the game has earned, or would earn if it were solved now.
