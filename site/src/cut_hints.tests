@@ -1,6 +1,7 @@
 import test_tabs { BrowserTab, css, open_tab, wait }
 import ./reading {
-  cut_first_snowflake, first_hint, hint, hints, marked, open_out, solve_first_puzzle, stars,
+  cut_first_snowflake, first_hint, free_hint, hint, hints, marked, open_out, solve_first_puzzle,
+  stars,
 }
 import ./rules/cutting { Die }
 
@@ -32,7 +33,7 @@ test "a hint names and marks the first spot that's missing, misshapen or unwante
   expect first_hint(tab) == cut_f3 and marked(tab, ".mark") == "F3" and stars(tab) == 2
   expect marked(tab, ".cut") == ""
   cut(tab, "F3", "Round")
-  expect hint(tab) == cut_f3 and marked(tab, ".mark") == "F3" and stars(tab) == 2
+  expect free_hint(tab) == cut_f3 and marked(tab, ".mark") == "F3" and stars(tab) == 2
   cut(tab, "F3", "Level petal")
   expect marked(tab, ".mark") == ""
   cut(tab, "G1", "Star")
@@ -40,24 +41,24 @@ test "a hint names and marks the first spot that's missing, misshapen or unwante
   tab.click("Mend all")
   cut_first_snowflake(tab)
   expect tab.count(css(".cut")) == 11 and marked(tab, ".mark") == ""
-  expect hint(tab) == all_right and hints(tab) == [cut_f3, "Mend G1."]
+  expect free_hint(tab) == all_right and hints(tab) == [cut_f3, "Mend G1."]
   open_out(tab)
-  expect not tab.is_visible("Hint") and hints(tab).is_empty()
+  expect tab.count(css("button.hint")) == 0 and hints(tab).is_empty()
   expect tab.texts(css("#result p"))[0].ends_with(" You took 2 hints.")
 }
 
 test "being told that the cuts are right is free" {
   tab = solved()
   cut_first_snowflake(tab)
-  expect first_hint(tab) == all_right and stars(tab) == 3 and hints(tab).is_empty()
-  expect first_hint(tab) == all_right
+  expect free_hint(tab) == all_right and stars(tab) == 3 and hints(tab).is_empty()
+  expect free_hint(tab) == all_right
 }
 
 test "after giving up Hint doesn't ask, and names the shape for the folded sheet" {
   tab = open_tab("/?envelope=riddle-5")
   tab.click("Give up and open the envelope")
   tab.click("Open it")
-  expect hint(tab) == "Cut F9 with the falling petal." and stars(tab) == 0
+  expect free_hint(tab) == "Cut F9 with the falling petal." and stars(tab) == 0
   wait(5s)
   expect marked(tab, ".mark") == "F9" and tab.count(css(".wanted.rising[data-spot=F9]")) == 1
   expect pictured(tab, 1) == ["Falling petal"]

@@ -1,5 +1,7 @@
 import test_tabs { BrowserTab, css, open_tab, wait }
-import ./reading { cost, first_hint, fold, folds, follow_last, hint, hints, notice, stars }
+import ./reading {
+  cost, first_hint, fold, folds, follow_last, free_hint, hint, hints, notice, stars,
+}
 import ./rules/geometry { Direction }
 
 with test_tabs
@@ -14,11 +16,11 @@ test "hints lead from a flat sheet to accepted folds, at a star for each new one
   expect stars(tab) == 3 and hints(tab).is_empty()
   expect first_hint(tab) == start_up
   expect folds(tab).is_empty() and cost(tab) == "0" and stars(tab) == 2
-  expect hint(tab) == start_up and stars(tab) == 2 and hints(tab) == [start_up]
+  expect free_hint(tab) == start_up and stars(tab) == 2 and hints(tab) == [start_up]
   follow_last(tab)
   expect hint(tab) == "Keep 1 fold. Then: Fold right, between E and F." and stars(tab) == 1
   follow_last(tab)
-  expect hint(tab) == solved and tab.is_focused(css("#request"))
+  expect free_hint(tab) == solved and tab.is_focused(css("#request"))
 }
 
 test "a hint builds on the player's own start, and can be followed after a reload" {
@@ -30,7 +32,7 @@ test "a hint builds on the player's own start, and can be followed after a reloa
   expect first_hint(tab) == given
   expect folds(tab) == ["Fold right, between E and F", "Fold up, between 7 and 8"]
   tab.click("Unfold")
-  expect hint(tab) == given and hints(tab) == [given] and stars(tab) == 2
+  expect free_hint(tab) == given and hints(tab) == [given] and stars(tab) == 2
   tab.click("Flatten")
   tab.reload()
   follow_last(tab)
@@ -86,10 +88,10 @@ test "hints take the shortest way" {
   (code, way) = each(shortest_ways)
   tab = open_tab("/?envelope={code}")
   var said = first_hint(tab)
-  for step in way {
+  for i, step in way {
     expect said.ends_with(": Fold {step}.")
     follow_last(tab)
-    said = hint(tab)
+    said = if i == 0 { hint(tab) } else { free_hint(tab) }
   }
 
   expect said == solved and folds(tab) == way.map(step => "Fold {step}")
@@ -106,7 +108,7 @@ test "hints never take the last star, but giving up does" {
   expect stars(tab) == 2
   expect first_hint(tab) == start_up and stars(tab) == 1
   follow_last(tab)
-  _ = hint(tab)
+  _ = free_hint(tab)
   expect hints(tab).size == 2 and stars(tab) == 1 and cost(tab) == "4"
   tab.click("Give up and open the envelope")
   tab.click("Open it")
@@ -158,9 +160,9 @@ test "Follow brings the sheet into sight on the narrowest phone" {
   tab = open_tab("/?envelope=riddle-2")
   tab.resize(320, 568)
   _ = first_hint(tab)
-  for _ in 0..4 {
+  for label in ["Hint", "Free hint", "Free hint", "Free hint"] {
     follow_last(tab)
-    _ = hint(tab)
+    tab.click(label)
   }
 
   follow_last(tab)
@@ -172,7 +174,7 @@ test "hints can be taken and followed by keyboard" {
   tab = open_tab("/")
   tab.press_in("Hint", "enter")
   tab.press_in("Yes", "enter")
-  expect notice(tab) == start_up and tab.is_focused("Hint")
+  expect notice(tab) == start_up and tab.is_focused("Free hint")
   for key in ["tab", "enter"] { tab.press(key) }
   expect folds(tab) == ["Fold up, between 6 and 7"] and tab.is_focused("Follow hint 1")
   for key in ["shift+tab", "shift+tab", "enter", "tab", "tab", "tab", "space"] { tab.press(key) }

@@ -12,6 +12,7 @@ test "the help shows a sheet being folded, punched and opened" {
   expect tab.is_visible("One punch makes 4 holes.")
   expect (tab.attribute(css("figure .facet"), "d") else "").count("z") == 4
   expect tab.has_text(css("dialog"), "Each new hint takes a star, but never the last.")
+  expect tab.has_text(css("dialog"), "reads “Free hint”, pressing it won't cost a star.")
   tab.click("Got it")
   expect tab.count(css("dialog")) == 0
 }

@@ -1,6 +1,7 @@
 import test_tabs { BrowserTab, css, open_blank_tab, open_tab, wait }
 import ./reading {
-  cut_first_snowflake, first_hint, fold, follow_last, hint, notice, open_out, solve_first_puzzle,
+  cut_first_snowflake, first_hint, fold, follow_last, free_hint, notice, open_out,
+  solve_first_puzzle,
 }
 
 with test_tabs
@@ -127,7 +128,7 @@ test "the card counts a hint, and the snowflake hangs with the stars that are le
   tab.click("Punch G6")
   fold(tab, "right", 5)
   _ = first_hint(tab)
-  _ = hint(tab)
+  _ = free_hint(tab)
   follow_last(tab)
   tab.click("Check my folds")
   wait(1s)
@@ -137,8 +138,8 @@ test "the card counts a hint, and the snowflake hangs with the stars that are le
 test "it counts hints about folds and about cuts alike" {
   tab = open_tab("/")
   steps = each(
-    "Hint/Yes/Follow hint 1/Hint/Follow hint 2/Hint",
-    "Fold up/Fold/Hint/Yes/Follow hint 1/Hint/Hint",
+    "Hint/Yes/Follow hint 1/Hint/Follow hint 2/Free hint",
+    "Fold up/Fold/Hint/Yes/Follow hint 1/Free hint/Hint",
   )
   for step in steps.split('/') { tab.click(step) }
   wait(1s)
@@ -147,7 +148,7 @@ test "it counts hints about folds and about cuts alike" {
 
 test "and those that were taken after giving up" {
   tab = open_tab("/")
-  for step in ["Give up and open the envelope", "Open it", "Hint"] { tab.click(step) }
+  for step in ["Give up and open the envelope", "Open it", "Free hint"] { tab.click(step) }
   wait(2s)
   expect_to_finish(
     tab,

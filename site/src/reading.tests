@@ -73,11 +73,16 @@ pub fn first_hint(tab: BrowserTab) -> Text {
   notice(tab)
 }
 
-// Presses Hint where it shouldn't ask.
-pub fn hint(tab: BrowserTab) -> Text {
-  tab.click("Hint")
+// These press the button where it shouldn't ask, and fail if it has the other label.
+pub fn hint(tab: BrowserTab) -> Text { press_unasked(tab, "Hint") }
+pub fn free_hint(tab: BrowserTab) -> Text { press_unasked(tab, "Free hint") }
+
+fn press_unasked(tab: BrowserTab, label: Str) -> Text {
+  tab.click(label)
   expect not tab.is_visible(hint_question)
   notice(tab)
 }
+
+pub fn hint_label(tab: BrowserTab) -> Text { tab.name_of(css("button.hint")) }
 
 pub fn follow_last(tab: BrowserTab) { tab.click("Follow hint {hints(tab).size}") }

@@ -1,7 +1,7 @@
 import test_tabs { BrowserTab, css, open_blank_tab, open_tab, wait }
 import ./reading {
-  cut_first_snowflake, fell_behind, first_hint, folds, follow_last, hint, hints, marked, not_saved,
-  notice, punched, solve_first_puzzle, stars,
+  cut_first_snowflake, fell_behind, first_hint, folds, follow_last, free_hint, hint, hints, marked,
+  not_saved, notice, punched, solve_first_puzzle, stars,
 }
 
 with test_tabs
@@ -32,7 +32,7 @@ test "nor can it see a hint again, or follow one" {
   tab = open_tab("/")
   _ = first_hint(tab)
   miss_a_punch(tab)
-  tab.click(each("Hint", "Follow hint 1"))
+  tab.click(each("Free hint", "Follow hint 1"))
   wait(1s)
   expect notice(tab) == fell_behind and punched(tab) == ["G6"] and folds(tab).is_empty()
   expect tab.count(css("#practice .facet")) == 1
@@ -45,7 +45,7 @@ test "nor is it told that its cuts are right, when another tab has changed them"
   tab.store(:local, "progress", ahead.stored(:local, "progress"))
   ahead.click("Cut G1")
   tab.store(:local, "progress", ahead.stored(:local, "progress"), is_heard: false)
-  expect first_hint(tab) == fell_behind and stars(tab) == 3 and marked(tab, ".mark") == ""
+  expect free_hint(tab) == fell_behind and stars(tab) == 3 and marked(tab, ".mark") == ""
   expect first_hint(tab) == "Mend G1."
 }
 
@@ -63,7 +63,7 @@ test "a hint that there was no room to save is saved with the next move" {
   tab.set_storage_full(true)
   expect first_hint(tab) == start_up and stars(tab) == 2 and tab.is_visible(not_saved)
   tab.set_storage_full(false)
-  tab.click(each("Hint", "Follow hint 1", "Punch G6"))
+  tab.click(each("Free hint", "Follow hint 1", "Punch G6"))
   expect not tab.is_visible(not_saved)
   tab.reload()
   expect hints(tab) == [start_up] and stars(tab) == 2
@@ -73,7 +73,7 @@ test "a hint that's shown again doesn't make the save longer" {
   tab = open_tab("/")
   _ = first_hint(tab)
   saved = tab.stored(:local, "progress")
-  expect hint(tab) == start_up and tab.stored(:local, "progress") == saved
+  expect free_hint(tab) == start_up and tab.stored(:local, "progress") == saved
 }
 
 test "a game with hints is read from a save in which another is damaged" {
@@ -99,6 +99,6 @@ test "each envelope has its own hints, and asks before its first" {
   expect tab.is_visible("Yes")
   tab.back()
   expect not tab.is_visible("Yes") and hints(tab) == [start_up]
-  tab.click("Hint")
+  tab.click("Free hint")
   expect not tab.is_visible("Yes") and notice(tab) == start_up
 }

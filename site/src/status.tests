@@ -80,12 +80,12 @@ test "nor does any hint" {
   tab = open_tab("/?envelope=riddle-2")
   tab.set_reduced_motion(true)
   at_first = heights(tab)
-  for step in ["Hint", "Yes", "Follow hint 1", "Hint", "Follow hint 2", "Hint", "Follow hint 3"] {
+  for step in ["Hint", "Yes", "Follow hint 1", "Hint"] { tab.click(step) }
+  for step in ["Follow hint 2", "Free hint", "Follow hint 3", "Free hint"] { tab.click(step) }
+  expect_steady(tab, at_first, "Keep 3 folds. Then: Fold down and right, along K1 to A11.")
+  for step in ["Follow hint 4", "Free hint", "Follow hint 5", "Free hint", "Free hint"] {
     tab.click(step)
   }
 
-  tab.click("Hint")
-  expect_steady(tab, at_first, "Keep 3 folds. Then: Fold down and right, along K1 to A11.")
-  for step in ["Follow hint 4", "Hint", "Follow hint 5", "Hint", "Hint"] { tab.click(step) }
   expect_steady(tab, at_first, "Cut F3 with the upright petal.")
 }

@@ -1,3 +1,7 @@
+/* In the narrowest column the bulb gives way, so that "Free hint" never widens the button. */
+.hint { min-width: 0; gap: 0.25rem; padding-inline: 0.25rem; white-space: nowrap; }
+.hint :global(svg) { flex-shrink: 1; min-width: 0; }
+
 .hints { display: grid; gap: 0.375rem; margin: 0; padding: 0; list-style: none; font-size: 0.875rem; }
 
 .hints li {

@@ -9,14 +9,16 @@ import ../workshop
 import ./die_picture { DiePicture }
 
 pub view HintButton() {
-  <button on.click={await offer_hint()}><Icon name={icons.lightbulb}/>"Hint"</button>
+  live label = if session.game.is_hint_free() { "Free hint" } else { "Hint" }
+
+  <button class="hint" on.click={await offer_hint()}><Icon name={icons.lightbulb}/>{@label}</button>
 }
 
-// This asks even if the hint would be free. Otherwise the question would give away whether the
-// folds are right.
+// Without the promise, this asks even if the hint would be free. Otherwise the question would give
+// away whether the folds are right.
 fn offer_hint() {
   if session.game.hints_taken() > 0
-      or session.game.has_given_up
+      or session.game.is_hint_free()
       or await dialog.confirm("A hint can cost a star. Take one?", accept: "Yes", decline: "No") {
     workshop.take_hint()
   }

@@ -1,0 +1,89 @@
+import test_tabs { css, open_tab, wait }
+import ./reading {
+  cut_first_snowflake, first_hint, fold, folds, follow_last, free_hint, hint, hint_label, hints,
+  open_out, solve_first_puzzle, stars,
+}
+
+with test_tabs
+
+const solved = "Solved! Your folds match at every allowed spot."
+const start_up = "Start with: Fold up, between 6 and 7."
+
+test "a repeat is promised to be free, and so is anything on the last star" {
+  tab = open_tab("/")
+  expect first_hint(tab) == start_up and stars(tab) == 2
+  expect free_hint(tab) == start_up and stars(tab) == 2 and hints(tab) == [start_up]
+  follow_last(tab)
+  expect hint(tab) == "Keep 1 fold. Then: Fold right, between E and F." and stars(tab) == 1
+  expect hint_label(tab) == "Free hint"
+}
+
+test "the label keeps up with Unfold and a reload, but ignores a fold that's being aimed" {
+  tab = open_tab("/?envelope=riddle-2")
+  _ = first_hint(tab)
+  follow_last(tab)
+  expect hint_label(tab) == "Hint"
+  tab.click("Unfold")
+  expect hint_label(tab) == "Free hint"
+  tab.reload()
+  expect hint_label(tab) == "Free hint"
+  tab.click("Fold left")
+  expect folds(tab).size == 1
+  expect free_hint(tab) == start_up and folds(tab).is_empty() and stars(tab) == 2
+}
+
+test "a first hint on the last star isn't asked about, but is listed and counted" {
+  tab = open_tab("/")
+  for name in ["A1", "B1", "C1", "D1", "E1", "F1"] { tab.click("Punch {name}") }
+  expect stars(tab) == 2 and hint_label(tab) == "Hint"
+  tab.click("Punch G1")
+  expect stars(tab) == 1
+  expect free_hint(tab) == start_up and hints(tab) == [start_up] and stars(tab) == 1
+  solve_first_puzzle(tab)
+  cut_first_snowflake(tab)
+  open_out(tab)
+  expect tab.texts(css("#result p"))[0].ends_with(" You took 1 hint.")
+}
+
+test "folds that a hint has said to check are accepted for nothing" {
+  tab = open_tab("/")
+  for (way, size) in [("up", 6), ("right", 5), ("left", 1)] { fold(tab, way, size) }
+  expect first_hint(tab) == "Keep 2 folds. Then check." and hint_label(tab) == "Free hint"
+  follow_last(tab)
+  expect free_hint(tab) == solved and stars(tab) == 2
+}
+
+test "while cutting, the promise is made for the same spot, and for right cuts" {
+  tab = open_tab("/")
+  solve_first_puzzle(tab)
+  expect first_hint(tab) == "Cut F3 with the level petal."
+  expect stars(tab) == 2 and hint_label(tab) == "Free hint"
+  tab.click("Cut F3")
+  expect tab.count(css(".cut.round")) == 1 and hint_label(tab) == "Free hint"
+  for step in ["Level petal", "Cut F3"] { tab.click(step) }
+  expect hint_label(tab) == "Hint"
+  tab.click("Mend all")
+  cut_first_snowflake(tab)
+  expect free_hint(tab) == "Your cuts are right. Open it out." and stars(tab) == 2
+}
+
+test "after giving up, every hint is free" {
+  tab = open_tab("/?envelope=riddle-5")
+  for step in ["Give up and open the envelope", "Open it"] { tab.click(step) }
+  expect free_hint(tab) == "Cut F9 with the falling petal."
+  wait(5s)
+  for step in ["Falling petal", "Cut F9"] { tab.click(step) }
+  expect tab.texts(css(".followed")) == hints(tab) and hint_label(tab) == "Free hint"
+}
+
+test "what a repeated hint has dropped is known in other tabs, and after a reload" {
+  (tab, other) = (open_tab("/"), open_tab("/"))
+  _ = first_hint(tab)
+  fold(tab, "left", 1)
+  expect hint_label(other) == "Hint"
+  expect hint(tab) == start_up and stars(tab) == 2
+  expect hint_label(tab) == "Free hint" and hint_label(other) == "Free hint"
+  tab.reload()
+  saved = tab.stored(:local, "progress")
+  expect free_hint(tab) == start_up and tab.stored(:local, "progress") == saved
+}
