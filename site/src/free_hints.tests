@@ -1,4 +1,4 @@
-import test_tabs { css, open_tab, wait }
+import test_tabs { BoundingBox, BrowserTab, css, open_tab, wait }
 import ./reading {
   cut_first_snowflake, first_hint, fold, folds, follow_last, free_hint, hint, hint_label, hints,
   open_out, solve_first_puzzle, stars,
@@ -86,4 +86,37 @@ test "what a repeated hint has dropped is known in other tabs, and after a reloa
   tab.reload()
   saved = tab.stored(:local, "progress")
   expect free_hint(tab) == start_up and tab.stored(:local, "progress") == saved
+}
+
+// Where the two buttons are, measured from the practice sheet.
+fn buttons(tab: BrowserTab) -> List<BoundingBox> {
+  sheet = tab.bounding_box(css("#practice .board"))
+  tab.bounding_boxes(css(".asking button"))
+    .map(box => BoundingBox { ..box, x: box.x - sheet.x, y: box.y - sheet.y })
+}
+
+// The button is at its narrowest at 897 px, where the boards first stand three abreast.
+test "the label changes in both tabs, on one line, and keeps the focus and the buttons' places" {
+  width = each(320, 897)
+  (first, second) = (open_tab("/"), open_tab("/"))
+  for tab in [first, second] { tab.resize(width, 700) }
+  before = buttons(first)
+  first.press_in("Hint", "enter")
+  first.press_in("Yes", "enter")
+  expect first.is_focused("Free hint")
+  for tab in [first, second] {
+    expect hint_label(tab) == "Free hint" and buttons(tab) == before
+    expect not tab.overflows_horizontally(css("html, button.hint"))
+  }
+
+  first.click("Next envelope")
+  expect hint_label(first) == "Hint"
+}
+
+test "the button keeps the focus when another tab changes its label" {
+  (tab, other) = (open_tab("/"), open_tab("/"))
+  if each(false, true) { solve_first_puzzle(tab) }
+  tab.focus("Hint")
+  _ = first_hint(other)
+  expect tab.is_focused("Free hint")
 }

@@ -1,5 +1,7 @@
 import test_tabs { BrowserTab, css, open_tab, wait }
-import ./reading { cost, fold, folds, hint, hint_question, marked, notice }
+import ./reading {
+  cost, first_hint, fold, folds, hint, hint_label, hint_question, marked, notice, stars,
+}
 import ./rules/puzzle { Puzzle }
 
 with test_tabs
@@ -146,4 +148,18 @@ test "the question before a hint doesn't tell whether the folds are right" {
   expect right.is_visible(hint_question) and page(right) == page(wrong)
   for tab in [right, wrong] { tab.click("Yes") }
   expect notice(right).starts_with("Solved!") and notice(wrong).starts_with("Start with:")
+}
+
+test "nor does the button's label tell whether a fold is on track" {
+  set_time_limit(10m)
+  (on_track, astray) = (open_tab("/?envelope=note-12"), open_tab("/?envelope=note-10"))
+  for tab in [on_track, astray] {
+    expect first_hint(tab) == "Start with: Fold up, between 6 and 7."
+    fold(tab, "right", 5)
+  }
+
+  wait(2s)
+  expect hint_label(astray) == "Hint" and page(on_track) == page(astray)
+  for tab in [on_track, astray] { tab.click("Hint") }
+  expect stars(on_track) == 1 and stars(astray) == 2
 }
