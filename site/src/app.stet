@@ -6,6 +6,7 @@ import widgets/toasts
 import widgets/tooltips
 import ./folding
 import ./rules/guidance  // Only for its proofs.
+import ./rules/pricing   // Only for its proofs.
 import ./rules/secrecy   // Only for its proofs.
 import ./session
 import ./views/copy_panel { CopyPanel }

@@ -1,9 +1,9 @@
 // One puzzle, played from start to finish. Everything that a player does is a Move.
-import ./clues { Clues }
+import ./clues { Clues, a_repeat_is_promised, promises_are_kept }
 import ./cutting { Cut, CutHint, cut_hint, opened }
 import ./envelope { Envelope, Punched, Verdict }
 import ./geometry { Fold, Spot }
-import ./hint_model { is_first_wrong, is_good_advice, is_longest_start }
+import ./hint_model { is_first_wrong, is_good_advice, is_longest_start, is_on_track }
 import ./hint_proofs { only_one_fold_is_best }
 import ./model { has_crease_at }
 import ./packet { Packet }
@@ -84,6 +84,7 @@ pub type Game {
   }
   claim every hint in @cut_hints { @stage != :deducing and hint.is_true_to(@solution) }
   claim @fold_hints.all_distinct(hint => hint.kept) and @cut_hints.all_distinct(hint => hint.spot)
+  claim every start in @dropped { not is_on_track(@envelope.sheet().folds, start) }
 
 // Whether all that a view can read of two games is the same, apart from their puzzles' numbers.
 pub spec fn Game.looks_like(self, other: Game) -> Bool {
@@ -314,6 +315,7 @@ fn Game.check(edit self) -> Reply {
 
 fn Game.hint_at_folds(edit self) -> Reply {
   require @stage == :deducing
+  claim if @stage == :deducing { @is_hint_free() }
 
   hint = @envelope.advise(@practice)
   if hint.next is none and hint.kept == @practice.folds { return @check() }
@@ -324,18 +326,16 @@ fn Game.hint_at_folds(edit self) -> Reply {
   }
 
   if not @fold_hints.has(hint) { @fold_hints.push(hint) }
-  @note_dropped(hint)
-  :fold_hint(hint)
-}
 
-// A hint that changes the game has to be saved, and searched for at every visit. So this leaves out
-// what was known already, and does nothing on the last star, when any hint is free.
-fn Game.note_dropped(edit self, hint: FoldHint) {
-  if @stars() <= 1 { return }
-  for count in hint.kept.size + 1..=@practice.folds.size {
-    start = @practice.folds[..count]
-    if not @clues().rule_out(start) { @dropped.push(start) }
+  // A hint that changes the game is saved, and searched for at every visit. So nothing is noted on
+  // the last star, when any hint is free.
+  if @stars() > 1 {
+    news = @clues().newly_dropped(hint, @practice.folds)
+    @dropped.append(news)
+    proof a_repeat_is_promised(@clues(), @practice, hint)
   }
+
+  :fold_hint(hint)
 }
 
 // The snowflake is designed on the player's own packet, so it can be cut from whichever folds were
@@ -391,6 +391,15 @@ pub fn Game.hints_taken(self) -> Int { @fold_hints.size + @cut_hints.size }
 
 // A promise that Hint won't cost a star now. While folding, it may be free without the promise.
 pub fn Game.is_hint_free(self) -> Bool {
+  claim if @stars() <= 1 { result }
+  claim if result and @stars() > 1 and @stage == :deducing {
+    @envelope.accepts(@practice)
+      or @fold_hints.any(
+        hint => is_longest_start(@envelope.sheet().folds, @practice.folds, hint.kept)
+      )
+  }
+
+  proof promises_are_kept(@clues(), @envelope.sheet(), @practice)
   if @stars() <= 1 { return true }
   if @stage == :deducing { return @clues().promise_free_hint(@practice) }
 

@@ -44,6 +44,20 @@ pub proof fn more_folds_do_no_harm(secret: [Fold], folds: [Fold], fewer: Int, mo
   }
 }
 
+// If folds can be finished, then so can any start of them, by way of the rest.
+pub proof fn a_start_can_finish(secret: [Fold], folds: [Fold], count: Int, more: Int) {
+  require 0 <= count <= folds.size and more >= 0
+  require every i, fold in folds { is_possible(folds[..i], fold) }
+  claim if can_finish(secret, folds, more) {
+    can_finish(secret, folds[..count], more + folds.size - count)
+  }
+
+  decreases folds.size - count
+
+  if count == folds.size { return }
+  a_start_can_finish(secret, folds, count + 1, more)
+}
+
 // So a hint with the same kept folds is the same hint.
 pub proof fn only_one_fold_is_best(secret: [Fold], kept: [Fold], one: Fold?, other: Fold?) {
   claim if is_good_advice(secret, kept, one) and is_good_advice(secret, kept, other) {
