@@ -175,6 +175,4 @@ pub proof fn a_repeat_is_promised(clues: Clues, guess: Packet, hint: FoldHint) {
   }
 
   claim clues.promise_free_hint(guess)
-
-  prove clues.lead_back_to(hint, guess.folds)
 }

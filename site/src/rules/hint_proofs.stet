@@ -107,7 +107,6 @@ pub proof fn same_cuts_open_alike(packet: Packet, a: [Cut], b: [Cut]) {
   at = b.find(last) else return
   (before, after) = (b[..at], b[at + 1..])
   same_cuts_open_alike(packet, a[..a.size - 1], before + after)
-  prove holes_left(packet, a) == holes_left(packet, a[..a.size - 1]) + holes_of_cut(packet, last)
   prove holes_left(packet, b)
     == holes_left(packet, before) + holes_of_cut(packet, last) + holes_left(packet, after)
 }

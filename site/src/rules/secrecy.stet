@@ -63,9 +63,4 @@ pub fn asking_tells_no_more(a: Game, b: Game) -> Bool {
 pub proof fn the_promise_tells_no_more(a: Game, b: Game) {
   require a.stage == :deducing and a.looks_like(b)
   claim a.is_hint_free() == b.is_hint_free()
-
-  prove a.stars() == b.stars()
-  prove identical(a.practice, b.practice)
-  prove identical(a.envelope.punches, b.envelope.punches)
-  prove identical(a.fold_hints, b.fold_hints)
 }
