@@ -55,8 +55,9 @@ These are the choices that the requests for hints left open.
 - The label doesn't solve the puzzle. It tries out no further folds, and draws nothing from the order of ties or from which sheets the generator makes.
 - Hints about cuts are listed too, under the sheet and with no Follow, since several spots can be marked at once. A mark comes back, for nothing, if its spot goes wrong again.
 - If the sheet has been opened out, Hint folds it up again, so that the mark can be seen. Follow scrolls the sheet into sight.
+- A repeated hint is saved if it shows other folds to be off track while there's a star to lose, so that the label remembers. Versions from before the label didn't save those, so their games may read "Hint" there until it's pressed again.
 - Follow on "Keep 2 folds. Then check." leaves the check to the player.
-- A version of the page from before hints can't read a game that has one. If it's still open in a tab, or is put back, it sets that game aside as damaged, and the envelope opens as new.
+- A version of the page from before hints can't read a game in which Hint has been used. If it's still open in a tab, or is put back, it sets that game aside as damaged, and the envelope opens as new.
 
 These are the choices that the brief left open.
 
@@ -107,10 +108,13 @@ These hold for every puzzle, and every sequence of folds and moves. They're abou
 - A hint about cuts is for the first wrong spot, row by row, and says what the request needs there. The cuts are only called right when they are.
 - Each hint is listed and counted once, and no two have the same kept folds or the same spot.
 - From any folds, following hints gets to accepted ones, in at most the level's number of hints. From any cuts, doing as they say finishes the snowflake.
+- When a hint is promised to be free, taking it leaves the stars as they were.
+- That promise is always made on the last star, after giving up, and straight after a hint, unless it accepted the folds. While cutting, a hint without the promise does cost a star. The other times that it's made while folding are only tested.
 
 **The secret**
 
 - New games of one level all look alike. Two unsolved games that look alike still do after the same fold or Follow, or after a punch or a hint that gives the same answer in both. That covers the order of the holes, and the request, which is empty until the folds are known. It doesn't cover a check, folds that Hint accepts, or the puzzle's number.
+- Two unsolved games that look alike are both promised a free hint, or neither is.
 - The page never gives up for a player who hasn't just said yes in a dialog. That rests on Stet's experimental model of pages, and covers the moves that go through session.stet's `play`, so not the replay of a saved game.
 
 **Saving**
@@ -131,14 +135,15 @@ The folds aren't hidden from someone who runs the page's code, or who gives up i
 ## What's only tested
 
 - That the generator and the designer finish without a panic, and that puzzles never change. slow/every_puzzle.stet plays all 39,996 to the end with their own folds, and compares a fingerprint of their folds and requests. It also finishes each by hints alone. The gate does that for one in twenty. Requests for other accepted folds are pinned for only four puzzles.
-- That the page looks the same for two envelopes which the punches haven't told apart. The test compares the title, the text, every element of the body, and every attribute that app.stet or views/ names. It tries two Letters in seven scenes, three of them with a hint, and two Riddles in one. Two Notes show that the question before a hint is the same for right and wrong folds.
-- That Hint asks first, that its words and marks match the hint, and that the arrows are on the page in the order that breaks ties. The search is also compared with a model that tries every fold, for the last two folds of generated puzzles.
+- That the page looks the same for two envelopes which the punches haven't told apart. The test compares the title, the text, every element of the body, and every attribute that app.stet or views/ names. It tries two Letters in seven scenes, three of them with a hint, and two Riddles in one. Two Notes show that the question before a hint is the same for right and wrong folds, and two more that the label is the same for a fold that's on track and one that isn't.
+- That the button's label follows the promise, and keeps its focus and its size, at 320 px and at 897 px, where it's narrowest.
+- That plain "Hint" asks first and "Free hint" doesn't, that the words, marks and pictures match the hint, and that the arrows are on the page in the order that breaks ties. The search is also compared with a model that tries every fold, for the last two folds of generated puzzles.
 - That the layers which are drawn are the ones that are punched, on generated folds.
 - That failed saves are made good, on generated turns of two tabs, and that damage to one game spares the others, on generated damage. A stray `]` between two moves can leave that game's first moves in place.
 - That the status bar keeps its height, for the long messages at six widths. It has room for three lines on a phone, so add any longer message to status.tests.
 - Dragging, saving, links, two tabs at once, that the window has every finished game, and all that the page shows. Page tests read back the holes, rings, dots, folds and scores, and open saved games of each level.
 
-A hint's speed was only measured by hand. Every Riddle was timed from a flat sheet and after each possible first fold. The slowest, no. 343, takes about 0.15 seconds in Chromium.
+A hint's speed was only measured by hand. Every Riddle was timed from a flat sheet and after each possible first fold. The slowest, no. 343, takes about 0.15 seconds in Chromium. Opening a game searches again for each saved hint, and that includes the saved repeats. With one after each of that Riddle's 57 wrong first folds, it took 14 seconds to open in a test build.
 
 ## How the folds could still slip through
 
@@ -151,7 +156,7 @@ A leak has to get past both the compiler and the page test.
 
 | In site/src | What it has |
 |-|-|
-| rules/ | The game, with no vars or views. Read geometry, packet, envelope, search and game, in that order. The models, the proofs, secrecy.stet and guidance.stet never run |
+| rules/ | The game, with no vars or views. Read geometry, packet, envelope, search, clues and game, in that order. The models, the proofs, secrecy.stet, guidance.stet and pricing.stet never run |
 | drawing/ | Layers, poses and outlines, as plain functions |
 | session.stet, folding.stet, workshop.stet | The state: the saved game, the fold in hand, and the cutting |
 | saving.stet, shelf.stet | What's kept in the browser, and how it's read and written |
