@@ -83,46 +83,50 @@ These are the choices that the brief left open.
 
 ## What's proved
 
-These hold for every puzzle, and every sequence of folds and moves. They're about the code in site/src/rules and saving.stet, for calls that return. What a fold, a cut and a hint do is defined apart from that code, in rules/model.stet, rules/request_model.stet and rules/hint_model.stet. That the page sends the right move, and draws what the rules say, is only tested.
+These hold for every puzzle and every sequence of moves, in a game that's open in one tab. They're about the code in site/src/rules and saving.stet, and don't rule out a crash or a hang unless they say so. What a fold, a cut and a hint do is defined apart from that code, in rules/model.stet, rules/request_model.stet and rules/hint_model.stet.
+
+Two things are only tested throughout: that the page sends the right move and draws what the rules say, and that a saved game opens as it was left.
 
 **Punching and folding**
 
 - A punch makes exactly one hole in each layer beneath it, and no others. It's made at the spot that was asked for.
 - A punch is refused just when a crease lies under it. A refused or repeated punch costs nothing, and any other costs one.
-- The envelope always holds its puzzle's own sheet. Every punch that it has recorded is true of that sheet, and none is ever lost or changed.
-- A guess is accepted just when it gives the same holes at every allowed spot. A wrong one costs two if no earlier punch ruled it out, and then a new punch does. Otherwise it's free.
+- The envelope always holds its puzzle's own sheet. Every punch that it has recorded is true of that sheet, and no later move removes or changes one.
+- A guess is accepted just when it gives the same holes at every allowed spot. A wrong guess is free if an earlier punch rules it out. Otherwise it costs two, and makes a new punch that does.
 - Every fold of every sheet moves paper, so the generator's do too. Fold, Unfold and Flatten do just what they say.
-- Par is one more than the number of folds, and the stars follow it and the listed hints as described above.
+- Par is one more than the number of folds. The stars go by the punches and the listed hints, as described at the top.
 
 **Cutting**
 
 - Cutting begins only with accepted folds, or by giving up. After that, the folds and the request don't change.
-- Whichever folds were accepted, the request has 40 to 56 holes, is the same in all four mirrors and after every quarter turn, and can be cut from those folds in at most 11 cuts. The search for it isn't proved: each design is checked as it's made, by a proved check, and the plain snowflake takes its place if it fails.
+- Whichever folds were accepted, the request has 40 to 56 holes, is the same in all four mirrors and after every quarter turn, and can be cut from those folds in at most 11 cuts. That's checked for each design as it's made, and a plain snowflake of round holes replaces one that fails.
 - No cut is on a crease or off the paper, and a cut leaves the other spots alone.
 - The game ends just when the sheet that's handed in has the requested holes, in the requested shapes, whatever the order of the cuts.
 
 **Hints**
 
-- A hint keeps the longest start of the player's folds that's on track. Its next fold gets to accepted folds in the fewest more, and wins any tie. The search for it always ends with an answer.
+- A hint keeps the longest start of the player's folds that's on track. Its next fold is the quickest way on to accepted folds, with ties broken as the rules say. The search for it always ends with an answer.
 - Hint accepts the folds just when a check would. It never changes the folds, the cuts or the count of punches, and Follow makes just its hint's folds.
 - A hint about cuts is for the first wrong spot, row by row, and says what the request needs there. The cuts are only called right when they are.
-- Each hint is listed and counted once, and no two have the same kept folds or the same spot.
+- Each hint is listed once, and no two have the same kept folds or the same spot, so none is paid for twice. The count of hints on the result card is only tested.
 - From any folds, following hints gets to accepted ones, in at most the level's number of hints. From any cuts, doing as they say finishes the snowflake.
-- When a hint is promised to be free, taking it leaves the stars as they were.
-- That promise is always made on the last star, after giving up, and straight after a hint, unless it accepted the folds. While cutting, a hint without the promise does cost a star. The other times that it's made while folding are only tested.
+- A "Free hint" leaves the stars as they were.
+- "Free hint" is always offered on the last star and after giving up. It's also offered straight after a press of Hint, unless that press accepted the folds. The other times that it's offered while folding are only tested.
+- While cutting, a plain "Hint" always costs a star.
 
 **The secret**
 
-- New games of one level all look alike. Two unsolved games that look alike still do after the same fold or Follow, or after a punch or a hint that gives the same answer in both. That covers the order of the holes, and the request, which is empty until the folds are known. It doesn't cover a check, folds that Hint accepts, or the puzzle's number.
-- Two unsolved games that look alike are both promised a free hint, or neither is.
-- The page never gives up for a player who hasn't just said yes in a dialog. That rests on Stet's experimental model of pages, and covers the moves that go through session.stet's `play`, so not the replay of a saved game.
+- Until the player checks their folds or gives up, a game shows nothing of the secret but the answers to their punches and hints. Two envelopes of one level that get the same moves, and give the same answers, look alike apart from their numbers. That includes the order of the holes, the request, which stays empty, and whether "Free hint" is offered. What a check shows, whether by its own button or by Hint, isn't covered.
+- The page gives up only for a player who has just said yes to a question. That it's the question "Open the envelope?" is only tested. This proof rests on Stet's experimental model of pages.
 
 **Saving**
 
-- A game is recorded just when it carries on from the saved one, and recording never loses a saved move.
-- When a tab catches up after a failed save, each envelope is settled by itself. It gets the tab's game if that carries on from the saved one, and is otherwise left alone.
+- A tab adds a game to its copy of the save just when that game carries on from the one that's there. No move in that copy is dropped.
+- After a failed save, a tab catches up one envelope at a time. It keeps its own game if that carries on from the saved one, and otherwise takes the saved one.
 
-Reading and writing the browser's storage is only tested, and two tabs that save within a few milliseconds can still lose a move.
+Reading and writing the browser's storage is only tested, and so is that each envelope is saved under a name of its own.
+
+A tab's copy can be out of date, so **a move can still be lost, with no warning,** even on another envelope. That happens when two tabs save within a few milliseconds, or when a move is made while another tab is still opening. That usually lasts about a tenth of a second or less, but can last two seconds for a Riddle with many repeated hints. REVIEWS.md has the case.
 
 ## What's checked in other ways
 
