@@ -20,7 +20,7 @@ fn saved_punches(tab: BrowserTab) -> List<List<Text>> {
 const fresh_spots: [Str; 6] = ["G6", "A1", "L1", "L12", "F1", "C9"]
 
 type OneOfTwo = Int where 0 <= it <= 1
-data Turn { tab: OneOfTwo, envelope: OneOfTwo, has_room: Bool }
+data Turn { tab: OneOfTwo, envelope: OneOfTwo, has_room: Bool, dismisses: Bool }
 
 test "whichever saves fail, a move with room saves all that its tab had missed" (turns: [Turn; 6])
     with test_tabs {
@@ -43,6 +43,7 @@ test "whichever saves fail, a move with room saves all that its tab had missed" 
     earlier = shown[turn.tab][turn.envelope]
     if earlier.starts_with(saved) { expect before == earlier }
 
+    if turn.dismisses and tab.is_visible(not_saved) { tab.click("Dismiss") }
     tab.click("Punch {fresh_spots[i]}")
     is_behind = not before.starts_with(saved)
     expect (notice(tab) == fell_behind) == is_behind

@@ -1,5 +1,5 @@
 import test_tabs { BrowserTab, open_tab, role }
-import ./reading { not_saved, punched }
+import ./reading { cut_first_snowflake, first_hint, fold, not_saved, punched, solve_first_puzzle }
 
 with test_tabs
 
@@ -22,4 +22,41 @@ test "a dismissed warning comes back with each move that can't be saved, until a
   expect punched(tab) == ["F6", "G6"]
   tab.click("Previous envelope")
   expect punched(tab) == ["G6", "A1"]
+}
+
+// Makes a move with no room for it, after the warning about another has or hasn't been dismissed.
+fn expect_one_warning(tab: BrowserTab, earlier: Str, move: Str) {
+  tab.set_storage_full(true)
+  tab.click(earlier)
+  if each(false, true) { tab.click("Dismiss") }
+  for step in move.split('/') { tab.click(step) }
+  expect warnings(tab) == 1
+}
+
+test "every kind of move that can't be saved shows one warning, while folding" {
+  tab = open_tab("/")
+  _ = first_hint(tab)
+  fold(tab, "up", 6)
+  expect_one_warning(
+    tab,
+    "Punch G6",
+    each(
+      "Punch A1",
+      "Fold left/Fold",
+      "Unfold",
+      "Flatten",
+      "Follow hint 1",
+      "Hint",
+      "Check my folds",
+      "Give up and open the envelope/Open it",
+    ),
+  )
+}
+
+test "and while cutting" {
+  tab = open_tab("/")
+  solve_first_puzzle(tab)
+  cut_first_snowflake(tab)
+  tab.click("Cut G1")
+  expect_one_warning(tab, "Cut G1", each("Cut G1", "Mend all", "Open it out"))
 }
