@@ -27,6 +27,7 @@ The brief is SPEC.md. These must always hold too:
 - Nothing on the page tells about the folds before a punch, a check, a hint or giving up does, and a hint tells no more than its words.
 - A hint never drops a fold that's on track. From any folds or cuts, following hints always ends in accepted folds and the requested snowflake.
 - Pressing "Free hint" never lowers the stars.
+- No move fails to save for lack of room without the player being told.
 
 These are the rules for hints.
 
@@ -76,7 +77,8 @@ These are the choices that the brief left open.
 - The punch that a wrong guess makes is at the spot with the most holes, of those where the guess is wrong. That hints at a little more than the punch itself shows, but the player paid two for it.
 - From 320 px wide, every message shows in full without changing the status bar's height.
 - Tabs share their games. A move in a tab that has fallen behind isn't made: the tab says so, and shows the newer game.
-- Moves that there was no room to save stay in their tab, which shows a warning. Once there's room, its next move or change of envelope saves them all. If another tab has meanwhile saved other moves on one of those envelopes, the tab has fallen behind on that one alone.
+- Each move that there's no room to save shows a warning, even if that was dismissed before. There's only ever one, and it goes once all is saved.
+- Moves that there was no room to save stay in their tab. Once there's room, its next move or change of envelope saves them all. If another tab has meanwhile saved other moves on one of those envelopes, the tab has fallen behind on that one alone.
 - A move that can't be read costs only its own envelope, which opens as new and keeps its snowflake. The damaged save's text is kept under "progress.unread", then "progress.unread.2" and so on. If there's no room for all of it, just the unreadable part is kept. The window's save is treated in the same way.
 - The browser has room for about 1,700 finished games.
 - A finished snowflake that there was no room to save is hung in the window at the next visit.
@@ -171,4 +173,4 @@ Links and saved games hold only a puzzle's number, so a change to the generator 
 
     stet build slow/every_puzzle.stet && tmp/every_puzzle
 
-The page uses Stet's look, icons, tabs, dialogs, toasts, tooltips and shortcuts. It leaves out extra/undo, since Unfold only drops the last fold of a list, and a punch can't be taken back.
+The page uses Stet's look, icons, tabs, dialogs, toasts, tooltips and shortcuts. It leaves out extra/undo, since Unfold only drops the last fold of a list, and a punch can't be taken back. The warning about unsaved moves isn't a toast, since the page can only take back a toast that has a second button.

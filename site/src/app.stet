@@ -18,6 +18,7 @@ import ./views/keepsakes { ResultCard, Snowfall, SnowyWindow }
 import ./views/practice_panel { PracticePanel }
 import ./views/request_panel { RequestPanel }
 import ./views/status { Status }
+import ./views/warning { Warning }
 import ./workshop
 
 // The envelope is only opened for a player who has just said yes to that.
@@ -55,6 +56,7 @@ view Page() {
     if @shows_help {
       <Help on.close={@shows_help = false}><shortcuts.Sheet commands={@commands}/></Help>
     }
+    <Warning/>
     <toasts.ToastList/>
     <dialog.ConfirmDialog/>
     <tooltips.Tooltips/>

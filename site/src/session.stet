@@ -13,18 +13,30 @@ import ./words { Notice }
 const progress_key = "progress"
 
 live progress_slot =
-  storage.slot(progress_key, Progress.empty(), on.outside_change: follow_other_tab())
+  storage.slot(progress_key, Progress.empty(), shows_notice: false, on.outside_change: follow_other_tab())
 
 live progress = shelf(progress_key, @progress_slot)
 
 const collection_key = "collection"
 
 live collection_slot =
-  storage.slot(collection_key, Collection.empty(), on.outside_change: follow_window())
+  storage.slot(collection_key, Collection.empty(), shows_notice: false, on.outside_change: follow_window())
 
 live collection = shelf(collection_key, @collection_slot)
 
 pub live keepsakes = @collection.value.keepsakes
+
+live is_all_saved = not (@progress_slot.has_failed or @collection_slot.has_failed)
+var is_warning_dismissed = false
+pub live shows_warning = not (@is_all_saved or @is_warning_dismissed)
+
+pub fn dismiss_warning() { @is_warning_dismissed = true }
+
+task forget_dismissal {
+  run while @is_all_saved
+
+  @is_warning_dismissed = false
+}
 
 live addressed = Puzzle.from_code(router.query("envelope") else "")
 
@@ -88,6 +100,7 @@ fn play(move: Move) -> Reply? {
   if @progress.change(it => it.record(next.puzzle, played)) {
     @game = next
     @moves = played
+    if @progress_slot.has_failed { @is_warning_dismissed = false }
     return reply
   }
 
@@ -160,7 +173,10 @@ pub fn hand_in() {
   @news = none
 }
 
-fn hang(take finished: Game) { @collection.change(it => it.add(finished)) }
+fn hang(take finished: Game) {
+  @collection.change(it => it.add(finished))
+  if @collection_slot.has_failed { @is_warning_dismissed = false }
+}
 
 // A game and its snowflake are saved apart, and there may have been room for only the game.
 task hang_missing_snowflakes {
