@@ -20,10 +20,11 @@ fn saved_punches(tab: BrowserTab) -> List<List<Text>> {
 const fresh_spots: [Str; 6] = ["G6", "A1", "L1", "L12", "F1", "C9"]
 
 type OneOfTwo = Int where 0 <= it <= 1
-data Turn { tab: OneOfTwo, envelope: OneOfTwo, has_room: Bool, dismisses: Bool }
+data Turn { tab: OneOfTwo, envelope: OneOfTwo, has_room: Bool, dismisses: Bool, only_visits: Bool }
 
-test "whichever saves fail, a move with room saves all that its tab had missed" (turns: [Turn; 6])
-    with test_tabs {
+test "whichever saves fail, both tabs keep up, and a move or a visit with room saves all" (
+  turns: [Turn; 6],
+) with test_tabs {
   set_time_limit(120s)
   tabs = [open_tab("/"), open_tab("/")]
   var open = [0, 0]
@@ -31,10 +32,12 @@ test "whichever saves fail, a move with room saves all that its tab had missed" 
   // The punches that each tab last showed on each envelope.
   var shown = List.filled(2, List.filled(2, List<Text>()))
   for i, turn in turns {
-    tab = tabs[turn.tab]
+    (tab, other) = (tabs[turn.tab], tabs[1 - turn.tab])
+    other_before = punched(other)
     var expected = saved_punches(tab)
     tab.set_storage_full(not turn.has_room)
-    if open[turn.tab] != turn.envelope {
+    is_visit = open[turn.tab] != turn.envelope
+    if is_visit {
       tab.click(if turn.envelope == 1 { "Next envelope" } else { "Previous envelope" })
       open[turn.tab] = turn.envelope
     }
@@ -44,11 +47,13 @@ test "whichever saves fail, a move with room saves all that its tab had missed" 
     if earlier.starts_with(saved) { expect before == earlier }
 
     if turn.dismisses and tab.is_visible(not_saved) { tab.click("Dismiss") }
-    tab.click("Punch {fresh_spots[i]}")
-    is_behind = not before.starts_with(saved)
-    expect (notice(tab) == fell_behind) == is_behind
-    expect punched(tab) == if is_behind { saved } else { before + [fresh_spots[i]] }
-    if not is_behind { expect tab.is_visible(not_saved) == not turn.has_room }
+    if not (is_visit and turn.only_visits) {
+      tab.click("Punch {fresh_spots[i]}")
+      is_behind = not before.starts_with(saved)
+      expect (notice(tab) == fell_behind) == is_behind
+      expect punched(tab) == if is_behind { saved } else { before + [fresh_spots[i]] }
+      if not is_behind { expect tab.is_visible(not_saved) == not turn.has_room }
+    }
 
     shown[turn.tab][turn.envelope] = punched(tab)
     for envelope, punches in shown[turn.tab] {
@@ -56,6 +61,10 @@ test "whichever saves fail, a move with room saves all that its tab had missed" 
     }
 
     expect saved_punches(tab) == expected
+
+    // The other tab keeps up with no press, unless that would hide punches of its own.
+    newest = expected[open[1 - turn.tab]]
+    expect punched(other) == if newest.starts_with(other_before) { newest } else { other_before }
   }
 }
 
@@ -76,6 +85,24 @@ test "the window goes on being saved too" with test_tabs {
   first.click("Open it out")
   expect hung(second) == ["Letter no. 1", "Note no. 9999", "Parcel no. 2"]
   expect hung(first) == hung(second) and not first.is_visible(not_saved)
+}
+
+test "and it keeps up with other tabs, whichever save failed, and with or without room"
+    with test_tabs {
+  tab = open_blank_tab()
+  tab.store(:local, "progress", finished_games.replace(`,"hand_in"`, ""))
+  tab.visit("/?envelope=note-9999")
+  ahead = open_blank_tab(browser: "ahead")
+  ahead.store(:local, "progress", finished_games.replace(`,"hand_in"`, ""))
+  ahead.visit("/?envelope=parcel-2")
+  ahead.click("Open it out")
+
+  tab.set_storage_full(true)
+  tab.click(each("Open it out", "Mend all", "Next envelope"))
+  own = hung(tab)
+  tab.set_storage_full(each(false, true))
+  tab.store(:local, "collection", ahead.stored(:local, "collection"))
+  expect hung(tab) == own + ["Parcel no. 2"] and tab.is_visible(not_saved)
 }
 
 // These turn a move into one that no version knows, or break the JSON round it.
