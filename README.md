@@ -79,6 +79,7 @@ These are the choices that the brief left open.
 - Tabs share their games. A move in a tab that has fallen behind isn't made: the tab says so, and shows the newer game.
 - Each move that there's no room to save shows a warning, even if that was dismissed before. There's only ever one, and it goes once all is saved.
 - Moves that there was no room to save stay in their tab. Once there's room, its next move or change of envelope saves them all. If another tab has meanwhile saved other moves on one of those envelopes, the tab has fallen behind on that one alone.
+- A tab keeps up with the others, with no press, in its window and on every envelope where it has no unsaved moves, whether or not there's room.
 - A move that can't be read costs only its own envelope, which opens as new and keeps its snowflake. The damaged save's text is kept under "progress.unread", then "progress.unread.2" and so on. If there's no room for all of it, just the unreadable part is kept. The window's save is treated in the same way.
 - The browser has room for about 1,700 finished games.
 - A finished snowflake that there was no room to save is hung in the window at the next visit.

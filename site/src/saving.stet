@@ -12,6 +12,9 @@ pub trait Shelved {
   // Adds what the other has and this lacks. Where they clash, this one stands.
   take_in(edit self, other: Self) uses nothing
 
+  // Just the games or the snowflakes that this has and the other doesn't.
+  beyond(self, other: Self) -> Self uses nothing
+
   // The text of a save that has just the item at the end of one of `salvage`'s pieces.
   as_whole_save(piece: Str) -> Text? uses nothing
 }
@@ -94,6 +97,14 @@ pub Progress is Shelved {
     for puzzle in other.visited { @visit(puzzle) }
   }
 
+  fn beyond(self, other: Progress) -> Progress {
+    claim every code: Text {
+      result.games.get(code) == if @games.get(code) == other.games.get(code) { none } else { @games.get(code) }
+    }
+
+    Progress { games: @games.filter((code, moves) => other.games.get(code) != moves), visited: @visited }
+  }
+
   // The piece is such as `,"note-1":["check"`.
   fn as_whole_save(piece: Str) -> Text? {
     (head, some(items)) = piece.cut_last('[') else return none
@@ -126,6 +137,11 @@ pub Collection is Shelved {
   fn take_in(edit self, other: Collection) {
     hung = Set.of(@keepsakes.map(keepsake => keepsake.puzzle))
     @keepsakes.append(other.keepsakes.filter(keepsake => not hung.has(keepsake.puzzle)))
+  }
+
+  fn beyond(self, other: Collection) -> Collection {
+    hung = Set.of(other.keepsakes.map(keepsake => keepsake.puzzle))
+    Collection { keepsakes: @keepsakes.filter(keepsake => not hung.has(keepsake.puzzle)) }
   }
 
   // The piece is such as `},{"puzzle":{…},"stars":3,"holes":[{…}`.

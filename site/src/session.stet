@@ -12,16 +12,12 @@ import ./words { Notice }
 
 const progress_key = "progress"
 
-live progress_slot =
-  storage.slot(progress_key, Progress.empty(), shows_notice: false, on.outside_change: follow_other_tab())
-
-live progress = shelf(progress_key, @progress_slot)
+live progress_slot = storage.slot(progress_key, Progress.empty(), shows_notice: false)
+live progress = shelf(progress_key, @progress_slot, on.catch_up: follow_other_tab())
 
 const collection_key = "collection"
 
-live collection_slot =
-  storage.slot(collection_key, Collection.empty(), shows_notice: false, on.outside_change: follow_window())
-
+live collection_slot = storage.slot(collection_key, Collection.empty(), shows_notice: false)
 live collection = shelf(collection_key, @collection_slot)
 
 pub live keepsakes = @collection.value.keepsakes
@@ -63,11 +59,12 @@ fn swap_to(puzzle: Puzzle) {
 }
 
 fn follow_other_tab() {
-  @progress.catch_up()
-  if @progress.value.moves(@game.puzzle) != @moves { swap_to(@game.puzzle) }
-}
+  newest = @progress.value.moves(@game.puzzle)
 
-fn follow_window() { @collection.catch_up() }
+  // Unsaved moves that another tab has overtaken stay on show, until a press says what happened.
+  is_overtaken = not newest.starts_with(@progress.unsaved.moves(@game.puzzle))
+  if newest != @moves and not is_overtaken { swap_to(@game.puzzle) }
+}
 
 pub fn address_of(puzzle: Puzzle) -> Href { "?envelope={puzzle.code()}" }
 

@@ -8,9 +8,14 @@ import ./saving { Shelved, salvage }
 // has any damage.
 //
 // The caller makes the slot, with the same key, since `stet accept` only records a constant one.
-pub helper shelf<T: Shelved + Json + Copy + Owned>(key: Str, slot: storage.slot<T>) {
+pub helper shelf<T: Shelved + Json + Copy + Owned>(key: Str, slot: storage.slot<T>, on.catch_up) {
   // This includes any changes that there was no room to save.
   pub var value = saved()
+
+  // Just the games or the snowflakes that have those changes.
+  pub var unsaved = T.empty()
+
+  live other_tabs = storage.watch(key, on.outside_change: catch_up())
 
   fn saved() -> T {
     if not (slot.has_failed or slot.is_unreadable) { return slot.value }
@@ -18,19 +23,19 @@ pub helper shelf<T: Shelved + Json + Copy + Owned>(key: Str, slot: storage.slot<
     json.try_decode<T>(text) else salvage<T>(text).0
   }
 
-  // Call this when the slot hears of an outside change.
-  pub fn catch_up() {
-    var newest = saved()
-    if slot.has_failed { newest.take_in(@value) }
-    @value = newest
+  fn catch_up() {
+    slot.read_again()
+    @value = saved()
+    @value.take_in(@unsaved)
+    on.catch_up()
   }
 
   pub fn change<R: Owned>(make_change: pure fn(edit T) -> R) -> R {
-    slot.read_again()
     catch_up()
     outcome = make_change(edit @value)
     slot.set(@value)
     if slot.has_failed and move_damage_aside() { slot.set(@value) }
+    @unsaved = if slot.has_failed { @value.beyond(saved()) } else { T.empty() }
     outcome
   }
 

@@ -1,5 +1,5 @@
-import test_tabs { BrowserTab, open_tab, role }
-import ./reading { cut_first_snowflake, first_hint, fold, not_saved, punched, solve_first_puzzle }
+import test_tabs { BrowserTab, open_blank_tab, open_tab, role }
+import ./reading { first_hint, fold, not_saved, punched }
 
 with test_tabs
 
@@ -27,7 +27,7 @@ test "a dismissed warning comes back with each move that can't be saved, until a
 // Makes a move with no room for it, after the warning about another has or hasn't been dismissed.
 fn expect_one_warning(tab: BrowserTab, earlier: Str, move: Str) {
   tab.set_storage_full(true)
-  tab.click(earlier)
+  for step in earlier.split('/') { tab.click(step) }
   if each(false, true) { tab.click("Dismiss") }
   for step in move.split('/') { tab.click(step) }
   expect warnings(tab) == 1
@@ -53,10 +53,11 @@ test "every kind of move that can't be saved shows one warning, while folding" {
   )
 }
 
+const finished_games: Str = embed "golden/progress.json"
+
 test "and while cutting" {
-  tab = open_tab("/")
-  solve_first_puzzle(tab)
-  cut_first_snowflake(tab)
-  tab.click("Cut G1")
-  expect_one_warning(tab, "Cut G1", each("Cut G1", "Mend all", "Open it out"))
+  tab = open_blank_tab()
+  tab.store(:local, "progress", finished_games.replace(`,"hand_in"`, ""))
+  tab.visit("/?envelope=note-9999")
+  expect_one_warning(tab, "Cut G1/Cut G1", each("Cut G1", "Mend all", "Open it out"))
 }
