@@ -24,6 +24,9 @@ import ./workshop
 // The envelope is only opened for a player who has just said yes to that.
 claim before session.play(move) { move != :give_up or dialog.confirm returned true }
 
+// A busy tab doesn't see the others' saves, so only a move or a snowflake may write over them.
+claim never uses Storage.set except [session.play, session.hang]
+
 type Shortcut = unfold | call_off | help
 
 // As a constant, this would hold up the proof above, which can't see that the keys are well formed.

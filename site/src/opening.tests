@@ -1,5 +1,5 @@
-import test_tabs { BrowserTab, css, open_blank_tab, open_tab }
-import ./reading { first_hint, fold, hint, punched }
+import test_tabs { BrowserTab, css, open_blank_tab, open_tab, wait }
+import ./reading { first_hint, fold, hint, not_saved, punched }
 
 with test_tabs
 
@@ -76,4 +76,68 @@ test "the page remembers where the player was, even if an earlier version saw th
   expect tab.address() == "/?envelope=letter-7"
   tab.visit("/")
   expect tab.address() == "/?envelope=letter-7"
+}
+
+const finished_games: Str = embed "golden/progress.json"
+
+// The troubles that give a tab a reason to write, even without a move.
+type Trouble = nothing | unsaved_move | damaged_save | missing_snowflakes
+type Errand = reload | open_link | open_bare | next_envelope | other_level
+
+fn run(errand: Errand, tab: BrowserTab) {
+  match errand {
+    :reload => tab.reload()
+    :open_link => tab.visit("/?envelope=parcel-5")
+    :open_bare => tab.visit("/")
+    :next_envelope => tab.click("Next envelope")
+    :other_level => tab.click("Parcel 4 folds")
+  }
+}
+
+test "whatever a tab does but move, it costs another no move, snowflake or place" {
+  set_time_limit(120s)
+  (trouble, errand) = (each(Trouble.all), each(Errand.all))
+  (tab, busy) = (open_blank_tab(), open_blank_tab(browser: "busy"))
+  for each_tab in [tab, busy] { each_tab.set_frame_rate(2) }
+  tab.store(:local, "progress", finished_games.replace(`,"hand_in"`, ""))
+  tab.visit("/?envelope=note-9999")
+  pass_on(Map(), entries(tab), busy)
+  busy.visit("/?envelope=riddle-2")
+  match trouble {
+    :nothing => {}
+    :unsaved_move => {
+      busy.set_storage_full(true)
+      busy.click("Open it out")
+      busy.set_storage_full(false)
+    }
+    :damaged_save => {
+      text = busy.stored(:local, "progress") else ""
+      busy.store(:local, "progress", text.replace(`"games":{`, `"games":{"note-2":["tear"],`))
+    }
+    :missing_snowflakes => {
+      busy.click("Open it out")
+      busy.store(:local, "collection", none)
+    }
+  }
+
+  pass_on(entries(tab), entries(busy), tab)
+  overlap(tab, busy, () => {
+    run(errand, busy)
+    for step in ["Open it out", "Letter 3 folds", "Next envelope", "Punch G6"] { tab.click(step) }
+  })
+
+  wait(2s)
+  pass_on(entries(tab), entries(busy), tab)
+  expect punched(tab) == ["G6"] and tab.texts(css(".window a")).has("Note no. 9999")
+  tab.visit("/?envelope=note-9999")
+  expect tab.count(css("#result")) == 1
+  tab.click("Letter 3 folds")
+  expect tab.is_visible("No. 2") and punched(tab) == ["G6"]
+
+  // A change of envelope still saves the busy tab's own move.
+  if trouble == :unsaved_move and errand is (:next_envelope | :other_level) {
+    expect not busy.is_visible(not_saved) and tab.texts(css(".window a")).has("Riddle no. 2")
+    tab.visit("/?envelope=riddle-2")
+    expect tab.count(css("#result")) == 1
+  }
 }
