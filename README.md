@@ -27,6 +27,7 @@ The brief is SPEC.md. These must always hold too:
 - Nothing on the page tells about the folds before a punch, a check, a hint or giving up does, and a hint tells no more than its words.
 - A hint never drops a fold that's on track. From any folds or cuts, following hints always ends in accepted folds and the requested snowflake.
 - Pressing "Free hint" never lowers the stars.
+- A tab in which no move is made never costs a move in another. Nor does opening, reloading or changing envelope, however they're timed.
 - No move fails to save for lack of room without the player being told.
 
 These are the rules for hints.
@@ -80,9 +81,11 @@ These are the choices that the brief left open.
 - Each move that there's no room to save shows a warning, even if that was dismissed before. There's only ever one, and it goes once all is saved.
 - Moves that there was no room to save stay in their tab. Once there's room, its next move or change of envelope saves them all. If another tab has meanwhile saved other moves on one of those envelopes, the tab has fallen behind on that one alone.
 - A tab keeps up with the others, with no press, in its window and on every envelope where it has no unsaved moves, whether or not there's room.
-- A move that can't be read costs only its own envelope, which opens as new and keeps its snowflake. The damaged save's text is kept under "progress.unread", then "progress.unread.2" and so on. If there's no room for all of it, just the unreadable part is kept. The window's save is treated in the same way.
+- Only a move writes "progress", which has the games. If it's a change of envelope that saves unsaved moves, they go in a new entry, "progress.late.…", which every tab reads and the next move absorbs. The window's "collection" has late entries too.
+- The last envelope is kept under "visited", and each level's under "visited.note" and so on. Until those are there, the page goes by the visits that an earlier version kept in "progress". An earlier version reads neither those entries nor the late ones.
+- A move that can't be read costs only its own envelope, which opens as new and keeps its snowflake. At the next move, the damaged save's text is kept under "progress.unread", then "progress.unread.2" and so on. If there's no room for all of it, just the unreadable part is kept. The window's save is treated in the same way.
 - The browser has room for about 1,700 finished games.
-- A finished snowflake that there was no room to save is hung in the window at the next visit.
+- A finished snowflake that there was no room to save is saved with the next move or change of envelope that has room, or else hung in the window at the next visit.
 
 ## What's proved
 
@@ -129,7 +132,7 @@ Two things are only tested throughout: that the page sends the right move and dr
 
 Reading and writing the browser's storage is only tested, and so is that each envelope is saved under a name of its own.
 
-A tab's copy can be out of date, so **a move can still be lost, with no warning,** even on another envelope. That happens when two tabs save within a few milliseconds, or when a move is made while another tab is still opening. That usually lasts about a tenth of a second or less, but can last two seconds for a Riddle with many repeated hints. REVIEWS.md has the case.
+A browser has no lock on its storage, so **two moves made within a few milliseconds in two tabs may still clash,** and one is then lost with no warning, even on another envelope. A move that waits for its tab, as behind a hint's search, is open to that until it's been saved.
 
 ## What's checked in other ways
 
@@ -166,7 +169,7 @@ A leak has to get past both the compiler and the page test.
 | rules/ | The game, with no vars or views. Read geometry, packet, envelope, search, clues and game, in that order. The models, the proofs, secrecy.stet, guidance.stet and pricing.stet never run |
 | drawing/ | Layers, poses and outlines, as plain functions |
 | session.stet, folding.stet, workshop.stet | The state: the saved game, the fold in hand, and the cutting |
-| saving.stet, shelf.stet | What's kept in the browser, and how it's read and written |
+| saving.stet, shelf.stet, places.stet | What's kept in the browser, and how it's read and written |
 | words.stet | What the page says about each move |
 | views/ | The boards and panels, each with its own style sheet |
 

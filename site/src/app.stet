@@ -8,7 +8,9 @@ import ./folding
 import ./rules/guidance  // Only for its proofs.
 import ./rules/pricing   // Only for its proofs.
 import ./rules/secrecy   // Only for its proofs.
+import ./places
 import ./session
+import ./shelf
 import ./views/copy_panel { CopyPanel }
 import ./views/cutting_panel { CuttingPanel }
 import ./views/envelope_panel { EnvelopePanel }
@@ -25,7 +27,8 @@ import ./workshop
 claim before session.play(move) { move != :give_up or dialog.confirm returned true }
 
 // A busy tab doesn't see the others' saves, so only a move or a snowflake may write over them.
-claim never uses Storage.set except [session.play, session.hang]
+// The other two exceptions write neither the games' entry nor the window's.
+claim never uses Storage.set except [session.play, session.hang, places.save, shelf.add_late_entry]
 
 type Shortcut = unfold | call_off | help
 

@@ -35,8 +35,8 @@ pub fn salvage<T: Shelved + Json + Owned>(text: Str) -> (T, Text) {
   (readable, unread.join("]"))
 }
 
-// The games are kept under their puzzles' codes. `visited` has the latest puzzle of each level,
-// with the most recent one last.
+// The games are kept under their puzzles' codes. Only earlier versions add to `visited`, which has
+// the latest puzzle of each level, with the most recent one last. places.stet has newer visits.
 pub type Progress { games: Map<Text, List<Move>> = Map(), visited: List<Puzzle> = [] }
   // A saved game only ever grows, whichever tab saves it.
   claim every method {
@@ -64,7 +64,7 @@ pub fn Progress.handed_in(self) -> List<Puzzle> {
     .filter(puzzle => @moves(puzzle).last() == :hand_in)
 }
 
-pub fn Progress.visit(edit self, puzzle: Puzzle) {
+fn Progress.visit(edit self, puzzle: Puzzle) {
   @visited.retain(other => other.level != puzzle.level)
   @visited.push(puzzle)
 }
@@ -99,10 +99,11 @@ pub Progress is Shelved {
 
   fn beyond(self, other: Progress) -> Progress {
     claim every code: Text {
-      result.games.get(code) == if @games.get(code) == other.games.get(code) { none } else { @games.get(code) }
+      result.games.get(code)
+        == if @games.get(code) == other.games.get(code) { none } else { @games.get(code) }
     }
 
-    Progress { games: @games.filter((code, moves) => other.games.get(code) != moves), visited: @visited }
+    Progress { games: @games.filter((code, moves) => other.games.get(code) != moves) }
   }
 
   // The piece is such as `,"note-1":["check"`.

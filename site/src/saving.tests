@@ -3,12 +3,19 @@ import ./reading { fell_behind, not_saved, notice, punched }
 import ./rules/geometry { spot_at, spot_name }
 
 fn saved_progress(tab: BrowserTab) -> Progress {
-  json.decode<Progress>(tab.stored(:local, "progress") else "nothing")
+  json.decode<Progress>(tab.stored(:local, "progress") else `{}`)
+}
+
+fn late_entries(tab: BrowserTab) -> List<Text> {
+  tab.stored_keys(:local)
+    .filter(key => key.starts_with("progress.late."))
+    .filter_map(key => tab.stored(:local, key))
 }
 
 // The punches that the browser has for Note 1 and Note 2.
 fn saved_punches(tab: BrowserTab) -> List<List<Text>> {
-  progress = saved_progress(tab)
+  var progress = saved_progress(tab)
+  for text in late_entries(tab) { progress.take_in(json.decode<Progress>(text)) }
   List.filled_by(
     2,
     i => progress.moves(Puzzle { level: :note, number: i + 1 })
@@ -53,6 +60,7 @@ test "whichever saves fail, both tabs keep up, and a move or a visit with room s
       expect (notice(tab) == fell_behind) == is_behind
       expect punched(tab) == if is_behind { saved } else { before + [fresh_spots[i]] }
       if not is_behind { expect tab.is_visible(not_saved) == not turn.has_room }
+      if turn.has_room { expect late_entries(tab).is_empty() }
     }
 
     shown[turn.tab][turn.envelope] = punched(tab)
@@ -187,11 +195,12 @@ test "with no room to copy a damaged save, its unreadable part is kept, and savi
   tab.store(:local, "ballast", "x".repeat(5 * 1024 * 1024 - used - 2000))
 
   spoil(tab, "progress", `"letter-1":[{"punch"`, `"letter-1":[{"pinch"`)
+  tab.click("Punch G6")
   spoil(tab, "progress", `"parcel-2":[{"punch"`, `"parcel-2":[{"munch"`)
   tab.click("Punch A1")
   expect not tab.is_visible(not_saved) and saved_progress(tab).handed_in().size == 5
   tab.reload()
-  expect punched(tab) == ["A1"]
+  expect punched(tab) == ["G6", "A1"]
   for (key, word) in [("progress.unread", "pinch"), ("progress.unread.2", "munch")] {
     kept = tab.stored(:local, key) else ""
     expect kept.contains(word) and kept.count("hand_in") == 1
@@ -208,4 +217,14 @@ test "a tab that hears of damage to another envelope keeps its own game" with te
   tab.store(:local, "progress", text.replace(`"games":{`, `"games":{"note-2":["tear"],`))
   tab.click("Punch L1")
   expect saved_punches(tab) == [["G6", "A1", "L1"], []]
+}
+
+test "damage to a late entry costs only its own envelope, and its text is kept" with test_tabs {
+  damaged = `{"games":{"note-2":["tear"],"note-1":[{"punch":{"x":13,"y":11}}]}}`
+  tab = open_blank_tab()
+  tab.store(:local, "progress.late.1", damaged)
+  tab.visit("/")
+  tab.click("Punch A1")
+  tab.reload()
+  expect punched(tab) == ["G6", "A1"] and late_entries(tab) == [damaged]
 }

@@ -1,6 +1,7 @@
 // The game that's being played, and what the page is saying about it.
 import router
 import storage
+import ./places
 import ./rules/cutting { Cut }
 import ./rules/envelope { Verdict }
 import ./rules/game { Game, Move, Reply }
@@ -22,7 +23,7 @@ live collection = shelf(collection_key, @collection_slot)
 
 pub live keepsakes = @collection.value.keepsakes
 
-live is_all_saved = not (@progress_slot.has_failed or @collection_slot.has_failed)
+live is_all_saved = @progress.is_saved and @collection.is_saved and places.are_saved
 var is_warning_dismissed = false
 pub live shows_warning = not (@is_all_saved or @is_warning_dismissed)
 
@@ -36,7 +37,7 @@ task forget_dismissal {
 
 live addressed = Puzzle.from_code(router.query("envelope") else "")
 
-pub var game = restored(@addressed else @progress.value.latest())
+pub var game = restored(@addressed else places.latest() else @progress.value.latest())
 var moves = @progress.value.moves(@game.puzzle)
 
 // This counts the times that the game has been swapped for another, so that hands can let go of it.
@@ -74,14 +75,18 @@ task follow_address {
 
   puzzle = @addressed else return router.replace(address_of(@game.puzzle))
 
-  // The visit is saved first, since that also catches up with the other tabs.
-  @progress.change(it => it.visit(puzzle))
+  @progress.catch_up()
+  @progress.save_late()
+  @collection.save_late()
+  places.visit(puzzle)
   if puzzle != @game.puzzle { swap_to(puzzle) }
 }
 
 pub fn go_to(puzzle: Puzzle) { router.push(address_of(puzzle)) }
 
-pub fn go_to_level(level: Level) { go_to(@progress.value.latest_at(level)) }
+pub fn go_to_level(level: Level) {
+  go_to(places.latest_at(level) else @progress.value.latest_at(level))
+}
 
 // Returns none if another tab has played on without this one hearing of it. The move was meant for
 // a game that's gone, so it's dropped, and the saved game takes its place.
@@ -94,10 +99,13 @@ fn play(move: Move) -> Reply? {
   played = if move == :hint and next == @game { @moves } else { @moves + [move] }
 
   // Saving may run follow_other_tab, so the game stays as it was until that's over.
-  if @progress.change(it => it.record(next.puzzle, played)) {
+  is_recorded = @progress.change(it => it.record(next.puzzle, played))
+  @collection.save_late()
+  places.save()
+  if is_recorded {
     @game = next
     @moves = played
-    if @progress_slot.has_failed { @is_warning_dismissed = false }
+    if not @progress.is_saved { @is_warning_dismissed = false }
     return reply
   }
 
@@ -172,19 +180,30 @@ pub fn hand_in() {
 
 fn hang(take finished: Game) {
   @collection.change(it => it.add(finished))
-  if @collection_slot.has_failed { @is_warning_dismissed = false }
+  if not @collection.is_saved { @is_warning_dismissed = false }
 }
 
 // A game and its snowflake are saved apart, and there may have been room for only the game.
 task hang_missing_snowflakes {
+  // Hanging one may write over another that a second tab has just hung, so this then looks again.
+  while await hang_any_missing() { await sleep(1s) }
+}
+
+fn hang_any_missing() -> Bool {
+  var has_hung = false
   for puzzle in @progress.value.handed_in() {
     if @collection.value.has(puzzle) { continue }
     saved = restored(puzzle)
-    if saved.stage == :finished { hang(saved) }
+    if saved.stage == :finished {
+      hang(saved)
+      has_hung = true
+    }
 
     // Each replay takes a moment, and there may be many.
     await sleep(1ms)
   }
+
+  has_hung
 }
 
 pub fn clear_news() { @news = none }

@@ -1,5 +1,6 @@
 // An entry in the browser's storage, which all the tabs share.
 import json { Json }
+import page
 import storage
 import ./saving { Shelved, salvage }
 
@@ -8,35 +9,58 @@ import ./saving { Shelved, salvage }
 // has any damage.
 //
 // The caller makes the slot, with the same key, since `stet accept` only records a constant one.
-pub helper shelf<T: Shelved + Json + Copy + Owned>(key: Str, slot: storage.slot<T>, on.catch_up) {
+pub helper shelf<T: Shelved + Json + Equal + Copy + Owned>(
+  key: Str,
+  slot: storage.slot<T>,
+  on.catch_up,
+) {
   // This includes any changes that there was no room to save.
   pub var value = saved()
 
   // Just the games or the snowflakes that have those changes.
   pub var unsaved = T.empty()
+  pub live is_saved = @unsaved == T.empty()
 
   live other_tabs = storage.watch(key, on.outside_change: catch_up())
 
   fn saved() -> T {
-    if not (slot.has_failed or slot.is_unreadable) { return slot.value }
-    text = Storage.get(:local, key) else return T.empty()
-    json.try_decode<T>(text) else salvage<T>(text).0
+    var whole = if slot.has_failed or slot.is_unreadable { readable_in<T>(key) } else { slot.value }
+    for late in late_keys(key) { whole.take_in(readable_in<T>(late)) }
+    whole
   }
 
-  fn catch_up() {
+  pub fn catch_up() {
     slot.read_again()
     @value = saved()
     @value.take_in(@unsaved)
     on.catch_up()
   }
 
+  // This writes the whole entry, over anything that another tab has saved while this one was busy.
   pub fn change<R: Owned>(make_change: pure fn(edit T) -> R) -> R {
+    // A late entry that's damaged stays, so that its text isn't lost.
+    absorbed = late_keys(key).filter(late => is_sound<T>(late))
     catch_up()
     outcome = make_change(edit @value)
     slot.set(@value)
     if slot.has_failed and move_damage_aside() { slot.set(@value) }
-    @unsaved = if slot.has_failed { @value.beyond(saved()) } else { T.empty() }
+    if slot.has_failed {
+      @unsaved = @value.beyond(saved())
+    } else {
+      @unsaved = T.empty()
+      for late in absorbed { _ = Storage.set(:local, late, none) }
+    }
+
     outcome
+  }
+
+  // Tries the unsaved changes again, in a new entry, so that it writes over nothing. Every tab
+  // reads that entry too, until a `change` absorbs it.
+  pub fn save_late() {
+    if @is_saved { return }
+    catch_up()
+    @unsaved = @value.beyond(saved())
+    if not @is_saved and add_late_entry(key, json.encode(@unsaved)) { @unsaved = T.empty() }
   }
 
   // A slot won't save over a damaged text until it has copied all of it, and there may never be
@@ -47,6 +71,23 @@ pub helper shelf<T: Shelved + Json + Copy + Owned>(key: Str, slot: storage.slot<
     (readable, unread) = salvage<T>(text)
     keep_aside(key, unread) and Storage.set(:local, key, json.encode(readable))
   }
+}
+
+fn readable_in<T: Shelved + Json + Owned>(key: Str) -> T {
+  text = Storage.get(:local, key) else return T.empty()
+  json.try_decode<T>(text) else salvage<T>(text).0
+}
+
+fn is_sound<T: Json + Owned>(key: Str) -> Bool {
+  Storage.get(:local, key) is some(text) and json.try_decode<T>(text) is not none
+}
+
+fn late_keys(key: Str) -> List<Text> {
+  Storage.keys(:local).filter(other => other.starts_with("{key}.late."))
+}
+
+fn add_late_entry(key: Str, text: Str) -> Bool {
+  Storage.set(:local, "{key}.late.{page.uuid()}", text)
 }
 
 // The keys are those that a slot uses: KEY.unread, KEY.unread.2 and so on.

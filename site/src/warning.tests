@@ -1,4 +1,4 @@
-import test_tabs { BrowserTab, open_blank_tab, open_tab, role }
+import test_tabs { BrowserTab, open_blank_tab, open_tab, role, wait }
 import ./reading { first_hint, fold, not_saved, punched }
 
 with test_tabs
@@ -60,4 +60,32 @@ test "and while cutting" {
   tab.store(:local, "progress", finished_games.replace(`,"hand_in"`, ""))
   tab.visit("/?envelope=note-9999")
   expect_one_warning(tab, "Cut G1/Cut G1", each("Cut G1", "Mend all", "Open it out"))
+}
+
+test "a visit that can't be saved is warned of, remembered, and saved with the next move" {
+  tab = open_tab("/")
+  tab.set_storage_full(true)
+  for step in ["Next envelope", "Letter 3 folds", "Note 2 folds"] { tab.click(step) }
+  expect tab.address() == "/?envelope=note-2" and warnings(tab) == 1
+  tab.click("Dismiss")
+  tab.set_storage_full(false)
+  tab.click("Punch G6")
+  tab.visit("/")
+  expect tab.address() == "/?envelope=note-2"
+}
+
+test "the warning goes once the snowflake is saved too, and comes back at the next failure" {
+  tab = open_blank_tab()
+  tab.store(:local, "progress", finished_games)
+  tab.set_storage_full(true)
+  tab.visit("/")
+  wait(2s)
+  expect warnings(tab) == 1
+  if each(false, true) { tab.click("Dismiss") }
+  tab.set_storage_full(false)
+  tab.click(each("Punch G6", "Next envelope"))
+  expect warnings(tab) == 0
+  tab.set_storage_full(true)
+  tab.click("Letter 3 folds")
+  expect warnings(tab) == 1
 }
