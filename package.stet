@@ -10,6 +10,6 @@ limits site
   only site/src/rules/game may use site/src/rules/envelope.stet except site/src/rules/envelope.Punch.fits, site/src/rules/envelope.Envelope.cost, site/src/rules/envelope.Envelope.find_punch
 
   // Nor can a view try out moves on a game of its own. rules/secrecy.stet covers the exceptions.
-  only site/src/session, site/src/rules/secrecy, site/src/rules/guidance, site/src/rules/pricing, slow/survey may use site/src/rules/game.stet except site/src/rules/game.Game.request, site/src/rules/game.Game.cuts_needed, site/src/rules/game.Game.flake, site/src/rules/game.Game.hints_taken, site/src/rules/game.Game.is_hint_free, site/src/rules/game.Game.stars
+  only site/src/session, site/src/rules/secrecy, site/src/rules/guidance, site/src/rules/pricing, slow/survey, test/repeats may use site/src/rules/game.stet except site/src/rules/game.Game.request, site/src/rules/game.Game.cuts_needed, site/src/rules/game.Game.flake, site/src/rules/game.Game.hints_taken, site/src/rules/game.Game.is_hint_free, site/src/rules/game.Game.stars
 
 ui site/

@@ -1,8 +1,14 @@
+import json
 import test_tabs { BrowserTab, css, open_blank_tab, open_tab, wait }
 import ./reading {
-  cut_first_snowflake, fell_behind, first_hint, folds, follow_last, free_hint, hint, hints, marked,
-  not_saved, notice, punched, solve_first_puzzle, stars,
+  cut_first_snowflake, fell_behind, first_hint, fold, folds, follow_last, free_hint, hint,
+  hint_label, hints, marked, not_saved, notice, punched, solve_first_puzzle, stars,
 }
+import ./rules/game { Game, Move }
+import ./rules/geometry { Direction }
+import ./rules/packet { Packet }
+import ./rules/puzzle { Puzzle }
+import ./saving { Progress }
 
 with test_tabs
 
@@ -101,4 +107,26 @@ test "each envelope has its own hints, and asks before its first" {
   expect not tab.is_visible("Yes") and hints(tab) == [start_up]
   tab.click("Free hint")
   expect not tab.is_visible("Yes") and notice(tab) == start_up
+}
+
+test "a Riddle with 10 or all 56 repeats opens with one hint, and its label remembers them" {
+  set_time_limit(120s)
+  hinted = Game(Puzzle { level: :riddle, number: 343 }).after([:hint])
+  astray = Direction.all
+    .flat_map(toward => Packet.flat().possible_folds(toward))
+    .filter(first => hinted.after([:fold(first), :hint]).hints_taken() == 1)
+  expect astray.size == 56
+  count = each(10, 56)
+  moves = [Move.hint] + astray[..count].flat_map(first => [Move.fold(first), :hint, :unfold])
+  var progress = Progress.empty()
+  expect progress.record(hinted.puzzle, moves)
+  tab = open_blank_tab()
+  tab.store(:local, "progress", json.encode(progress))
+  tab.visit("/?envelope=riddle-343")
+  expect hints(tab) == ["Start with: Fold left, between G and H."] and stars(tab) == 2
+  fold(tab, "left", 1)
+  expect folds(tab) == ["Fold left, between K and L"] and hint_label(tab) == "Free hint"
+  tab.click("Unfold")
+  fold(tab, "down", 1)
+  expect hint_label(tab) == if count == 10 { "Hint" } else { "Free hint" }
 }
