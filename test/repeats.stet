@@ -1,7 +1,7 @@
 // Times the opening of games in which a hint was repeated after every wrong fold.
 import /site/src/rules/game { Game, Move }
 import /site/src/rules/geometry { Direction }
-import /site/src/rules/puzzle { Number, Puzzle }
+import /site/src/rules/puzzle { Level, Number, Puzzle }
 
 // A ratio holds on any machine. Repeats make a game up to about five times slower.
 const most_times_slower = 15
@@ -42,6 +42,15 @@ fn opens_quickly(number: Number, known: Int) -> Bool {
   false
 }
 
+// A wrong fold took longest to rule out on no. 343, and a right one takes longest to find on
+// no. 626. No. 3931 has the slowest repeats of all.
 fn main() -> u8 {
-  if opens_quickly(343, 0) { 0 } else { 1 }
+  var exit_code: u8 = 0
+  for number in List.filled_by(20, i => 500 * i + 1) + [343, 626, 3931] {
+    for known in 0..Level.riddle.folds {
+      if not opens_quickly(Number(number), known) { exit_code = 1 }
+    }
+  }
+
+  exit_code
 }
