@@ -40,6 +40,7 @@ These are the rules for hints.
 - A hint with the same kept folds as an earlier one, or for the same spot, is shown again for nothing. Hints don't change the count of punches, par, or what a check costs.
 - Until an envelope has a hint, plain "Hint" asks first. No changes nothing. "Free hint" never asks.
 - Hint and Follow are moves, so they're saved, shared between tabs and refused like any other. A hint should come within about a second on any envelope.
+- A repeat after every wrong first fold should add no more than about a quarter of a second, to opening a game or to keeping up with it.
 
 These are the rules for the button's label. It changes neither which hint is given nor its price.
 
@@ -153,7 +154,7 @@ The folds aren't hidden from someone who runs the page's code, or who gives up i
 - That the status bar keeps its height, for the long messages at six widths. It has room for three lines on a phone, so add any longer message to status.tests.
 - Dragging, saving, links, two tabs at once, that the window has every finished game, and all that the page shows. Page tests read back the holes, rings, dots, folds and scores, and open saved games of each level.
 
-A hint's speed was only measured by hand. Every Riddle was timed from a flat sheet and after each possible first fold. The slowest, no. 343, takes about 0.15 seconds in Chromium. Opening a game searches again for each saved hint, and that includes the saved repeats. With one after each of that Riddle's 57 wrong first folds, it took 14 seconds to open in a test build.
+Opening a game plays each saved hint again, and that includes the saved repeats. test/repeats.stet checks on 23 Riddles that a repeat after every wrong fold doesn't make that over 15 times slower. Times in seconds were only measured by hand. Every Riddle was timed as native code, from a flat sheet and after each possible first fold, and then the slowest in Chromium. There the slowest hint, on no. 626, takes about 0.05 seconds. All the repeats add about 0.02 on no. 343, and 0.1 on no. 3931, where they're slowest.
 
 ## How the folds could still slip through
 

@@ -112,14 +112,15 @@ pub fn Envelope.check(edit self, guess: Packet) -> Verdict {
   :disproved
 }
 
-// How to go on from these folds.
-pub fn Envelope.advise(self, guess: Packet) -> FoldHint {
+// How to go on from these folds. `given` has the earlier answers.
+pub fn Envelope.advise(self, guess: Packet, given: [FoldHint]) -> FoldHint {
+  proved require every hint in given { is_good_advice(@secret.folds, hint.kept, hint.next) }
   claim is_longest_start(@secret.folds, guess.folds, result.kept)
   claim is_good_advice(@secret.folds, result.kept, result.next)
   claim @accepts(guess) == (result.kept == guess.folds and result.next is none)
 
   proof accepted_is_the_same_holes(@secret, guess)
-  fold_hint(@secret, guess)
+  fold_hint(@secret, guess, given: given)
 }
 
 // The sheet itself, for a player who gives up.

@@ -317,7 +317,7 @@ fn Game.hint_at_folds(edit self) -> Reply {
   require @stage == :deducing
   claim if @stage == :deducing { @is_hint_free() }
 
-  hint = @envelope.advise(@practice)
+  hint = @envelope.advise(@practice, @fold_hints)
   if hint.next is none and hint.kept == @practice.folds { return @check() }
   prove every earlier in @fold_hints {
     if earlier.kept == hint.kept { earlier == hint }

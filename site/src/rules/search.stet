@@ -23,7 +23,9 @@ pub fn FoldHint.folds(self) -> List<Fold> {
   if @next is some(fold) { @kept + [fold] } else { @kept }
 }
 
-pub fn fold_hint(sheet: Packet, guess: Packet) -> FoldHint {
+// `given` has earlier hints, which needn't be searched for again.
+pub fn fold_hint(sheet: Packet, guess: Packet, given: [FoldHint] = []) -> FoldHint {
+  proved require every hint in given { is_good_advice(sheet.folds, hint.kept, hint.next) }
   claim is_longest_start(sheet.folds, guess.folds, result.kept)
   claim is_good_advice(sheet.folds, result.kept, result.next)
   claim terminates
@@ -35,7 +37,9 @@ pub fn fold_hint(sheet: Packet, guess: Packet) -> FoldHint {
       not is_on_track(sheet.folds, guess.folds[..longer])
     }
 
+    if given.first_where(hint => hint.kept == guess.folds[..count]) is some(hint) { return hint }
     start = Packet.of(guess.folds[..count])
+    if search.is_past_saving(start) { continue }
     if search.accepts(start) { return FoldHint { kept: start.folds, next: none } }
     for more in 1..=sheet.folds.size - count {
       invariant not can_finish(sheet.folds, start.folds, more - 1)
@@ -184,6 +188,31 @@ fn Search.lay_out(self, packet: Packet) -> Layout {
   }
 
   Layout { by_spot, errands }
+}
+
+// Whether these folds have creased a cell that needs a hole, or joined two whose goals differ.
+// `first_step` only looks for that in its own folds, so it would go a long way to find nothing.
+fn Search.is_past_saving(self, packet: Packet) -> Bool {
+  spec secret = @sheet.folds
+  spec more = secret.size - packet.folds.size
+  claim if result { not is_on_track(secret, packet.folds) }
+
+  layout = @lay_out(packet)
+  for cell in packet.cells {
+    goal = @goal_of(cell.home)
+    under = layout.by_spot[index_of(cell.place)] else continue
+    proof if goal is some(spot) {
+      spoiled_for_good(secret, packet.folds, more, spot, cell.home, under.home)
+    }
+
+    proof if under.goal is some(spot) {
+      spoiled_for_good(secret, packet.folds, more, spot, under.home, cell.home)
+    }
+
+    if (cell.is_creased and goal is not none) or under.goal != goal { return true }
+  }
+
+  false
 }
 
 fn Layout.is_spoiled_by(self, fold: Fold) -> Bool { @errands.any(errand => @spoils(errand, fold)) }
