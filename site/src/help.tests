@@ -1,5 +1,5 @@
 import test_tabs { css, open_tab, wait }
-import ./reading { fold, folds }
+import ./reading { first_hint, fold, folds, stars }
 
 with test_tabs
 
@@ -27,4 +27,16 @@ test "the shortcuts do what the help says" {
   expect folds(tab) == ["Fold up, between 11 and 12"]
   tab.press("?")
   expect tab.is_visible("Call off a fold")
+}
+
+test "the help warns that the next step takes a star, even after a right fold" {
+  tab = open_tab("/")
+  fold(tab, "up", 6)
+  expect first_hint(tab) == "Keep 1 fold. Then: Fold right, between E and F." and stars(tab) == 2
+  tab.click("How to play")
+  expect not tab.has_text(css("dialog"), "if nothing is wrong")
+  expect tab.has_text(
+    css("dialog"),
+    "A new hint for the next step takes a star even if all is right so far.",
+  )
 }
