@@ -40,3 +40,19 @@ test "the help warns that the next step takes a star, even after a right fold" {
     "A new hint for the next step takes a star even if all is right so far.",
   )
 }
+
+// rules/pricing.stet proves these, so a new price here needs a claim there.
+test "all that the help says of a hint's price is what's proved" {
+  tab = open_tab("/")
+  tab.click("How to play")
+  sentences =
+    tab.texts(css("dialog ol li")).flat_map(item => item.split('.').list().map(it => "{it.trim()}"))
+  expect sentences.filter(it => it.lower_ascii().contains("free") or it.contains("a star")) == [
+    "A punch on a crease is refused, and is free",
+    "Each new hint takes a star, but never the last",
+    "A new hint for the next step takes a star even if all is right so far",
+    "A press is free when your folds would already be accepted, or your cuts are complete and right",
+    "It's free to see a hint again",
+    "When the button reads “Free hint”, pressing it won't cost a star",
+  ]
+}
