@@ -31,7 +31,7 @@ pub view Help(on.close, children: view()) {
         </li>
         <li>
           <b>"Stuck? Take a hint. "</b>
-          "It keeps as many of your folds as it can and gives the next, which Follow makes for you. While you cut, it marks the first spot that's wrong. Each new hint takes a star, but never the last. It's free to see one again, or if nothing is wrong. When the button reads “Free hint”, pressing it won't cost a star. Plain “Hint” promises nothing."
+          "It keeps as many of your folds as it can and gives the next, which Follow makes for you. While you cut, it marks the first spot that's wrong. Each new hint takes a star, but never the last. A new hint for the next step takes a star even if all is right so far. A press is free when your folds would already be accepted, or your cuts are complete and right. It's free to see a hint again. When the button reads “Free hint”, pressing it won't cost a star. Plain “Hint” promises nothing."
         </li>
       </ol>
     </div>
