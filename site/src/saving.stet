@@ -141,8 +141,7 @@ pub Collection is Shelved {
   }
 
   fn beyond(self, other: Collection) -> Collection {
-    hung = Set.of(other.keepsakes.map(keepsake => keepsake.puzzle))
-    Collection { keepsakes: @keepsakes.filter(keepsake => not hung.has(keepsake.puzzle)) }
+    Collection { keepsakes: @keepsakes.filter(keepsake => not other.keepsakes.has(keepsake)) }
   }
 
   // The piece is such as `},{"puzzle":{…},"stars":3,"holes":[{…}`.

@@ -228,3 +228,12 @@ test "damage to a late entry costs only its own envelope, and its text is kept" 
   tab.reload()
   expect punched(tab) == ["G6", "A1"] and late_entries(tab) == [damaged]
 }
+
+test "a snowflake that would replace an earlier one of its puzzle counts as unsaved" {
+  earlier = Keepsake { puzzle: Puzzle { level: :note, number: 1 }, stars: 1, holes: [] }
+  (saved, newer) = (
+    Collection { keepsakes: [earlier] },
+    Collection { keepsakes: [Keepsake { ..earlier, stars: 3 }] },
+  )
+  expect newer.beyond(saved) == newer and saved.beyond(saved) == Collection.empty()
+}
