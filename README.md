@@ -86,7 +86,7 @@ These are the choices that the brief left open.
 - The last envelope is kept under "visited", and each level's under "visited.note" and so on. Until those are there, the page goes by the visits that an earlier version kept in "progress". An earlier version reads neither those entries nor the late ones.
 - A move that can't be read costs only its own envelope, which opens as new and keeps its snowflake. At the next move, the damaged save's text is kept under "progress.unread", then "progress.unread.2" and so on. If there's no room for all of it, just the unreadable part is kept. The window's save is treated in the same way.
 - The browser has room for about 1,700 finished games.
-- A finished snowflake that there was no room to save is saved with the next move or change of envelope that has room, or else hung in the window at the next visit.
+- A finished snowflake that there was no room to save is saved with the next move or change of envelope that has room, or else hung in the window at the next visit. A tab that does that as it opens may take down one that another has just hung, and puts it back a second later.
 
 ## What's proved
 
@@ -120,6 +120,7 @@ Two things are only tested throughout: that the page sends the right move and dr
 - A "Free hint" leaves the stars as they were.
 - "Free hint" is always offered on the last star and after giving up. It's also offered straight after a press of Hint, unless that press accepted the folds. The other times that it's offered while folding are only tested.
 - While cutting, a plain "Hint" always costs a star.
+- A press is free when the folds would already be accepted, or the cuts are complete and right. A new hint for the next fold takes a star, unless it's the last, even if the folds are on track. That How to play says so is only tested.
 
 **The secret**
 
@@ -129,15 +130,17 @@ Two things are only tested throughout: that the page sends the right move and dr
 **Saving**
 
 - A tab adds a game to its copy of the save just when that game carries on from the one that's there. No move in that copy is dropped.
-- After a failed save, a tab catches up one envelope at a time. It keeps its own game if that carries on from the saved one, and otherwise takes the saved one.
+- Two sets of games are merged one envelope at a time. An unsaved or late game is taken if it carries on from the saved one, which otherwise stands.
+- The games that count as unsaved are just those that differ from the save.
 
-Reading and writing the browser's storage is only tested, and so is that each envelope is saved under a name of its own.
+Reading and writing the browser's storage is only tested. So is that each envelope is saved under a name of its own, that the warning shows, and that a tab keeps up with the others.
 
-A browser has no lock on its storage, so **two moves made within a few milliseconds in two tabs may still clash,** and one is then lost with no warning, even on another envelope. A move that waits for its tab, as behind a hint's search, is open to that until it's been saved.
+A browser has no lock on its storage, so **two moves made within a few milliseconds in two tabs may still clash,** and one is then lost with no warning, even on another envelope. A move is open to that from the press until it's saved, which can take about 0.05 seconds for the slowest hint, or with 1,600 saved games.
 
 ## What's checked in other ways
 
 - The compiler lets only rules/game.stet make a puzzle's sheet or open its envelope, and of the page's code only session.stet can play a game. So a view can't reach the folds by itself. The lines are in package.stet.
+- The compiler lets the page write to storage only by making a move, hanging a snowflake, saving a visit or adding a late entry. That the last two leave the games' entry alone is only tested. The claim is in app.stet.
 - A new field of Game or Envelope doesn't compile until it's named in their `looks_like`, which is what the proofs of the secret compare.
 - A puzzle has as many folds as its level says, can be hit under the seal, and has a plain snowflake. That's checked on every call, by a generator that tries again until it's so.
 
@@ -150,7 +153,8 @@ The folds aren't hidden from someone who runs the page's code, or who gives up i
 - That the button's label follows the promise, and keeps its focus and its size, at 320 px and at 897 px, where it's narrowest.
 - That plain "Hint" asks first and "Free hint" doesn't, that the words, marks and pictures match the hint, and that the arrows are on the page in the order that breaks ties. The search is also compared with a model that tries every fold, for the last two folds of generated puzzles.
 - That the layers which are drawn are the ones that are punched, on generated folds.
-- That failed saves are made good, on generated turns of two tabs, and that damage to one game spares the others, on generated damage. A stray `]` between two moves can leave that game's first moves in place.
+- That opening, reloading or changing envelope costs another tab no move, snowflake or place. The test has the busy tab's writes land last, also with an unsaved move, a damaged save or a missing snowflake.
+- That each kind of unsaved move shows one warning. That failed saves are made good and tabs keep up, on generated turns of two tabs, and that damage to one game spares the others, on generated damage. A stray `]` between two moves can leave that game's first moves in place.
 - That the status bar keeps its height, for the long messages at six widths. It has room for three lines on a phone, so add any longer message to status.tests.
 - Dragging, saving, links, two tabs at once, that the window has every finished game, and all that the page shows. Page tests read back the holes, rings, dots, folds and scores, and open saved games of each level.
 

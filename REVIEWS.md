@@ -1,5 +1,7 @@
 # Reviews
 
+Both reviews' bugs have since been fixed. So have their points on the dismissed warning, the slow repeats and the words in How to play.
+
 ## 2027-01-09, at 1036dea
 
 One bug was found. Everything was tried on the release build, in Chromium.
