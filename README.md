@@ -16,8 +16,6 @@ Par is one more than the number of folds. Par or better earns three stars, up to
     stet test --scripts  # some of these need Chromium
     stet release         # writes the site to site/dist
 
-It's written in Stet, whose pages are experimental. It has only been tried in Chromium.
-
 ## The rules
 
 The brief is SPEC.md. These must always hold too:
@@ -58,15 +56,13 @@ These are the choices that the requests for hints left open.
 - The label doesn't solve the puzzle. It tries out no further folds, and draws nothing from the order of ties or from which sheets the generator makes.
 - Hints about cuts are listed too, under the sheet and with no Follow, since several spots can be marked at once. A mark comes back, for nothing, if its spot goes wrong again.
 - If the sheet has been opened out, Hint folds it up again, so that the mark can be seen. Follow scrolls the sheet into sight.
-- A repeated hint is saved if it shows other folds to be off track while there's a star to lose, so that the label remembers. Versions from before the label didn't save those, so their games may read "Hint" there until it's pressed again.
+- A repeated hint is saved if it shows other folds to be off track while there's a star to lose, so that the label remembers.
 - Follow on "Keep 2 folds. Then check." leaves the check to the player.
-- A version of the page from before hints can't read a game in which Hint has been used. If it's still open in a tab, or is put back, it sets that game aside as damaged, and the envelope opens as new.
 
 These are the choices that the brief left open.
 
 - The sheet has 12 by 12 cells, with a spot in the middle of each. A crease follows the grid or a diagonal of its cells, so only diagonal creases run through spots.
 - A fold needs a spot's worth of paper on each side of its crease. That goes for the practice sheet too.
-- Paper stays inside its first square, even if a later fold would bring it back. That's a limit on the brief's "any fold sequence".
 - An *allowed spot* is one where the envelope wouldn't refuse a punch. Only holes are compared there, so a miss doesn't rule out a guess that has a crease at that spot.
 - A few Parcels and Riddles can be solved with fewer folds than their sheets have. The page says so in the same words on all of them, whether or not the player's folds would be accepted.
 - Punching a spot a second time is free.
@@ -74,7 +70,6 @@ These are the choices that the brief left open.
 - A punch leaves a fold aimed, and its answer shows until the aim next changes.
 - Flatten and Mend all act at once, and have no undo.
 - The generator only keeps sheets that can be hit under the seal, and from which a fully symmetrical snowflake can be cut.
-- Numbered envelopes keep their sheets, repeats and all. Note has only 28 different ones, and Letter has 1,569.
 - The request follows the player's accepted folds, so two players can be asked for different snowflakes. If the design has too few holes, a plain snowflake of round holes is requested instead. That's only known to happen on Riddle no. 7736, with other folds than its own.
 - The punch that a wrong guess makes is at the spot with the most holes, of those where the guess is wrong. That hints at a little more than the punch itself shows, but the player paid two for it.
 - From 320 px wide, every message shows in full without changing the status bar's height.
@@ -83,10 +78,36 @@ These are the choices that the brief left open.
 - Moves that there was no room to save stay in their tab. Once there's room, its next move or change of envelope saves them all. If another tab has meanwhile saved other moves on one of those envelopes, the tab has fallen behind on that one alone.
 - A tab keeps up with the others, with no press, in its window and on every envelope where it has no unsaved moves, whether or not there's room.
 - Only a move writes "progress", which has the games. If it's a change of envelope that saves unsaved moves, they go in a new entry, "progress.late.…", which every tab reads and the next move absorbs. The window's "collection" has late entries too.
-- The last envelope is kept under "visited", and each level's under "visited.note" and so on. Until those are there, the page goes by the visits that an earlier version kept in "progress". An earlier version reads neither those entries nor the late ones.
+- The last envelope is kept under "visited", and each level's under "visited.note" and so on. Until those are there, the page goes by the visits that an earlier version kept in "progress".
 - A move that can't be read costs only its own envelope, which opens as new and keeps its snowflake. At the next move, the damaged save's text is kept under "progress.unread", then "progress.unread.2" and so on. If there's no room for all of it, just the unreadable part is kept. The window's save is treated in the same way.
+- A finished snowflake that there was no room to save is saved with the next move or change of envelope that has room, or else hung in the window at the next visit.
+
+## Limits
+
+These are known, and are left as they are. They're the exceptions to the rules above.
+
+**The game**
+
+- Paper has to stay inside the sheet's first square, even if a later fold would bring it back. So a few answers that give the right holes can't be folded, though SPEC.md accepts "any fold sequence".
+- The easy levels repeat their folds. Note has only 28 different sheets, and Letter has 1,569.
+- The folds follow from the envelope's number, so they aren't hidden from someone who runs the page's code, or who gives up in another browser.
+
+**The browser**
+
+- The page has only been tried in Chromium, and Stet's pages are experimental.
+- "From 320 px wide" holds for the usual 16 px font. A larger font can make the page too wide for a phone.
 - The browser has room for about 1,700 finished games.
-- A finished snowflake that there was no room to save is saved with the next move or change of envelope that has room, or else hung in the window at the next visit. A tab that does that as it opens may take down one that another has just hung, and puts it back a second later.
+- A browser has no lock on its storage, so **two moves made within a few milliseconds in two tabs may clash.** One is then lost with no warning, even on another envelope. A move is at risk from the press until it's saved, which can take about 0.05 seconds for the slowest hint, or with 1,600 saved games.
+- A tab that hangs a missing snowflake as it opens may take down one that another tab has just hung. It puts that back a second later.
+- If a save is damaged by a stray `]` between two moves, that game can open with just its first moves, and not as new.
+
+**Earlier versions of the page**
+
+- A version from before hints can't read a game in which Hint has been used. If it's still open in a tab, or is put back, it sets that game aside as damaged, and the envelope opens as new.
+- Putting back one of the earliest versions sets the whole save aside if any game has a hint, and not just that game.
+- An earlier version doesn't see where this one says that the player was. Nor does it see the moves and snowflakes that this one saved late, until this one has made another move or hung another snowflake.
+- A game that was saved before the button could read "Free hint" doesn't have its repeated hints. So the button may read "Hint" for a repeat, until it's pressed there again.
+- A Riddle 7736 that the first version finished with six other folds now has another request, and opens unfinished.
 
 ## What's proved
 
@@ -135,16 +156,12 @@ Two things are only tested throughout: that the page sends the right move and dr
 
 Reading and writing the browser's storage is only tested. So is that each envelope is saved under a name of its own, that the warning shows, and that a tab keeps up with the others.
 
-A browser has no lock on its storage, so **two moves made within a few milliseconds in two tabs may still clash,** and one is then lost with no warning, even on another envelope. A move is open to that from the press until it's saved, which can take about 0.05 seconds for the slowest hint, or with 1,600 saved games.
-
 ## What's checked in other ways
 
 - The compiler lets only rules/game.stet make a puzzle's sheet or open its envelope, and of the page's code only session.stet can play a game. So a view can't reach the folds by itself. The lines are in package.stet.
 - The compiler lets the page write to storage only by making a move, hanging a snowflake, saving a visit or adding a late entry. That the last two leave the games' entry alone is only tested. The claim is in app.stet.
 - A new field of Game or Envelope doesn't compile until it's named in their `looks_like`, which is what the proofs of the secret compare.
 - A puzzle has as many folds as its level says, can be hit under the seal, and has a plain snowflake. That's checked on every call, by a generator that tries again until it's so.
-
-The folds aren't hidden from someone who runs the page's code, or who gives up in another browser, since they follow from the puzzle's number.
 
 ## What's only tested
 
@@ -154,7 +171,7 @@ The folds aren't hidden from someone who runs the page's code, or who gives up i
 - That plain "Hint" asks first and "Free hint" doesn't, that the words, marks and pictures match the hint, and that the arrows are on the page in the order that breaks ties. The search is also compared with a model that tries every fold, for the last two folds of generated puzzles.
 - That the layers which are drawn are the ones that are punched, on generated folds.
 - That opening, reloading or changing envelope costs another tab no move, snowflake or place. The test has the busy tab's writes land last, also with an unsaved move, a damaged save or a missing snowflake.
-- That each kind of unsaved move shows one warning. That failed saves are made good and tabs keep up, on generated turns of two tabs, and that damage to one game spares the others, on generated damage. A stray `]` between two moves can leave that game's first moves in place.
+- That each kind of unsaved move shows one warning. That failed saves are made good and tabs keep up, on generated turns of two tabs, and that damage to one game spares the others, on generated damage.
 - That the status bar keeps its height, for the long messages at six widths. It has room for three lines on a phone, so add any longer message to status.tests.
 - Dragging, saving, links, two tabs at once, that the window has every finished game, and all that the page shows. Page tests read back the holes, rings, dots, folds and scores, and open saved games of each level.
 
