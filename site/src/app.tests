@@ -1,5 +1,6 @@
 import test_tabs { css, open_blank_tab, open_tab, wait }
-import ./reading { cost, fold, folds, notice, solve_first_puzzle }
+import ./playing { fold, give_up, solve_first_puzzle }
+import ./reading { cost, folds, notice }
 
 with test_tabs
 
@@ -31,8 +32,7 @@ test "a finger can punch and fold" {
 test "nothing is animated for someone who prefers less motion" {
   tab = open_tab("/")
   tab.set_reduced_motion(true)
-  tab.click("Give up and open the envelope")
-  tab.click("Open it")
+  give_up(tab)
   expect tab.count(css("#cutting .facet")) == 4
 }
 

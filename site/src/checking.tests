@@ -1,5 +1,6 @@
 import test_tabs { BrowserTab, css, open_tab, wait }
-import ./reading { cost, fold, folds, marked, notice, solve_first_puzzle }
+import ./playing { fold, solve_first_puzzle }
+import ./reading { cost, folds, marked, notice }
 
 with test_tabs
 

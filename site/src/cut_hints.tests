@@ -1,20 +1,13 @@
 import test_tabs { BrowserTab, css, open_tab, wait }
-import ./reading {
-  cut_first_snowflake, first_hint, free_hint, hint, hints, marked, open_out, solve_first_puzzle,
-  stars,
+import ./playing {
+  cut_first_snowflake, first_hint, free_hint, give_up, hint, open_out, ready_to_cut,
 }
+import ./reading { cuts_are_right, hints, marked, stars }
 import ./rules/cutting { Die }
 
 with test_tabs
 
 const cut_f3 = "Cut F3 with the level petal."
-const all_right = "Your cuts are right. Open it out."
-
-fn solved() -> BrowserTab {
-  tab = open_tab("/")
-  solve_first_puzzle(tab)
-  tab
-}
 
 fn cut(tab: BrowserTab, name: Str, shape: Str) {
   tab.click(shape)
@@ -29,7 +22,7 @@ fn pictured(tab: BrowserTab, number: Int) -> List<Text> {
 }
 
 test "a hint names and marks the first spot that's missing, misshapen or unwanted" {
-  tab = solved()
+  tab = ready_to_cut()
   expect first_hint(tab) == cut_f3 and marked(tab, ".mark") == "F3" and stars(tab) == 2
   expect marked(tab, ".cut") == ""
   cut(tab, "F3", "Round")
@@ -41,23 +34,22 @@ test "a hint names and marks the first spot that's missing, misshapen or unwante
   tab.click("Mend all")
   cut_first_snowflake(tab)
   expect tab.count(css(".cut")) == 11 and marked(tab, ".mark") == ""
-  expect free_hint(tab) == all_right and hints(tab) == [cut_f3, "Mend G1."]
+  expect free_hint(tab) == cuts_are_right and hints(tab) == [cut_f3, "Mend G1."]
   open_out(tab)
   expect tab.count(css("button.hint")) == 0 and hints(tab).is_empty()
   expect tab.texts(css("#result p"))[0].ends_with(" You took 2 hints.")
 }
 
 test "being told that the cuts are right is free" {
-  tab = solved()
+  tab = ready_to_cut()
   cut_first_snowflake(tab)
-  expect free_hint(tab) == all_right and stars(tab) == 3 and hints(tab).is_empty()
-  expect free_hint(tab) == all_right
+  expect free_hint(tab) == cuts_are_right and stars(tab) == 3 and hints(tab).is_empty()
+  expect free_hint(tab) == cuts_are_right
 }
 
 test "after giving up Hint doesn't ask, and names the shape for the folded sheet" {
   tab = open_tab("/?envelope=riddle-5")
-  tab.click("Give up and open the envelope")
-  tab.click("Open it")
+  give_up(tab)
   expect free_hint(tab) == "Cut F9 with the falling petal." and stars(tab) == 0
   wait(5s)
   expect marked(tab, ".mark") == "F9" and tab.count(css(".wanted.rising[data-spot=F9]")) == 1
@@ -65,7 +57,7 @@ test "after giving up Hint doesn't ask, and names the shape for the folded sheet
 }
 
 test "the list draws the shape that a hint names, and none for a spot to mend" {
-  tab = solved()
+  tab = ready_to_cut()
   expect first_hint(tab) == cut_f3 and pictured(tab, 1) == ["Level petal"]
   cut(tab, "G1", "Star")
   expect hint(tab) == "Mend G1." and pictured(tab, 1) == ["Level petal"]
@@ -73,7 +65,7 @@ test "the list draws the shape that a hint names, and none for a spot to mend" {
 }
 
 test "each mark stays until its own spot is right, even after a reload" {
-  tab = solved()
+  tab = ready_to_cut()
   _ = first_hint(tab)
   cut(tab, "G1", "Round")
   _ = hint(tab)
@@ -84,7 +76,7 @@ test "each mark stays until its own spot is right, even after a reload" {
 }
 
 test "a sheet that's open is folded up again, to show the mark" {
-  tab = solved()
+  tab = ready_to_cut()
   cut(tab, "G1", "Round")
   tab.click("Open it out")
   wait(each(100ms, 2s))

@@ -1,18 +1,11 @@
-import test_tabs { BrowserTab, css, open_tab, wait }
-import ./reading { cut_first_snowflake, folds, marked, notice, open_out, solve_first_puzzle }
+import test_tabs { css, open_tab, wait }
+import ./playing { cut_first_snowflake, give_up, open_out, ready_to_cut }
+import ./reading { folds, marked, notice, stars }
 
 with test_tabs
 
-fn solved() -> BrowserTab {
-  tab = open_tab("/")
-  expect tab.count(css(".wanted")) == 0
-  solve_first_puzzle(tab)
-  expect tab.is_focused(css("#request"))
-  tab
-}
-
 test "copying the request finishes the snowflake, in as many cuts as the page says" {
-  tab = solved()
+  tab = ready_to_cut()
   cut_first_snowflake(tab)
   expect tab.count(css(".cut")) == 11
   expect notice(tab) == "The snowflake takes 11 cuts, and you've made 11."
@@ -23,7 +16,7 @@ test "copying the request finishes the snowflake, in as many cuts as the page sa
 }
 
 test "a wrong shape is circled in every layer, and can be put right" {
-  tab = solved()
+  tab = ready_to_cut()
   cut_first_snowflake(tab)
   tab.click("Star")
   tab.click("Cut F6")
@@ -39,7 +32,7 @@ test "a wrong shape is circled in every layer, and can be put right" {
 }
 
 test "cuts can be mended, one at a time or all at once" {
-  tab = solved()
+  tab = ready_to_cut()
   for name in ["G1", "H2", "I3", "H2"] { tab.click("Cut {name}") }
   expect marked(tab, ".cut") == "G1 I3"
   tab.click("Mend all")
@@ -47,7 +40,7 @@ test "cuts can be mended, one at a time or all at once" {
 }
 
 test "a cut beside the paper is refused" {
-  tab = solved()
+  tab = ready_to_cut()
   tab.click("Cut A12")
   expect notice(tab) == "There's no paper at A12." and marked(tab, ".cut") == ""
 }
@@ -56,25 +49,23 @@ test "giving up asks first, and costs the stars" {
   tab = open_tab("/")
   tab.click("Give up and open the envelope")
   tab.click("Keep trying")
-  expect tab.is_visible("The envelope") and tab.count(css(".score .earned")) == 3
-  tab.click("Give up and open the envelope")
-  tab.click("Open it")
+  expect tab.is_visible("The envelope") and stars(tab) == 3
+  give_up(tab)
   wait(2s)
-  expect tab.count(css(".score .earned")) == 0 and tab.count(css("#cutting .facet")) == 4
+  expect stars(tab) == 0 and tab.count(css("#cutting .facet")) == 4
   expect folds(tab) == ["Fold up, between 6 and 7", "Fold right, between E and F"]
 }
 
 test "a cut on a crease is refused" {
   tab = open_tab("/?envelope=note-3")
-  tab.click("Give up and open the envelope")
-  tab.click("Open it")
+  give_up(tab)
   wait(2s)
   tab.click("Cut H8")
   expect notice(tab) == "H8 is on a crease, so it can't be cut." and marked(tab, ".cut") == ""
 }
 
 test "a sheet that was left open is folded up again when the player comes back" {
-  tab = solved()
+  tab = ready_to_cut()
   tab.click("Cut G1")
   open_out(tab)
   tab.click("Next envelope")

@@ -1,5 +1,6 @@
 import test_tabs { BrowserTab, css, open_tab, wait }
-import ./reading { fold, folds, notice }
+import ./playing { fold }
+import ./reading { folds, notice }
 
 with test_tabs
 

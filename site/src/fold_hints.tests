@@ -1,13 +1,9 @@
 import test_tabs { BrowserTab, css, open_tab, wait }
-import ./reading {
-  cost, first_hint, fold, folds, follow_last, free_hint, hint, hints, notice, stars,
-}
+import ./playing { first_hint, fold, follow_last, free_hint, give_up, hint }
+import ./reading { cost, folds, hints, notice, solved, stars, start_up }
 import ./rules/geometry { Direction }
 
 with test_tabs
-
-const solved = "Solved! Your folds match at every allowed spot."
-const start_up = "Start with: Fold up, between 6 and 7."
 
 test "hints lead from a flat sheet to accepted folds, at a star for each new one" {
   tab = open_tab("/")
@@ -110,8 +106,7 @@ test "hints never take the last star, but giving up does" {
   follow_last(tab)
   _ = free_hint(tab)
   expect hints(tab).size == 2 and stars(tab) == 1 and cost(tab) == "4"
-  tab.click("Give up and open the envelope")
-  tab.click("Open it")
+  give_up(tab)
   expect stars(tab) == 0
 }
 

@@ -1,5 +1,6 @@
 import test_tabs { css, open_tab, wait }
-import ./reading { fold, folds }
+import ./playing { fold }
+import ./reading { folds }
 
 with test_tabs
 

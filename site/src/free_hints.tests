@@ -1,13 +1,11 @@
 import test_tabs { BoundingBox, BrowserTab, css, open_tab, wait }
-import ./reading {
-  cut_first_snowflake, first_hint, fold, folds, follow_last, free_hint, hint, hint_label, hints,
-  open_out, solve_first_puzzle, stars,
+import ./playing {
+  click_all, cut_first_snowflake, first_hint, fold, follow_last, free_hint, give_up, hint, open_out,
+  solve_first_puzzle,
 }
+import ./reading { cuts_are_right, folds, hint_label, hints, solved, stars, start_up }
 
 with test_tabs
-
-const solved = "Solved! Your folds match at every allowed spot."
-const start_up = "Start with: Fold up, between 6 and 7."
 
 test "a repeat is promised to be free, and so is anything on the last star" {
   tab = open_tab("/")
@@ -60,19 +58,19 @@ test "while cutting, the promise is made for the same spot, and for right cuts" 
   expect stars(tab) == 2 and hint_label(tab) == "Free hint"
   tab.click("Cut F3")
   expect tab.count(css(".cut.round")) == 1 and hint_label(tab) == "Free hint"
-  for step in ["Level petal", "Cut F3"] { tab.click(step) }
+  click_all(tab, ["Level petal", "Cut F3"])
   expect hint_label(tab) == "Hint"
   tab.click("Mend all")
   cut_first_snowflake(tab)
-  expect free_hint(tab) == "Your cuts are right. Open it out." and stars(tab) == 2
+  expect free_hint(tab) == cuts_are_right and stars(tab) == 2
 }
 
 test "after giving up, every hint is free" {
   tab = open_tab("/?envelope=riddle-5")
-  for step in ["Give up and open the envelope", "Open it"] { tab.click(step) }
+  give_up(tab)
   expect free_hint(tab) == "Cut F9 with the falling petal."
   wait(5s)
-  for step in ["Falling petal", "Cut F9"] { tab.click(step) }
+  click_all(tab, ["Falling petal", "Cut F9"])
   expect tab.texts(css(".followed")) == hints(tab) and hint_label(tab) == "Free hint"
 }
 

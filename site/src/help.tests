@@ -1,5 +1,6 @@
 import test_tabs { css, open_tab, wait }
-import ./reading { first_hint, fold, folds, stars }
+import ./playing { first_hint, fold }
+import ./reading { folds, stars }
 
 with test_tabs
 

@@ -1,5 +1,6 @@
 import test_tabs { open_tab }
-import ./reading { first_hint, folds, follow_last, hint, hint_label, hints, punched, stars }
+import ./playing { first_hint, follow_last, hint }
+import ./reading { folds, hint_label, hints, punched, stars }
 
 with test_tabs
 

@@ -1,8 +1,9 @@
 import test_tabs { BrowserTab, css, open_blank_tab, open_tab, wait }
-import ./reading {
-  cut_first_snowflake, first_hint, fold, follow_last, free_hint, notice, open_out,
+import ./playing {
+  click_all, cut_first_snowflake, first_hint, fold, follow_last, free_hint, give_up, open_out,
   solve_first_puzzle,
 }
+import ./reading { hung, notice, stars }
 
 with test_tabs
 
@@ -20,7 +21,7 @@ test "the result waits for the sheet to open, and gives the score" {
   expect notice(tab) == "Opening it out…" and tab.count(css("#result")) == 0
   wait(2s)
   expect tab.is_visible("You found its folds in 4 punches. Par is 3.")
-  expect tab.count(css("#result .earned")) == 2 and tab.count(css(".creases")) == 4
+  expect stars(tab, within: "#result") == 2 and tab.count(css(".creases")) == 4
 }
 
 test "a finished snowflake hangs in the window, and leads back to its envelope" {
@@ -31,7 +32,7 @@ test "a finished snowflake hangs in the window, and leads back to its envelope" 
   tab.click("Open another")
   tab.reload()
   expect tab.is_visible("Your window") and tab.is_visible("No. 2")
-  expect tab.texts(css(".window a")) == ["Note no. 1"] and tab.count(css(".window .earned")) == 2
+  expect hung(tab) == ["Note no. 1"] and stars(tab, within: ".window") == 2
   expect (tab.attribute(css(".window .ornament path"), "d") else "").contains(wanted)
   tab.click(css(".window a"))
   expect tab.count(css("#result")) == 1
@@ -41,7 +42,7 @@ test "leaving while the sheet opens loses nothing" {
   tab = ready_to_open()
   tab.click("Open it out")
   tab.click("Next envelope")
-  expect tab.count(css("#practice .facet")) == 1 and tab.count(css(".window a")) == 1
+  expect tab.count(css("#practice .facet")) == 1 and hung(tab).size == 1
 }
 
 test "the saved picture has every hole" {
@@ -72,7 +73,7 @@ test "a snowflake that there was no room for is hung at the next visit" {
   tab.set_storage_full(false)
   tab.click("Open another")
   tab.reload()
-  expect tab.texts(css(".window a")) == ["Note no. 1"] and tab.count(css(".window .earned")) == 2
+  expect hung(tab) == ["Note no. 1"] and stars(tab, within: ".window") == 2
 }
 
 const finished_games: [u8] = embed "golden/progress.json"
@@ -105,22 +106,22 @@ test "whichever saves fail, the window has just the finished games" {
   tab.set_storage_full(false)
   tab.visit("/?envelope=riddle-1")
   wait(1s)
-  hung = tab.texts(css(".window a")).sorted()
+  in_window = hung(tab).sorted()
   var finished = List<Text>()
   for code in ["letter-1", "note-9999"] {
     tab.visit("/?envelope={code}")
     finished.extend(tab.texts(css("#result h2")))
   }
 
-  expect hung == finished
+  expect in_window == finished
 }
 
-fn expect_to_finish(tab: BrowserTab, stars: Int, card: Str) {
+fn expect_to_finish(tab: BrowserTab, earned: Int, card: Str) {
   cut_first_snowflake(tab)
   open_out(tab)
-  expect tab.texts(css("#result p")) == [card] and tab.count(css("#result .earned")) == stars
+  expect tab.texts(css("#result p")) == [card] and stars(tab, within: "#result") == earned
   tab.reload()
-  expect tab.texts(css("#result p")) == [card] and tab.count(css(".window .earned")) == stars
+  expect tab.texts(css("#result p")) == [card] and stars(tab, within: ".window") == earned
 }
 
 test "the card counts a hint, and the snowflake hangs with the stars that are left" {
@@ -137,18 +138,21 @@ test "the card counts a hint, and the snowflake hangs with the stars that are le
 
 test "it counts hints about folds and about cuts alike" {
   tab = open_tab("/")
-  steps = each(
-    "Hint/Yes/Follow hint 1/Hint/Follow hint 2/Free hint",
-    "Fold up/Fold/Hint/Yes/Follow hint 1/Free hint/Hint",
+  click_all(
+    tab,
+    each(
+      ["Hint", "Yes", "Follow hint 1", "Hint", "Follow hint 2", "Free hint"],
+      ["Fold up", "Fold", "Hint", "Yes", "Follow hint 1", "Free hint", "Hint"],
+    ),
   )
-  for step in steps.split('/') { tab.click(step) }
   wait(1s)
   expect_to_finish(tab, 1, "You found its folds in 0 punches. Par is 3. You took 2 hints.")
 }
 
 test "and those that were taken after giving up" {
   tab = open_tab("/")
-  for step in ["Give up and open the envelope", "Open it", "Free hint"] { tab.click(step) }
+  give_up(tab)
+  tab.click("Free hint")
   wait(2s)
   expect_to_finish(
     tab,

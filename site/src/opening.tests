@@ -1,5 +1,6 @@
 import test_tabs { BrowserTab, css, open_blank_tab, open_tab, wait }
-import ./reading { first_hint, fold, hint, not_saved, punched }
+import ./playing { click_all, first_hint, fold, hint }
+import ./reading { hung, not_saved, punched }
 
 with test_tabs
 
@@ -123,12 +124,12 @@ test "whatever a tab does but move, it costs another no move, snowflake or place
   pass_on(entries(tab), entries(busy), tab)
   overlap(tab, busy, () => {
     run(errand, busy)
-    for step in ["Open it out", "Letter 3 folds", "Next envelope", "Punch G6"] { tab.click(step) }
+    click_all(tab, ["Open it out", "Letter 3 folds", "Next envelope", "Punch G6"])
   })
 
   wait(2s)
   pass_on(entries(tab), entries(busy), tab)
-  expect punched(tab) == ["G6"] and tab.texts(css(".window a")).has("Note no. 9999")
+  expect punched(tab) == ["G6"] and hung(tab).has("Note no. 9999")
   tab.visit("/?envelope=note-9999")
   expect tab.count(css("#result")) == 1
   tab.click("Letter 3 folds")
@@ -136,7 +137,7 @@ test "whatever a tab does but move, it costs another no move, snowflake or place
 
   // A change of envelope still saves the busy tab's own move.
   if trouble == :unsaved_move and errand is (:next_envelope | :other_level) {
-    expect not busy.is_visible(not_saved) and tab.texts(css(".window a")).has("Riddle no. 2")
+    expect not busy.is_visible(not_saved) and hung(tab).has("Riddle no. 2")
     tab.visit("/?envelope=riddle-2")
     expect tab.count(css("#result")) == 1
   }

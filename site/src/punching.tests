@@ -1,5 +1,6 @@
 import test_tabs { css, open_tab }
-import ./reading { cost, marked, notice }
+import ./playing { click_all }
+import ./reading { cost, marked, notice, stars }
 
 with test_tabs
 
@@ -47,9 +48,9 @@ test "each punch has its number on both boards, and the score is set against par
   for name in ["A1", "L1", "G6"] { tab.click("Punch {name}") }
   expect tab.texts(css("#envelope .hole")) == ["1", "2", "3"]
   expect tab.texts(css("#copy .hole")) == ["2", "2", "3", "3", "3", "3"]
-  expect tab.texts(css(".cost")) == ["3 punches par 3"] and tab.count(css(".score .earned")) == 3
+  expect tab.texts(css(".cost")) == ["3 punches par 3"] and stars(tab) == 3
   tab.click("Punch B1")
-  expect tab.count(css(".score .earned")) == 2
+  expect stars(tab) == 2
 }
 
 test "each level shows its own par, and loses a star one punch past it" {
@@ -57,14 +58,14 @@ test "each level shows its own par, and loses a star one punch past it" {
   tab = open_tab("/?envelope={level}-1")
   for row in 1..=par { tab.click("Punch A{row}") }
   expect tab.texts(css(".cost")) == ["{par} punches par {par}"]
-  expect tab.count(css(".score .earned")) == 3
+  expect stars(tab) == 3
   tab.click("Punch A12")
-  expect tab.count(css(".score .earned")) == 2
+  expect stars(tab) == 2
 }
 
 test "a punch is answered while a fold is aimed" {
   tab = open_tab("/?envelope=note-3")
-  for step in ["Punch A12", "Fold right", "Punch H8"] { tab.click(step) }
+  click_all(tab, ["Punch A12", "Fold right", "Punch H8"])
   expect notice(tab) == "H8 is on a crease, so the punch was refused. That cost nothing."
   expect cost(tab) == "1" and tab.texts(css(".aimed")) == ["Fold right, between F and G"]
   tab.type("Size of the flap", "5")

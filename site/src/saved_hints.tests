@@ -1,8 +1,10 @@
 import json
 import test_tabs { BrowserTab, css, open_blank_tab, open_tab, wait }
+import ./playing {
+  cut_first_snowflake, first_hint, fold, follow_last, free_hint, hint, solve_first_puzzle,
+}
 import ./reading {
-  cut_first_snowflake, fell_behind, first_hint, fold, folds, follow_last, free_hint, hint,
-  hint_label, hints, marked, not_saved, notice, punched, solve_first_puzzle, stars,
+  fell_behind, folds, hint_label, hints, marked, not_saved, notice, punched, stars, start_up,
 }
 import ./rules/game { Game, Move }
 import ./rules/geometry { Direction }
@@ -11,8 +13,6 @@ import ./rules/puzzle { Puzzle }
 import ./saving { Progress }
 
 with test_tabs
-
-const start_up = "Start with: Fold up, between 6 and 7."
 
 // Another tab on the same game punches G6, and this one isn't told.
 fn miss_a_punch(tab: BrowserTab) {

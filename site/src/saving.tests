@@ -1,5 +1,5 @@
 import test_tabs { BrowserTab, css, open_blank_tab, open_tab, wait }
-import ./reading { fell_behind, not_saved, notice, punched }
+import ./reading { fell_behind, hung, not_saved, notice, punched }
 import ./rules/geometry { spot_at, spot_name }
 
 fn saved_progress(tab: BrowserTab) -> Progress {
@@ -78,8 +78,6 @@ test "whichever saves fail, both tabs keep up, and a move or a visit with room s
 
 const finished_games: Str = embed "golden/progress.json"
 
-fn hung(tab: BrowserTab) -> List<Text> { tab.texts(css(".window a")).sorted() }
-
 test "the window goes on being saved too" with test_tabs {
   first = open_blank_tab()
   first.store(:local, "progress", finished_games.replace(`,"hand_in"`, ""))
@@ -91,8 +89,8 @@ test "the window goes on being saved too" with test_tabs {
   second.click("Open it out")
   first.click("Letter 3 folds")
   first.click("Open it out")
-  expect hung(second) == ["Letter no. 1", "Note no. 9999", "Parcel no. 2"]
-  expect hung(first) == hung(second) and not first.is_visible(not_saved)
+  expect hung(second).sorted() == ["Letter no. 1", "Note no. 9999", "Parcel no. 2"]
+  expect hung(first).sorted() == hung(second).sorted() and not first.is_visible(not_saved)
 }
 
 test "and it keeps up with other tabs, whichever save failed, and with or without room"
@@ -107,10 +105,10 @@ test "and it keeps up with other tabs, whichever save failed, and with or withou
 
   tab.set_storage_full(true)
   tab.click(each("Open it out", "Mend all", "Next envelope"))
-  own = hung(tab)
+  own = hung(tab).sorted()
   tab.set_storage_full(each(false, true))
   tab.store(:local, "collection", ahead.stored(:local, "collection"))
-  expect hung(tab) == own + ["Parcel no. 2"] and tab.is_visible(not_saved)
+  expect hung(tab).sorted() == own + ["Parcel no. 2"] and tab.is_visible(not_saved)
 }
 
 // These turn a move into one that no version knows, or break the JSON round it.
@@ -178,11 +176,11 @@ fn spoil(tab: BrowserTab, key: Str, from: Str, to: Str) {
 test "a damaged game keeps its snowflake, even if another snowflake is then damaged"
     with test_tabs {
   tab = with_full_window()
-  before = hung(tab)
+  before = hung(tab).sorted()
   spoil(tab, "progress", `"letter-1":[{"punch"`, `"letter-1":[{"pinch"`)
-  expect punched(tab).is_empty() and tab.is_visible("The envelope") and hung(tab) == before
+  expect punched(tab).is_empty() and tab.is_visible("The envelope") and hung(tab).sorted() == before
   spoil(tab, "collection", `"number":211`, `"number":0`)
-  expect hung(tab) == before and tab.stored(:local, "collection.unread") is not none
+  expect hung(tab).sorted() == before and tab.stored(:local, "collection.unread") is not none
 }
 
 test "with no room to copy a damaged save, its unreadable part is kept, and saving goes on"

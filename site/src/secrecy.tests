@@ -1,7 +1,6 @@
 import test_tabs { BrowserTab, css, open_tab, wait }
-import ./reading {
-  cost, first_hint, fold, folds, hint, hint_label, hint_question, marked, notice, stars,
-}
+import ./playing { click_all, first_hint, fold, give_up, hint }
+import ./reading { cost, folds, hint_label, hint_question, marked, notice, stars, start_up }
 import ./rules/puzzle { Puzzle }
 
 with test_tabs
@@ -72,8 +71,7 @@ fn page(tab: BrowserTab) -> List<Text> {
 fn folds_revealed(tab: BrowserTab) -> List<Text> {
   tab.show()
   tab.reload()
-  tab.click("Give up and open the envelope")
-  tab.click("Open it")
+  give_up(tab)
   folds(tab)
 }
 
@@ -93,7 +91,7 @@ fn played(code: Str, spots: [Str], scene: Scene) -> BrowserTab {
 
   fold(tab, "left", 1)
   if scene == :aiming {
-    for step in ["Check my folds", "Fold down"] { tab.click(step) }
+    click_all(tab, ["Check my folds", "Fold down"])
   } else {
     tab.click("Give up and open the envelope")
   }
@@ -154,7 +152,7 @@ test "nor does the button's label tell whether a fold is on track" {
   set_time_limit(10m)
   (on_track, astray) = (open_tab("/?envelope=note-12"), open_tab("/?envelope=note-10"))
   for tab in [on_track, astray] {
-    expect first_hint(tab) == "Start with: Fold up, between 6 and 7."
+    expect first_hint(tab) == start_up
     fold(tab, "right", 5)
   }
 

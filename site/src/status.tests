@@ -1,6 +1,7 @@
 import json
-import test_tabs { BrowserTab, css, open_blank_tab, open_tab, wait }
-import ./reading { cost, fold, notice }
+import test_tabs { BrowserTab, css, open_tab }
+import ./playing { click_all, fold }
+import ./reading { cost, notice }
 import ./rules/geometry { all_spots }
 
 with test_tabs
@@ -80,12 +81,10 @@ test "nor does any hint" {
   tab = open_tab("/?envelope=riddle-2")
   tab.set_reduced_motion(true)
   at_first = heights(tab)
-  for step in ["Hint", "Yes", "Follow hint 1", "Hint"] { tab.click(step) }
-  for step in ["Follow hint 2", "Free hint", "Follow hint 3", "Free hint"] { tab.click(step) }
+  click_all(tab, ["Hint", "Yes", "Follow hint 1", "Hint"])
+  click_all(tab, ["Follow hint 2", "Free hint", "Follow hint 3", "Free hint"])
   expect_steady(tab, at_first, "Keep 3 folds. Then: Fold down and right, along K1 to A11.")
-  for step in ["Follow hint 4", "Free hint", "Follow hint 5", "Free hint", "Free hint"] {
-    tab.click(step)
-  }
+  click_all(tab, ["Follow hint 4", "Free hint", "Follow hint 5", "Free hint", "Free hint"])
 
   expect_steady(tab, at_first, "Cut F3 with the upright petal.")
 }

@@ -1,8 +1,6 @@
 import test_tabs { BrowserTab, css, open_blank_tab, open_tab, wait }
-import ./reading {
-  cost, cut_first_snowflake, fell_behind, fold, folds, marked, not_saved, notice, punched,
-  solve_first_puzzle,
-}
+import ./playing { click_all, cut_first_snowflake, fold, solve_first_puzzle }
+import ./reading { cost, fell_behind, folds, hung, marked, not_saved, notice, punched, stars }
 
 with test_tabs
 
@@ -95,7 +93,7 @@ test "games that an earlier version saved are still finished" {
   expect tab.count(css("#result")) == 0
   tab.store(:local, "progress", finished_games.utf8_lossy())
   tab.reload()
-  expect tab.count(css("#result .earned")) == 3 and cost(tab) == "1"
+  expect stars(tab, within: "#result") == 3 and cost(tab) == "1"
 }
 
 // A tab that's frozen, or in the back/forward cache, may not hear of another's saves.
@@ -119,15 +117,16 @@ test "it drops its move, says so, and goes on from the newer game" {
   for each_tab in [tab, ahead] { fold(each_tab, "up", 6) }
   ahead.click("Punch G6")
   miss_a_save(tab, ahead)
-  for step in each(
-    "Punch A1",
-    "Flatten",
-    "Check my folds",
-    "Fold left/Fold",
-    "Give up and open the envelope/Open it",
-  ).split('/') {
-    tab.click(step)
-  }
+  click_all(
+    tab,
+    each(
+      ["Punch A1"],
+      ["Flatten"],
+      ["Check my folds"],
+      ["Fold left", "Fold"],
+      ["Give up and open the envelope", "Open it"],
+    ),
+  )
 
   expect notice(tab) == fell_behind and folds(tab) == ["Fold up, between 6 and 7"]
   expect tab.count(css("#practice .facet")) == 2
@@ -146,7 +145,7 @@ test "so does one that's cutting" {
   miss_a_save(tab, ahead)
   tab.click(each("Cut G1", "Mend all", "Open it out"))
   expect notice(tab) == fell_behind and marked(tab, ".cut") == marked(ahead, ".cut")
-  expect tab.is_visible("Open it out") and tab.count(css(".window a")) == 0
+  expect tab.is_visible("Open it out") and hung(tab).is_empty()
 }
 
 test "a missed save of another envelope stops no move, and isn't lost" {

@@ -1,5 +1,6 @@
 import test_tabs { BrowserTab, open_blank_tab, open_tab, role, wait }
-import ./reading { first_hint, fold, not_saved, punched }
+import ./playing { click_all, first_hint, fold }
+import ./reading { not_saved, punched }
 
 with test_tabs
 
@@ -8,11 +9,9 @@ fn warnings(tab: BrowserTab) -> Int { tab.texts(role(:alert)).count(it => it.con
 test "a dismissed warning comes back with each move that can't be saved, until all is saved" {
   tab = open_tab("/")
   tab.set_storage_full(true)
-  for steps in ["Punch G6", "Dismiss/Punch A1", "Dismiss/Next envelope/Punch F6"] {
-    for step in steps.split('/') {
-      tab.click(step)
-      expect warnings(tab) == if step.starts_with("Punch") { 1 } else { 0 }
-    }
+  for step in ["Punch G6", "Dismiss", "Punch A1", "Dismiss", "Next envelope", "Punch F6"] {
+    tab.click(step)
+    expect warnings(tab) == if step.starts_with("Punch") { 1 } else { 0 }
   }
 
   tab.set_storage_full(false)
@@ -25,11 +24,11 @@ test "a dismissed warning comes back with each move that can't be saved, until a
 }
 
 // Makes a move with no room for it, after the warning about another has or hasn't been dismissed.
-fn expect_one_warning(tab: BrowserTab, earlier: Str, move: Str) {
+fn expect_one_warning(tab: BrowserTab, earlier: [Str], move: [Str]) {
   tab.set_storage_full(true)
-  for step in earlier.split('/') { tab.click(step) }
+  click_all(tab, earlier)
   if each(false, true) { tab.click("Dismiss") }
-  for step in move.split('/') { tab.click(step) }
+  click_all(tab, move)
   expect warnings(tab) == 1
 }
 
@@ -39,16 +38,16 @@ test "every kind of move that can't be saved shows one warning, while folding" {
   fold(tab, "up", 6)
   expect_one_warning(
     tab,
-    "Punch G6",
+    ["Punch G6"],
     each(
-      "Punch A1",
-      "Fold left/Fold",
-      "Unfold",
-      "Flatten",
-      "Follow hint 1",
-      "Hint",
-      "Check my folds",
-      "Give up and open the envelope/Open it",
+      ["Punch A1"],
+      ["Fold left", "Fold"],
+      ["Unfold"],
+      ["Flatten"],
+      ["Follow hint 1"],
+      ["Hint"],
+      ["Check my folds"],
+      ["Give up and open the envelope", "Open it"],
     ),
   )
 }
@@ -59,13 +58,13 @@ test "and while cutting" {
   tab = open_blank_tab()
   tab.store(:local, "progress", finished_games.replace(`,"hand_in"`, ""))
   tab.visit("/?envelope=note-9999")
-  expect_one_warning(tab, "Cut G1/Cut G1", each("Cut G1", "Mend all", "Open it out"))
+  expect_one_warning(tab, ["Cut G1", "Cut G1"], each(["Cut G1"], ["Mend all"], ["Open it out"]))
 }
 
 test "a visit that can't be saved is warned of, remembered, and saved with the next move" {
   tab = open_tab("/")
   tab.set_storage_full(true)
-  for step in ["Next envelope", "Letter 3 folds", "Note 2 folds"] { tab.click(step) }
+  click_all(tab, ["Next envelope", "Letter 3 folds", "Note 2 folds"])
   expect tab.address() == "/?envelope=note-2" and warnings(tab) == 1
   tab.click("Dismiss")
   tab.set_storage_full(false)
