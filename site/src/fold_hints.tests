@@ -2,6 +2,7 @@ import test_tabs { BrowserTab, css, open_tab, wait }
 import ./playing { first_hint, fold, follow_last, free_hint, give_up, hint }
 import ./reading { cost, folds, hints, notice, solved, stars, start_up }
 import ./rules/geometry { Direction }
+import ./storing { saved_games }
 
 with test_tabs
 
@@ -114,10 +115,10 @@ test "a fold that's being aimed outlasts a no, but not a hint or Follow" {
   tab = open_tab("/")
   tab.click("Punch G6")
   tab.click("Fold up")
-  (before, saved) = (tab.screen(), tab.stored(:local, "progress"))
+  (before, saved) = (tab.screen(), saved_games(tab))
   tab.click("Hint")
   if each(false, true) { tab.press("escape") } else { tab.click("No") }
-  expect tab.screen() == before and tab.stored(:local, "progress") == saved
+  expect tab.screen() == before and saved_games(tab) == saved
   expect folds(tab) == ["Fold up, between 6 and 7"]
   expect first_hint(tab) == start_up and folds(tab).is_empty()
   tab.click("Fold left")

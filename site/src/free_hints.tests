@@ -4,6 +4,7 @@ import ./playing {
   solve_first_puzzle,
 }
 import ./reading { cuts_are_right, folds, hint_label, hints, solved, stars, start_up }
+import ./storing { saved_games }
 
 with test_tabs
 
@@ -82,8 +83,8 @@ test "what a repeated hint has dropped is known in other tabs, and after a reloa
   expect hint(tab) == start_up and stars(tab) == 2
   expect hint_label(tab) == "Free hint" and hint_label(other) == "Free hint"
   tab.reload()
-  saved = tab.stored(:local, "progress")
-  expect free_hint(tab) == start_up and tab.stored(:local, "progress") == saved
+  saved = saved_games(tab)
+  expect free_hint(tab) == start_up and saved_games(tab) == saved
 }
 
 // Where the two buttons are, measured from the practice sheet.

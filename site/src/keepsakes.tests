@@ -4,6 +4,7 @@ import ./playing {
   solve_first_puzzle,
 }
 import ./reading { hung, notice, stars }
+import ./storing { unopened_games }
 
 with test_tabs
 
@@ -76,8 +77,6 @@ test "a snowflake that there was no room for is hung at the next visit" {
   expect hung(tab) == ["Note no. 1"] and stars(tab, within: ".window") == 2
 }
 
-const finished_games: [u8] = embed "golden/progress.json"
-
 type Mishap = storage_fills | storage_frees | reload | window_is_wiped
 
 fn suffer(tab: BrowserTab, mishap: Mishap) {
@@ -94,7 +93,7 @@ test "whichever saves fail, the window has just the finished games" {
   set_time_limit(120s)
   tab = open_blank_tab()
   tab.set_frame_rate(2)
-  tab.store(:local, "progress", finished_games.utf8_lossy().replace(`,"hand_in"`, ""))
+  tab.store(:local, "progress", unopened_games)
   tab.visit("/?envelope=note-9999")
   tab.click("Open it out")
   tab.click("Letter 3 folds")

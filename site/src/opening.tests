@@ -1,6 +1,7 @@
 import test_tabs { BrowserTab, css, open_blank_tab, open_tab, wait }
 import ./playing { click_all, first_hint, fold, hint }
 import ./reading { hung, not_saved, punched }
+import ./storing { damage_the_save, unopened_games }
 
 with test_tabs
 
@@ -79,8 +80,6 @@ test "the page remembers where the player was, even if an earlier version saw th
   expect tab.address() == "/?envelope=letter-7"
 }
 
-const finished_games: Str = embed "golden/progress.json"
-
 // The troubles that give a tab a reason to write, even without a move.
 type Trouble = nothing | unsaved_move | damaged_save | missing_snowflakes
 type Errand = reload | open_link | open_bare | next_envelope | other_level
@@ -100,7 +99,7 @@ test "whatever a tab does but move, it costs another no move, snowflake or place
   (trouble, errand) = (each(Trouble.all), each(Errand.all))
   (tab, busy) = (open_blank_tab(), open_blank_tab(browser: "busy"))
   for each_tab in [tab, busy] { each_tab.set_frame_rate(2) }
-  tab.store(:local, "progress", finished_games.replace(`,"hand_in"`, ""))
+  tab.store(:local, "progress", unopened_games)
   tab.visit("/?envelope=note-9999")
   pass_on(Map(), entries(tab), busy)
   busy.visit("/?envelope=riddle-2")
@@ -111,10 +110,7 @@ test "whatever a tab does but move, it costs another no move, snowflake or place
       busy.click("Open it out")
       busy.set_storage_full(false)
     }
-    :damaged_save => {
-      text = busy.stored(:local, "progress") else ""
-      busy.store(:local, "progress", text.replace(`"games":{`, `"games":{"note-2":["tear"],`))
-    }
+    :damaged_save => damage_the_save(busy)
     :missing_snowflakes => {
       busy.click("Open it out")
       busy.store(:local, "collection", none)

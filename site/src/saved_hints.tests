@@ -1,5 +1,5 @@
 import json
-import test_tabs { BrowserTab, css, open_blank_tab, open_tab, wait }
+import test_tabs { css, open_tab, wait }
 import ./playing {
   cut_first_snowflake, first_hint, fold, follow_last, free_hint, hint, solve_first_puzzle,
 }
@@ -11,17 +11,9 @@ import ./rules/geometry { Direction }
 import ./rules/packet { Packet }
 import ./rules/puzzle { Puzzle }
 import ./saving { Progress }
+import ./storing { miss_a_save, open_with, saved_games }
 
 with test_tabs
-
-// Another tab on the same game punches G6, and this one isn't told.
-fn miss_a_punch(tab: BrowserTab) {
-  ahead = open_blank_tab(browser: "ahead")
-  ahead.store(:local, "progress", tab.stored(:local, "progress"))
-  ahead.visit("/")
-  ahead.click("Punch G6")
-  tab.store(:local, "progress", ahead.stored(:local, "progress"), is_heard: false)
-}
 
 test "two tabs share their hints, and one that has fallen behind gets none" {
   (first, second) = (open_tab("/"), open_tab("/"))
@@ -29,7 +21,9 @@ test "two tabs share their hints, and one that has fallen behind gets none" {
   expect hints(second) == [start_up] and stars(first) == 2 and stars(second) == 2
   follow_last(first)
   expect folds(second) == ["Fold up, between 6 and 7"]
-  miss_a_punch(second)
+  ahead = open_with(saved_games(second), "/", browser: "ahead")
+  ahead.click("Punch G6")
+  miss_a_save(second, ahead)
   expect hint(second) == fell_behind and punched(second) == ["G6"]
   expect hints(second) == [start_up] and stars(second) == 2
 }
@@ -37,7 +31,9 @@ test "two tabs share their hints, and one that has fallen behind gets none" {
 test "nor can it see a hint again, or follow one" {
   tab = open_tab("/")
   _ = first_hint(tab)
-  miss_a_punch(tab)
+  ahead = open_with(saved_games(tab), "/", browser: "ahead")
+  ahead.click("Punch G6")
+  miss_a_save(tab, ahead)
   tab.click(each("Free hint", "Follow hint 1"))
   wait(1s)
   expect notice(tab) == fell_behind and punched(tab) == ["G6"] and folds(tab).is_empty()
@@ -48,9 +44,9 @@ test "nor is it told that its cuts are right, when another tab has changed them"
   (tab, ahead) = (open_tab("/"), open_tab("/", browser: "ahead"))
   solve_first_puzzle(ahead)
   cut_first_snowflake(ahead)
-  tab.store(:local, "progress", ahead.stored(:local, "progress"))
+  tab.store(:local, "progress", saved_games(ahead))
   ahead.click("Cut G1")
-  tab.store(:local, "progress", ahead.stored(:local, "progress"), is_heard: false)
+  miss_a_save(tab, ahead)
   expect free_hint(tab) == fell_behind and stars(tab) == 3 and marked(tab, ".mark") == ""
   expect first_hint(tab) == "Mend G1."
 }
@@ -78,18 +74,12 @@ test "a hint that there was no room to save is saved with the next move" {
 test "a hint that's shown again doesn't make the save longer" {
   tab = open_tab("/")
   _ = first_hint(tab)
-  saved = tab.stored(:local, "progress")
-  expect free_hint(tab) == start_up and tab.stored(:local, "progress") == saved
+  saved = saved_games(tab)
+  expect free_hint(tab) == start_up and saved_games(tab) == saved
 }
 
 test "a game with hints is read from a save in which another is damaged" {
-  tab = open_blank_tab()
-  tab.store(
-    :local,
-    "progress",
-    `{"games":{"note-2":["tear"],"note-1":["hint",{"follow":0},"hint"]}}`,
-  )
-  tab.visit("/")
+  tab = open_with(`{"games":{"note-2":["tear"],"note-1":["hint",{"follow":0},"hint"]}}`, "/")
   expect hints(tab) == [start_up, "Keep 1 fold. Then: Fold right, between E and F."]
   expect folds(tab) == ["Fold up, between 6 and 7"] and stars(tab) == 1
 }
@@ -120,9 +110,7 @@ test "a Riddle with 10 or all 56 repeats opens with one hint, and its label reme
   moves = [Move.hint] + astray[..count].flat_map(first => [Move.fold(first), :hint, :unfold])
   var progress = Progress.empty()
   expect progress.record(hinted.puzzle, moves)
-  tab = open_blank_tab()
-  tab.store(:local, "progress", json.encode(progress))
-  tab.visit("/?envelope=riddle-343")
+  tab = open_with(json.encode(progress), "/?envelope=riddle-343")
   expect hints(tab) == ["Start with: Fold left, between G and H."] and stars(tab) == 2
   fold(tab, "left", 1)
   expect folds(tab) == ["Fold left, between K and L"] and hint_label(tab) == "Free hint"

@@ -1,21 +1,16 @@
 import test_tabs { BrowserTab, css, open_blank_tab, open_tab, wait }
 import ./reading { fell_behind, hung, not_saved, notice, punched }
 import ./rules/geometry { spot_at, spot_name }
-
-fn saved_progress(tab: BrowserTab) -> Progress {
-  json.decode<Progress>(tab.stored(:local, "progress") else `{}`)
+import ./storing {
+  damage_the_save, finished_games, late_entries, open_with, saved_games, unopened_games,
 }
 
-fn late_entries(tab: BrowserTab) -> List<Text> {
-  tab.stored_keys(:local)
-    .filter(key => key.starts_with("progress.late."))
-    .filter_map(key => tab.stored(:local, key))
-}
+fn saved_progress(tab: BrowserTab) -> Progress { json.decode<Progress>(saved_games(tab) else `{}`) }
 
 // The punches that the browser has for Note 1 and Note 2.
 fn saved_punches(tab: BrowserTab) -> List<List<Text>> {
   var progress = saved_progress(tab)
-  for text in late_entries(tab) { progress.take_in(json.decode<Progress>(text)) }
+  for text in late_entries(tab, "progress") { progress.take_in(json.decode<Progress>(text)) }
   List.filled_by(
     2,
     i => progress.moves(Puzzle { level: :note, number: i + 1 })
@@ -60,7 +55,7 @@ test "whichever saves fail, both tabs keep up, and a move or a visit with room s
       expect (notice(tab) == fell_behind) == is_behind
       expect punched(tab) == if is_behind { saved } else { before + [fresh_spots[i]] }
       if not is_behind { expect tab.is_visible(not_saved) == not turn.has_room }
-      if turn.has_room { expect late_entries(tab).is_empty() }
+      if turn.has_room { expect late_entries(tab, "progress").is_empty() }
     }
 
     shown[turn.tab][turn.envelope] = punched(tab)
@@ -76,12 +71,8 @@ test "whichever saves fail, both tabs keep up, and a move or a visit with room s
   }
 }
 
-const finished_games: Str = embed "golden/progress.json"
-
 test "the window goes on being saved too" with test_tabs {
-  first = open_blank_tab()
-  first.store(:local, "progress", finished_games.replace(`,"hand_in"`, ""))
-  first.visit("/?envelope=note-9999")
+  first = open_with(unopened_games, "/?envelope=note-9999")
   second = open_tab("/?envelope=parcel-2")
   first.set_storage_full(true)
   first.click("Open it out")
@@ -95,12 +86,8 @@ test "the window goes on being saved too" with test_tabs {
 
 test "and it keeps up with other tabs, whichever save failed, and with or without room"
     with test_tabs {
-  tab = open_blank_tab()
-  tab.store(:local, "progress", finished_games.replace(`,"hand_in"`, ""))
-  tab.visit("/?envelope=note-9999")
-  ahead = open_blank_tab(browser: "ahead")
-  ahead.store(:local, "progress", finished_games.replace(`,"hand_in"`, ""))
-  ahead.visit("/?envelope=parcel-2")
+  tab = open_with(unopened_games, "/?envelope=note-9999")
+  ahead = open_with(unopened_games, "/?envelope=parcel-2", browser: "ahead")
   ahead.click("Open it out")
 
   tab.set_storage_full(true)
@@ -130,15 +117,13 @@ test "however one game is damaged, the others are saved as they were" (
   damage: Damage,
 ) with test_tabs {
   set_time_limit(120s)
-  whole = finished_games.replace(`,"hand_in"`, "").replace("[]", `[{"level":"riddle","number":5}]`)
+  whole = unopened_games.replace("[]", `[{"level":"riddle","number":5}]`)
   (name, some(rest)) = whole.lines()[line].cut('[') else panic("that line has no game")
   moves = rest.cut(']').0
   spoiled = damage.done_to(moves)
   damaged = whole.replace(moves, spoiled)
 
-  tab = open_blank_tab()
-  tab.store(:local, "progress", damaged)
-  tab.visit("/")
+  tab = open_with(damaged, "/")
   tab.click("Punch A1")
 
   var (expected, saved) = (json.decode<Progress>(whole), saved_progress(tab))
@@ -157,9 +142,7 @@ test "however one game is damaged, the others are saved as they were" (
 }
 
 fn with_full_window() -> BrowserTab {
-  tab = open_blank_tab()
-  tab.store(:local, "progress", finished_games)
-  tab.visit("/")
+  tab = open_with(finished_games, "/")
   wait(1s)
   expect hung(tab).size == 7
   tab
@@ -211,8 +194,7 @@ test "a tab that hears of damage to another envelope keeps its own game" with te
   tab.set_storage_full(each(false, true))
   tab.click("Punch A1")
   tab.set_storage_full(false)
-  text = tab.stored(:local, "progress") else ""
-  tab.store(:local, "progress", text.replace(`"games":{`, `"games":{"note-2":["tear"],`))
+  damage_the_save(tab)
   tab.click("Punch L1")
   expect saved_punches(tab) == [["G6", "A1", "L1"], []]
 }
@@ -224,7 +206,7 @@ test "damage to a late entry costs only its own envelope, and its text is kept" 
   tab.visit("/")
   tab.click("Punch A1")
   tab.reload()
-  expect punched(tab) == ["G6", "A1"] and late_entries(tab) == [damaged]
+  expect punched(tab) == ["G6", "A1"] and late_entries(tab, "progress") == [damaged]
 }
 
 test "a snowflake that would replace an earlier one of its puzzle counts as unsaved" {

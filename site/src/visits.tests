@@ -1,6 +1,7 @@
-import test_tabs { BrowserTab, css, open_blank_tab, open_tab, wait }
+import test_tabs { css, open_tab, wait }
 import ./playing { click_all, cut_first_snowflake, fold, solve_first_puzzle }
 import ./reading { cost, fell_behind, folds, hung, marked, not_saved, notice, punched, stars }
+import ./storing { finished_games, miss_a_save, open_with }
 
 with test_tabs
 
@@ -84,21 +85,14 @@ test "a punch on a crease is refused, marked and free" {
 // A save has only a puzzle's number and the player's moves. So if this fails, a change to the
 // generator or the designer has spoiled people's saved games. Letter no. 126, Parcel no. 2 and
 // Riddle no. 211 were solved with other folds than the envelope's own.
-const finished_games: [u8] = embed "golden/progress.json"
-
 test "games that an earlier version saved are still finished" {
   code =
     each("note-9999", "letter-1", "letter-126", "parcel-2", "parcel-9999", "riddle-2", "riddle-211")
   tab = open_tab("/?envelope={code}")
   expect tab.count(css("#result")) == 0
-  tab.store(:local, "progress", finished_games.utf8_lossy())
+  tab.store(:local, "progress", finished_games)
   tab.reload()
   expect stars(tab, within: "#result") == 3 and cost(tab) == "1"
-}
-
-// A tab that's frozen, or in the back/forward cache, may not hear of another's saves.
-fn miss_a_save(tab: BrowserTab, ahead: BrowserTab) {
-  tab.store(:local, "progress", ahead.stored(:local, "progress"), is_heard: false)
 }
 
 test "a tab that has fallen behind doesn't save over the newer game" {
@@ -190,9 +184,7 @@ test "a move that can't be read costs only its own envelope" {
   damaged = `{"games":{"note-1":[{"punch":{"x":13,"y":11}}],`
     + `"note-2":[{"punch":{"x":23,"y":23}},{"punch":{"x":2,"y":1}}]},`
     + `"visited":[{"level":"note","number":2}]}`
-  tab = open_blank_tab()
-  tab.store(:local, "progress", damaged)
-  tab.visit("/?envelope=note-1")
+  tab = open_with(damaged, "/?envelope=note-1")
   expect punched(tab) == ["G6"] and marked(tab, "#copy .hole") == "D6 G6 D7 G7"
   tab.click("Next envelope")
   expect punched(tab).is_empty()

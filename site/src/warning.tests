@@ -1,6 +1,7 @@
 import test_tabs { BrowserTab, open_blank_tab, open_tab, role, wait }
 import ./playing { click_all, first_hint, fold }
 import ./reading { not_saved, punched }
+import ./storing { finished_games, open_with, unopened_games }
 
 with test_tabs
 
@@ -52,12 +53,8 @@ test "every kind of move that can't be saved shows one warning, while folding" {
   )
 }
 
-const finished_games: Str = embed "golden/progress.json"
-
 test "and while cutting" {
-  tab = open_blank_tab()
-  tab.store(:local, "progress", finished_games.replace(`,"hand_in"`, ""))
-  tab.visit("/?envelope=note-9999")
+  tab = open_with(unopened_games, "/?envelope=note-9999")
   expect_one_warning(tab, ["Cut G1", "Cut G1"], each(["Cut G1"], ["Mend all"], ["Open it out"]))
 }
 
