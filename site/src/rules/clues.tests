@@ -1,6 +1,6 @@
 import ./game { Game, Move }
 import ./geometry { Direction }
-import ./helpers { Choice, spot }
+import ./helpers { Choice, chosen, pick, six_folds_for_7736, spot }
 import ./puzzle { Level, Puzzle }
 
 fn fold(toward: Direction, line: Int) -> Move { :fold(Fold { toward, line }) }
@@ -29,7 +29,7 @@ test "any last fold after a hint's kept ones is accepted or dropped" {
   expect game.stars() == 2 and game.is_hint_free() and not would_cost(game)
 }
 
-test "but one fold more may need a new hint, to take it back" {
+test "a fold after a hint's last may need a new hint, to take it back" {
   game = note([upward, :hint, rightward, astray])
   expect not game.is_hint_free() and would_cost(game)
 }
@@ -66,20 +66,13 @@ test "a hint that's shown again can drop other folds" {
   expect not game.is_hint_free() and game.after([:hint]).is_hint_free()
 }
 
-test "it only changes the game if that's news, and there's a star to lose" {
+test "a repeated hint only changes the game if it drops new folds, and there's a star to lose" {
   game = note(each([astray, :hint, upward], [:hint, upward, :hint, :flatten, astray]))
   expect game.after([:hint]) == game
 }
 
 test "folds that begin off track can still need a new hint, once they're past the level's number" {
-  six = [
-    (Direction.up, -11),
-    (:down, 5),
-    (:right, 1),
-    (:up_right, -5),
-    (:down_right, 12),
-    (:left, -7),
-  ].map(((toward, line)) => fold(toward, line))
+  six = six_folds_for_7736.map(each => Move.fold(each))
   game = Game(Puzzle { level: :riddle, number: 7736 }).after(six[..5] + [Move.hint, six[5]])
   expect game.fold_hints[0].kept.size < 5 and game.is_hint_free() and not would_cost(game)
   spoiler = game.practice.possible_folds(:up).last() else panic("it can't be folded up")
@@ -92,11 +85,8 @@ type Steps = List<Step> where it.size <= 10
 
 fn move_for(game: Game, own: [Fold], step: Step) -> Move {
   match step {
-    :own_fold(index) => :fold(own[Int(index) % own.size])
-    :other_fold(choice) => {
-      possible = game.practice.possible_folds(choice.toward)
-      if possible.is_empty() { :unfold } else { :fold(possible[Int(choice.index) % possible.size]) }
-    }
+    :own_fold(index) => :fold(pick(own, index) else panic("the envelope has no folds"))
+    :other_fold(choice) => chosen(choice, game.practice).map(each => Move.fold(each)) else :unfold
     :punch(index) => :punch(all_spots()[Int(index) % all_spots().size])
     :unfold => :unfold
     :flatten => :flatten

@@ -1,8 +1,8 @@
 // The request is designed on the player's folds, which needn't be the envelope's own.
 import ./cutting { Cut, Die }
 import ./game { Game, Move }
-import ./geometry { Direction, Fold, Point }
-import ./helpers { spot }
+import ./geometry { Fold, Point }
+import ./helpers { as_folds, six_folds_for_7736, spot }
 import ./puzzle { Level, Puzzle }
 
 // The way that a petal points, or nowhere for a shape that looks the same from every side.
@@ -45,26 +45,26 @@ fn expect_a_snowflake(game: Game) {
   expect is_symmetrical(holes)
 }
 
-fn solved(level: Level, number: Int, folds: [(Direction, Int)]) -> Game {
-  moves = folds.map(((toward, line)) => Move.fold(Fold { toward, line }))
-  Game(Puzzle { level, number }).after(moves + [:check])
+fn checked(level: Level, number: Int, folds: [Fold]) -> Game {
+  Game(Puzzle { level, number }).after(folds.map(fold => Move.fold(fold)) + [:check])
 }
 
 test "folds in another order, with other creases, get a full and symmetrical request" {
-  expect_a_snowflake(solved(:letter, 126, [(:down_right, 12), (:down, 3), (:up_right, -2)]))
+  folds = as_folds([(:down_right, 12), (:down, 3), (:up_right, -2)])
+  expect_a_snowflake(checked(:letter, 126, folds))
 }
 
-test "so do fewer folds than the envelope has" {
-  expect_a_snowflake(solved(:parcel, 2, [(:up, -7), (:right, 6), (:down_left, -8)]))
-  expect_a_snowflake(solved(:riddle, 211, [(:up_left, -13), (:up_right, -1), (:down, 4)]))
+test "fewer folds than the envelope has get a full and symmetrical request" {
+  of_parcel = as_folds([(:up, -7), (:right, 6), (:down_left, -8)])
+  of_riddle = as_folds([(:up_left, -13), (:up_right, -1), (:down, 4)])
+  expect_a_snowflake(checked(:parcel, 2, of_parcel))
+  expect_a_snowflake(checked(:riddle, 211, of_riddle))
 }
 
-// These free some spots that the envelope has creases at. Those used up the designer's cuts, and it
-// asked for only 32 holes.
-test "so do more folds" {
-  game = solved(:riddle, 7736, [
-    (:up, -11), (:down, 5), (:right, 1), (:up_right, -5), (:down_right, 12), (:left, -7),
-  ])
+// These free some spots that the envelope has creases at. Those use up the designer's cuts, and its
+// snowflake has only 32 holes, so the plain one is requested.
+test "more folds than the envelope has get a full and symmetrical request" {
+  game = checked(:riddle, 7736, six_folds_for_7736)
   expect_a_snowflake(game)
 
   // Saved games depend on this plain snowflake too.
@@ -74,7 +74,7 @@ test "so do more folds" {
   expect game.after(cuts + [:hand_in]).stage == :finished
 }
 
-test "so does any puzzle, with any two of its folds swapped if that's accepted" (puzzle: Puzzle) {
+test "any puzzle's request is full and symmetrical, even with two folds swapped" (puzzle: Puzzle) {
   set_time_limit(120s)
   opened = Game(puzzle).after([:give_up])
   expect_a_snowflake(opened)

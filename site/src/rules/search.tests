@@ -1,29 +1,25 @@
 import ./game { Game }
-import ./helpers { Choice }
+import ./helpers { Choice, as_folds, chosen, pick, six_folds_for_7736 }
 import ./puzzle { Level, Puzzle }
 
 fn sheet_of(puzzle: Puzzle) -> Packet { Game(puzzle).after([:give_up]).practice }
-
-fn made(folds: [(Direction, Int)]) -> List<Fold> {
-  folds.map(((toward, line)) => Fold { toward, line })
-}
 
 fn hint_for(level: Level, number: Int, folds: [Fold]) -> FoldHint {
   fold_hint(sheet_of(Puzzle { level, number }), Packet.of(folds))
 }
 
 test "a start that isn't the envelope's own is kept" {
-  folds = made([(:right, 5), (:up, -7)])
-  expect hint_for(:note, 1, folds) == FoldHint { kept: folds[..1], next: made([(:up, -6)])[0] }
+  folds = as_folds([(:right, 5), (:up, -7)])
+  expect hint_for(:note, 1, folds) == FoldHint { kept: folds[..1], next: as_folds([(:up, -6)])[0] }
 }
 
 test "folds of the sheet are dropped if they can't be finished in that order" {
-  expect hint_for(:letter, 1, made([(:right, 6), (:up, -7)]))
-    == FoldHint { kept: [], next: made([(:up_left, -20)])[0] }
+  expect hint_for(:letter, 1, as_folds([(:right, 6), (:up, -7)]))
+    == FoldHint { kept: [], next: as_folds([(:up_left, -20)])[0] }
 }
 
 test "accepted folds are kept, even if they're more than the level's" {
-  six = made([(:up, -11), (:down, 5), (:right, 1), (:up_right, -5), (:down_right, 12), (:left, -7)])
+  six = six_folds_for_7736
   spoiler = Packet.of(six).possible_folds(:up).last() else panic("it can't be folded up")
   expect hint_for(:riddle, 7736, six + [spoiler]) == FoldHint { kept: six, next: none }
 }
@@ -65,12 +61,12 @@ test "a hint is the one that trying every fold finds" (puzzle: Puzzle, attempts:
   sheet = sheet_of(puzzle)
   var guess = Packet.of(sheet.folds[..sheet.folds.size - 2])
   for attempt in attempts {
-    (choices, index) = match attempt {
-      :own(index) => (sheet.folds.filter(fold => guess.can_fold(fold)), index)
-      :other(choice) => (guess.possible_folds(choice.toward), choice.index)
+    next = match attempt {
+      :own(index) => pick(sheet.folds.filter(fold => guess.can_fold(fold)), index)
+      :other(choice) => chosen(choice, guess)
     }
 
-    if not choices.is_empty() { guess.fold(choices[Int(index) % choices.size]) }
+    if next is some(fold) { guess.fold(fold) }
   }
 
   expect fold_hint(sheet, guess) == hint_by_trying_all(sheet, guess.folds)
