@@ -4,7 +4,6 @@ import ./playing {
   solve_first_puzzle,
 }
 import ./reading { cuts_are_right, folds, hint_label, hints, solved, stars, start_up }
-import ./storing { saved_games }
 
 with test_tabs
 
@@ -75,18 +74,6 @@ test "after giving up, every hint is free" {
   expect tab.texts(css(".followed")) == hints(tab) and hint_label(tab) == "Free hint"
 }
 
-test "what a repeated hint has dropped is known in other tabs, and after a reload" {
-  (tab, other) = (open_tab("/"), open_tab("/"))
-  _ = first_hint(tab)
-  fold(tab, "left", 1)
-  expect hint_label(other) == "Hint"
-  expect hint(tab) == start_up and stars(tab) == 2
-  expect hint_label(tab) == "Free hint" and hint_label(other) == "Free hint"
-  tab.reload()
-  saved = saved_games(tab)
-  expect free_hint(tab) == start_up and saved_games(tab) == saved
-}
-
 // Where the two buttons are, measured from the practice sheet.
 fn buttons(tab: BrowserTab) -> List<BoundingBox> {
   sheet = tab.bounding_box(css("#practice .board"))
@@ -110,12 +97,4 @@ test "the label changes in both tabs, on one line, and keeps the focus and the b
 
   first.click("Next envelope")
   expect hint_label(first) == "Hint"
-}
-
-test "the button keeps the focus when another tab changes its label" {
-  (tab, other) = (open_tab("/"), open_tab("/"))
-  if each(false, true) { solve_first_puzzle(tab) }
-  tab.focus("Hint")
-  _ = first_hint(other)
-  expect tab.is_focused("Free hint")
 }

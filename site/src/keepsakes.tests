@@ -1,8 +1,5 @@
 import test_tabs { BrowserTab, css, open_blank_tab, open_tab, wait }
-import ./playing {
-  click_all, cut_first_snowflake, first_hint, fold, follow_last, free_hint, give_up, open_out,
-  solve_first_puzzle,
-}
+import ./playing { click_all, cut_first_snowflake, first_hint, fold, follow_last, free_hint, give_up, open_out, solve_first_puzzle }
 import ./reading { hung, notice, stars }
 import ./storing { unopened_games }
 

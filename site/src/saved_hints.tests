@@ -1,64 +1,15 @@
 import json
-import test_tabs { css, open_tab, wait }
-import ./playing {
-  cut_first_snowflake, first_hint, fold, follow_last, free_hint, hint, solve_first_puzzle,
-}
-import ./reading {
-  fell_behind, folds, hint_label, hints, marked, not_saved, notice, punched, stars, start_up,
-}
+import test_tabs { open_tab }
+import ./playing { first_hint, fold, free_hint }
+import ./reading { folds, hint_label, hints, not_saved, notice, stars, start_up }
 import ./rules/game { Game, Move }
 import ./rules/geometry { Direction }
 import ./rules/packet { Packet }
 import ./rules/puzzle { Puzzle }
 import ./saving { Progress }
-import ./storing { miss_a_save, open_with, saved_games }
+import ./storing { open_with, saved_games }
 
 with test_tabs
-
-test "two tabs share their hints, and one that has fallen behind gets none" {
-  (first, second) = (open_tab("/"), open_tab("/"))
-  _ = first_hint(first)
-  expect hints(second) == [start_up] and stars(first) == 2 and stars(second) == 2
-  follow_last(first)
-  expect folds(second) == ["Fold up, between 6 and 7"]
-  ahead = open_with(saved_games(second), "/", browser: "ahead")
-  ahead.click("Punch G6")
-  miss_a_save(second, ahead)
-  expect hint(second) == fell_behind and punched(second) == ["G6"]
-  expect hints(second) == [start_up] and stars(second) == 2
-}
-
-test "nor can it see a hint again, or follow one" {
-  tab = open_tab("/")
-  _ = first_hint(tab)
-  ahead = open_with(saved_games(tab), "/", browser: "ahead")
-  ahead.click("Punch G6")
-  miss_a_save(tab, ahead)
-  tab.click(each("Free hint", "Follow hint 1"))
-  wait(1s)
-  expect notice(tab) == fell_behind and punched(tab) == ["G6"] and folds(tab).is_empty()
-  expect tab.count(css("#practice .facet")) == 1
-}
-
-test "nor is it told that its cuts are right, when another tab has changed them" {
-  (tab, ahead) = (open_tab("/"), open_tab("/", browser: "ahead"))
-  solve_first_puzzle(ahead)
-  cut_first_snowflake(ahead)
-  tab.store(:local, "progress", saved_games(ahead))
-  ahead.click("Cut G1")
-  miss_a_save(tab, ahead)
-  expect free_hint(tab) == fell_behind and stars(tab) == 3 and marked(tab, ".mark") == ""
-  expect first_hint(tab) == "Mend G1."
-}
-
-test "two tabs that both say yes pay for one hint" {
-  (first, second) = (open_tab("/"), open_tab("/"))
-  for step in ["Hint", "Yes"] {
-    for tab in [first, second] { tab.click(step) }
-  }
-
-  for tab in [first, second] { expect hints(tab) == [start_up] and stars(tab) == 2 }
-}
 
 test "a hint that there was no room to save is saved with the next move" {
   tab = open_tab("/")

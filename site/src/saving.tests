@@ -1,9 +1,7 @@
 import test_tabs { BrowserTab, css, open_blank_tab, open_tab, wait }
 import ./reading { fell_behind, hung, not_saved, notice, punched }
 import ./rules/geometry { spot_at, spot_name }
-import ./storing {
-  damage_the_save, finished_games, late_entries, open_with, saved_games, unopened_games,
-}
+import ./storing { damage_the_save, finished_games, late_entries, open_with, saved_games, unopened_games }
 
 fn saved_progress(tab: BrowserTab) -> Progress { json.decode<Progress>(saved_games(tab) else `{}`) }
 

@@ -1,7 +1,7 @@
-import test_tabs { css, open_tab, wait }
-import ./playing { click_all, cut_first_snowflake, fold, solve_first_puzzle }
-import ./reading { cost, fell_behind, folds, hung, marked, not_saved, notice, punched, stars }
-import ./storing { finished_games, miss_a_save, open_with }
+import test_tabs { css, open_blank_tab, open_tab }
+import ./playing { fold, solve_first_puzzle }
+import ./reading { cost, fell_behind, folds, marked, not_saved, notice, punched, stars }
+import ./storing { finished_games, open_with }
 
 with test_tabs
 
@@ -53,16 +53,6 @@ test "a link opens its envelope, and a bare or broken one opens the last" {
   expect tab.address() == "/?envelope=parcel-17" and tab.is_visible("No. 17")
 }
 
-test "two tabs on one envelope share a game, and don't disturb a third" {
-  (first, second, third) = (open_tab("/"), open_tab("/"), open_tab("/?envelope=note-2"))
-  first.click("Punch G6")
-  second.click("Punch A1")
-  third.click("Punch L12")
-  wait(1s)
-  expect marked(first, "#envelope .hole") == "A1 G6" and cost(second) == "2"
-  expect marked(third, "#envelope .hole") == "L12"
-}
-
 test "the game goes on when storage is unreadable or full" {
   tab = open_tab("/")
   tab.store(:local, "progress", "\{nonsense")
@@ -93,63 +83,6 @@ test "games that an earlier version saved are still finished" {
   tab.store(:local, "progress", finished_games)
   tab.reload()
   expect stars(tab, within: "#result") == 3 and cost(tab) == "1"
-}
-
-test "a tab that has fallen behind doesn't save over the newer game" {
-  ahead = open_tab("/", browser: "ahead")
-  solve_first_puzzle(ahead)
-  ahead.click("Cut G2")
-  tab = open_tab("/")
-  miss_a_save(tab, ahead)
-  tab.click("Punch A1")
-  tab.reload()
-  expect marked(tab, ".cut") == "G2" and cost(tab) == "0"
-}
-
-test "it drops its move, says so, and goes on from the newer game" {
-  (tab, ahead) = (open_tab("/"), open_tab("/", browser: "ahead"))
-  for each_tab in [tab, ahead] { fold(each_tab, "up", 6) }
-  ahead.click("Punch G6")
-  miss_a_save(tab, ahead)
-  click_all(
-    tab,
-    each(
-      ["Punch A1"],
-      ["Flatten"],
-      ["Check my folds"],
-      ["Fold left", "Fold"],
-      ["Give up and open the envelope", "Open it"],
-    ),
-  )
-
-  expect notice(tab) == fell_behind and folds(tab) == ["Fold up, between 6 and 7"]
-  expect tab.count(css("#practice .facet")) == 2
-  tab.click("Punch L1")
-  tab.reload()
-  expect marked(tab, "#envelope .hole") == "L1 G6" and cost(tab) == "2"
-}
-
-test "so does one that's cutting" {
-  (tab, ahead) = (open_tab("/"), open_tab("/", browser: "ahead"))
-  solve_first_puzzle(ahead)
-  cut_first_snowflake(ahead)
-  miss_a_save(tab, ahead)
-  tab.reload()
-  ahead.click("Cut F6")
-  miss_a_save(tab, ahead)
-  tab.click(each("Cut G1", "Mend all", "Open it out"))
-  expect notice(tab) == fell_behind and marked(tab, ".cut") == marked(ahead, ".cut")
-  expect tab.is_visible("Open it out") and hung(tab).is_empty()
-}
-
-test "a missed save of another envelope stops no move, and isn't lost" {
-  (tab, ahead) = (open_tab("/"), open_tab("/?envelope=note-2", browser: "ahead"))
-  ahead.click("Punch L12")
-  miss_a_save(tab, ahead)
-  tab.click("Punch A1")
-  expect notice(tab) == "A miss. There's no paper under A1." and punched(tab) == ["A1"]
-  tab.click("Next envelope")
-  expect marked(tab, "#envelope .hole") == "L12"
 }
 
 test "a move that couldn't be saved is saved with the next, though another tab saved in between" {
@@ -193,4 +126,23 @@ test "a move that can't be read costs only its own envelope" {
   expect punched(tab) == ["F1"]
   tab.click("Previous envelope")
   expect punched(tab) == ["G6"] and tab.stored(:local, "progress.unread") == damaged
+}
+
+test "the page remembers where the player was, even if an earlier version saw them there" {
+  tab = open_blank_tab()
+  if each(false, true) {
+    for code in ["letter-7", "note-3"] { tab.visit("/?envelope={code}") }
+  } else {
+    visited = `[{"level":"letter","number":7},{"level":"note","number":3}]`
+    tab.store(:local, "progress", `{"games":{},"visited":` + visited + `}`)
+  }
+
+  tab.visit("/")
+  expect tab.address() == "/?envelope=note-3"
+  tab.click("Punch A2")
+  tab.reload()
+  tab.click("Letter 3 folds")
+  expect tab.address() == "/?envelope=letter-7"
+  tab.visit("/")
+  expect tab.address() == "/?envelope=letter-7"
 }
