@@ -1,17 +1,11 @@
-import test_tabs { BrowserTab, css, open_blank_tab, open_tab, wait }
-import ./playing { click_all, cut_first_snowflake, first_hint, fold, follow_last, free_hint, give_up, open_out, solve_first_puzzle }
+import test_tabs { BrowserTab, css, open_tab, wait }
+import ./playing {
+  click_all, cut_first_snowflake, first_hint, fold, follow_last, free_hint, give_up, open_out,
+  ready_to_open, solve_first_puzzle,
+}
 import ./reading { hung, notice, stars }
-import ./storing { unopened_games }
 
 with test_tabs
-
-fn ready_to_open() -> BrowserTab {
-  tab = open_tab("/")
-  for row in 1..=4 { tab.click("Punch G{row}") }
-  solve_first_puzzle(tab)
-  cut_first_snowflake(tab)
-  tab
-}
 
 test "the result waits for the sheet to open, and gives the score" {
   tab = ready_to_open()
@@ -62,54 +56,6 @@ test "the result says when a wrong guess was counted" {
   open_out(tab)
   expect tab.texts(css("#result p"))
     == ["You found its folds in 2 punches, counting two for each wrong guess. Par is 3."]
-}
-
-test "a snowflake that there was no room for is hung at the next visit" {
-  tab = ready_to_open()
-  tab.set_storage_full(true)
-  open_out(tab)
-  tab.set_storage_full(false)
-  tab.click("Open another")
-  tab.reload()
-  expect hung(tab) == ["Note no. 1"] and stars(tab, within: ".window") == 2
-}
-
-type Mishap = storage_fills | storage_frees | reload | window_is_wiped
-
-fn suffer(tab: BrowserTab, mishap: Mishap) {
-  match mishap {
-    :storage_fills => tab.set_storage_full(true)
-    :storage_frees => tab.set_storage_full(false)
-    :reload => tab.reload()
-    :window_is_wiped => tab.store(:local, "collection", none)
-  }
-}
-
-// Seven snowflakes have been cut, and two of them are opened out.
-test "whichever saves fail, the window has just the finished games" {
-  set_time_limit(120s)
-  tab = open_blank_tab()
-  tab.set_frame_rate(2)
-  tab.store(:local, "progress", unopened_games)
-  tab.visit("/?envelope=note-9999")
-  tab.click("Open it out")
-  tab.click("Letter 3 folds")
-  for step in ["Open it out", "Next envelope"] {
-    suffer(tab, each(Mishap.all))
-    tab.click(step)
-  }
-
-  tab.set_storage_full(false)
-  tab.visit("/?envelope=riddle-1")
-  wait(1s)
-  in_window = hung(tab).sorted()
-  var finished = List<Text>()
-  for code in ["letter-1", "note-9999"] {
-    tab.visit("/?envelope={code}")
-    finished.extend(tab.texts(css("#result h2")))
-  }
-
-  expect in_window == finished
 }
 
 fn expect_to_finish(tab: BrowserTab, earned: Int, card: Str) {

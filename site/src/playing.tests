@@ -74,3 +74,12 @@ fn press_unasked(tab: BrowserTab, label: Str) -> Text {
 }
 
 pub fn follow_last(tab: BrowserTab) { tab.click("Follow hint {hints(tab).size}") }
+
+// A new tab, in which the first puzzle has been solved for two stars, and its snowflake cut.
+pub fn ready_to_open() -> BrowserTab {
+  tab = open_tab("/")
+  for row in 1..=4 { tab.click("Punch G{row}") }
+  solve_first_puzzle(tab)
+  cut_first_snowflake(tab)
+  tab
+}

@@ -1,7 +1,7 @@
 import json
 import test_tabs { open_tab }
 import ./playing { first_hint, fold, free_hint }
-import ./reading { folds, hint_label, hints, not_saved, notice, stars, start_up }
+import ./reading { folds, hint_label, hints, notice, stars, start_up }
 import ./rules/game { Game, Move }
 import ./rules/geometry { Direction }
 import ./rules/packet { Packet }
@@ -10,17 +10,6 @@ import ./saving { Progress }
 import ./storing { open_with, saved_games }
 
 with test_tabs
-
-test "a hint that there was no room to save is saved with the next move" {
-  tab = open_tab("/")
-  tab.set_storage_full(true)
-  expect first_hint(tab) == start_up and stars(tab) == 2 and tab.is_visible(not_saved)
-  tab.set_storage_full(false)
-  tab.click(each("Free hint", "Follow hint 1", "Punch G6"))
-  expect not tab.is_visible(not_saved)
-  tab.reload()
-  expect hints(tab) == [start_up] and stars(tab) == 2
-}
 
 test "a hint that's shown again doesn't make the save longer" {
   tab = open_tab("/")

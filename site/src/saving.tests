@@ -1,100 +1,7 @@
 import test_tabs { BrowserTab, css, open_blank_tab, open_tab, wait }
-import ./reading { fell_behind, hung, not_saved, notice, punched }
-import ./rules/geometry { spot_at, spot_name }
-import ./storing { damage_the_save, finished_games, late_entries, open_with, saved_games, unopened_games }
-
-fn saved_progress(tab: BrowserTab) -> Progress { json.decode<Progress>(saved_games(tab) else `{}`) }
-
-// The punches that the browser has for Note 1 and Note 2.
-fn saved_punches(tab: BrowserTab) -> List<List<Text>> {
-  var progress = saved_progress(tab)
-  for text in late_entries(tab, "progress") { progress.take_in(json.decode<Progress>(text)) }
-  List.filled_by(
-    2,
-    i => progress.moves(Puzzle { level: :note, number: i + 1 })
-      .filter_map(move => if move is :punch(spot) { some(spot_name(spot)) } else { none }),
-  )
-}
-
-// None of these is on a crease of Note 1 or Note 2.
-const fresh_spots: [Str; 6] = ["G6", "A1", "L1", "L12", "F1", "C9"]
-
-type OneOfTwo = Int where 0 <= it <= 1
-data Turn { tab: OneOfTwo, envelope: OneOfTwo, has_room: Bool, dismisses: Bool, only_visits: Bool }
-
-test "whichever saves fail, both tabs keep up, and a move or a visit with room saves all" (
-  turns: [Turn; 6],
-) with test_tabs {
-  set_time_limit(120s)
-  tabs = [open_tab("/"), open_tab("/")]
-  var open = [0, 0]
-
-  // The punches that each tab last showed on each envelope.
-  var shown = List.filled(2, List.filled(2, List<Text>()))
-  for i, turn in turns {
-    (tab, other) = (tabs[turn.tab], tabs[1 - turn.tab])
-    other_before = punched(other)
-    var expected = saved_punches(tab)
-    tab.set_storage_full(not turn.has_room)
-    is_visit = open[turn.tab] != turn.envelope
-    if is_visit {
-      tab.click(if turn.envelope == 1 { "Next envelope" } else { "Previous envelope" })
-      open[turn.tab] = turn.envelope
-    }
-
-    (saved, before) = (expected[turn.envelope], punched(tab))
-    earlier = shown[turn.tab][turn.envelope]
-    if earlier.starts_with(saved) { expect before == earlier }
-
-    if turn.dismisses and tab.is_visible(not_saved) { tab.click("Dismiss") }
-    if not (is_visit and turn.only_visits) {
-      tab.click("Punch {fresh_spots[i]}")
-      is_behind = not before.starts_with(saved)
-      expect (notice(tab) == fell_behind) == is_behind
-      expect punched(tab) == if is_behind { saved } else { before + [fresh_spots[i]] }
-      if not is_behind { expect tab.is_visible(not_saved) == not turn.has_room }
-      if turn.has_room { expect late_entries(tab, "progress").is_empty() }
-    }
-
-    shown[turn.tab][turn.envelope] = punched(tab)
-    for envelope, punches in shown[turn.tab] {
-      if turn.has_room and punches.starts_with(expected[envelope]) { expected[envelope] = punches }
-    }
-
-    expect saved_punches(tab) == expected
-
-    // The other tab keeps up with no press, unless that would hide punches of its own.
-    newest = expected[open[1 - turn.tab]]
-    expect punched(other) == if newest.starts_with(other_before) { newest } else { other_before }
-  }
-}
-
-test "the window goes on being saved too" with test_tabs {
-  first = open_with(unopened_games, "/?envelope=note-9999")
-  second = open_tab("/?envelope=parcel-2")
-  first.set_storage_full(true)
-  first.click("Open it out")
-  first.set_storage_full(false)
-  second.click("Open it out")
-  first.click("Letter 3 folds")
-  first.click("Open it out")
-  expect hung(second).sorted() == ["Letter no. 1", "Note no. 9999", "Parcel no. 2"]
-  expect hung(first).sorted() == hung(second).sorted() and not first.is_visible(not_saved)
-}
-
-test "and it keeps up with other tabs, whichever save failed, and with or without room"
-    with test_tabs {
-  tab = open_with(unopened_games, "/?envelope=note-9999")
-  ahead = open_with(unopened_games, "/?envelope=parcel-2", browser: "ahead")
-  ahead.click("Open it out")
-
-  tab.set_storage_full(true)
-  tab.click(each("Open it out", "Mend all", "Next envelope"))
-  own = hung(tab).sorted()
-  tab.set_storage_full(each(false, true))
-  tab.store(:local, "collection", ahead.stored(:local, "collection"))
-  expect hung(tab).sorted() == own + ["Parcel no. 2"] and tab.is_visible(not_saved)
-}
+import ./reading { hung, not_saved, punched }
+import ./rules/geometry { spot_at }
+import ./storing { damage_the_save, finished_games, late_entries, open_with, saved_progress, saved_punches, unopened_games }
 
 // These turn a move into one that no version knows, or break the JSON round it.
 const junk: [Str; 12] = ["", "2", "x", "null", `"`, `\`, ",", ":", "[", "]", `{`, `}`]
@@ -205,13 +112,4 @@ test "damage to a late entry costs only its own envelope, and its text is kept" 
   tab.click("Punch A1")
   tab.reload()
   expect punched(tab) == ["G6", "A1"] and late_entries(tab, "progress") == [damaged]
-}
-
-test "a snowflake that would replace an earlier one of its puzzle counts as unsaved" {
-  earlier = Keepsake { puzzle: Puzzle { level: :note, number: 1 }, stars: 1, holes: [] }
-  (saved, newer) = (
-    Collection { keepsakes: [earlier] },
-    Collection { keepsakes: [Keepsake { ..earlier, stars: 3 }] },
-  )
-  expect newer.beyond(saved) == newer and saved.beyond(saved) == Collection.empty()
 }

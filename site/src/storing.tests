@@ -1,5 +1,9 @@
 // The saves from which page tests start, and what they do to the browser's storage.
+import json
 import test_tabs { BrowserTab, open_blank_tab }
+import ./rules/geometry { spot_name }
+import ./rules/puzzle { Puzzle }
+import ./saving { Progress }
 
 // Seven games, as an earlier version of the page saved them, each on a line of its own. They're Note
 // 9999, Letters 1 and 126, Parcels 2 and 9999, and Riddles 2 and 211.
@@ -36,4 +40,17 @@ pub fn late_entries(tab: BrowserTab, key: Str) -> List<Text> {
   tab.stored_keys(:local)
     .filter(other => other.starts_with("{key}.late."))
     .filter_map(late => tab.stored(:local, late))
+}
+
+pub fn saved_progress(tab: BrowserTab) -> Progress { json.decode<Progress>(saved_games(tab) else `{}`) }
+
+// The punches that the browser has for Note 1 and Note 2.
+pub fn saved_punches(tab: BrowserTab) -> List<List<Text>> {
+  var progress = saved_progress(tab)
+  for text in late_entries(tab, "progress") { progress.take_in(json.decode<Progress>(text)) }
+  List.filled_by(
+    2,
+    i => progress.moves(Puzzle { level: :note, number: i + 1 })
+      .filter_map(move => if move is :punch(spot) { some(spot_name(spot)) } else { none }),
+  )
 }

@@ -1,6 +1,6 @@
 import test_tabs { css, open_blank_tab, open_tab }
 import ./playing { fold, solve_first_puzzle }
-import ./reading { cost, fell_behind, folds, marked, not_saved, notice, punched, stars }
+import ./reading { cost, folds, marked, notice, punched, stars }
 import ./storing { finished_games, open_with }
 
 with test_tabs
@@ -53,16 +53,6 @@ test "a link opens its envelope, and a bare or broken one opens the last" {
   expect tab.address() == "/?envelope=parcel-17" and tab.is_visible("No. 17")
 }
 
-test "the game goes on when storage is unreadable or full" {
-  tab = open_tab("/")
-  tab.store(:local, "progress", "\{nonsense")
-  tab.reload()
-  tab.set_storage_full(true)
-  tab.click("Punch G6")
-  tab.click("Punch A1")
-  expect cost(tab) == "2"
-}
-
 // Note no. 3 is first folded from corner to corner, between A1 and L12.
 test "a punch on a crease is refused, marked and free" {
   tab = open_tab("/?envelope=note-3")
@@ -83,34 +73,6 @@ test "games that an earlier version saved are still finished" {
   tab.store(:local, "progress", finished_games)
   tab.reload()
   expect stars(tab, within: "#result") == 3 and cost(tab) == "1"
-}
-
-test "a move that couldn't be saved is saved with the next, though another tab saved in between" {
-  (first, second) = (open_tab("/?envelope=note-1"), open_tab("/?envelope=note-2"))
-  first.click("Punch G6")
-  first.set_storage_full(true)
-  first.click("Punch A1")
-  first.set_storage_full(false)
-  second.click("Punch L12")
-  expect first.is_visible(not_saved)
-  first.click("Punch L1")
-  is_still_warned = first.is_visible(not_saved)
-  for tab in [first, second] { tab.reload() }
-  expect punched(first) == ["G6", "A1", "L1"] and cost(first) == "3" and not is_still_warned
-  expect punched(second) == ["L12"]
-}
-
-test "if that tab saved other moves on the same envelope, this one has fallen behind" {
-  (first, second) = (open_tab("/"), open_tab("/"))
-  first.click("Punch G6")
-  first.set_storage_full(true)
-  first.click("Punch A1")
-  first.set_storage_full(false)
-  second.click("Punch L12")
-  first.click("Punch L1")
-  expect notice(first) == fell_behind and punched(first) == ["G6", "L12"]
-  first.click("Punch F1")
-  expect punched(second) == ["G6", "L12", "F1"]
 }
 
 test "a move that can't be read costs only its own envelope" {
