@@ -2,9 +2,7 @@
 // keeps up with the others, and all is saved once there's room.
 import test_tabs { BrowserTab, css, open_blank_tab, open_tab, role, wait }
 import ./playing { click_all, first_hint, fold, follow_last, hint, open_out, ready_to_open }
-import ./reading {
-  cost, fell_behind, folds, hint_label, hints, hung, not_saved, notice, punched, stars, start_up,
-}
+import ./reading { cost, fell_behind, folds, hint_label, hints, hung, not_saved, notice, punched, stars, start_up }
 import ./rules/puzzle { Puzzle }
 import ./saving { Collection, Keepsake }
 import ./storing { finished_games, late_entries, open_with, saved_punches, unopened_games }

@@ -183,3 +183,18 @@ test "the arrows are on the page in the order that breaks ties" {
     expect tab.name_of(css(".arrows button:nth-child({i + 1})")) == "Fold {toward.label}"
   }
 }
+
+test "each envelope has its own hints, and asks before its first" {
+  tab = open_tab("/")
+  _ = first_hint(tab)
+  tab.click("Next envelope")
+  expect hints(tab).is_empty() and stars(tab) == 3
+
+  // Going back drops the question, so that a yes can't be taken for another envelope.
+  tab.click("Hint")
+  expect tab.is_visible("Yes")
+  tab.back()
+  expect not tab.is_visible("Yes") and hints(tab) == [start_up]
+  tab.click("Free hint")
+  expect not tab.is_visible("Yes") and notice(tab) == start_up
+}

@@ -1,8 +1,5 @@
 import test_tabs { BrowserTab, css, open_tab, wait }
-import ./playing {
-  click_all, cut_first_snowflake, first_hint, fold, follow_last, free_hint, give_up, open_out,
-  ready_to_open, solve_first_puzzle,
-}
+import ./playing { click_all, cut_first_snowflake, first_hint, fold, follow_last, free_hint, give_up, open_out, ready_to_open, solve_first_puzzle }
 import ./reading { hung, notice, stars }
 
 with test_tabs
@@ -78,7 +75,7 @@ test "the card counts a hint, and the snowflake hangs with the stars that are le
   expect_to_finish(tab, 2, "You found its folds in 1 punch. Par is 3. You took 1 hint.")
 }
 
-test "it counts hints about folds and about cuts alike" {
+test "the card counts hints about folds and about cuts alike" {
   tab = open_tab("/")
   click_all(
     tab,
@@ -91,7 +88,7 @@ test "it counts hints about folds and about cuts alike" {
   expect_to_finish(tab, 1, "You found its folds in 0 punches. Par is 3. You took 2 hints.")
 }
 
-test "and those that were taken after giving up" {
+test "the card counts hints that were taken after giving up" {
   tab = open_tab("/")
   give_up(tab)
   tab.click("Free hint")

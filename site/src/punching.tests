@@ -71,3 +71,12 @@ test "a punch is answered while a fold is aimed" {
   tab.type("Size of the flap", "5")
   expect notice(tab) == "This fold would explain 0 of 1 punch."
 }
+
+// Note no. 3 is first folded from corner to corner, between A1 and L12.
+test "a punch on a crease is refused, marked and free" {
+  tab = open_tab("/?envelope=note-3")
+  tab.click("Punch H8")
+  expect notice(tab) == "H8 is on a crease, so the punch was refused. That cost nothing."
+  tab.reload()
+  expect marked(tab, ".refusal") == "H8" and marked(tab, ".hole") == "" and cost(tab) == "0"
+}

@@ -1,115 +1,68 @@
-import test_tabs { BrowserTab, css, open_blank_tab, open_tab, wait }
-import ./reading { hung, not_saved, punched }
-import ./rules/geometry { spot_at }
-import ./storing { damage_the_save, finished_games, late_entries, open_with, saved_progress, saved_punches, unopened_games }
+// What a save holds, and that a game opens as it was left. Beside these are two_tabs.tests,
+// failed_saves.tests and damaged_saves.tests.
+import test_tabs { css, open_tab }
+import ./playing { first_hint, fold, free_hint, solve_first_puzzle }
+import ./reading { cost, folds, hint_label, hints, marked, stars, start_up }
+import ./rules/geometry { Direction }
+import ./rules/packet { Packet }
+import ./storing { finished_games, open_with, saved_games }
 
-// These turn a move into one that no version knows, or break the JSON round it.
-const junk: [Str; 12] = ["", "2", "x", "null", `"`, `\`, ",", ":", "[", "]", `{`, `}`]
+with test_tabs
 
-data Damage { at: u16, length: u8, junk: [u8; 2] }
-
-fn Damage.done_to(self, text: Str) -> Text {
-  from = Int(@at) % text.size
-  to = min(from + @length, text.size)
-  "{text[..from]}{@junk.map(i => junk[Int(i) % junk.size]).join("")}{text[to..]}"
-}
-
-// The save has a game on each of lines 1 to 7.
-type GameLine = Int where 1 <= it <= 7
-
-test "however one game is damaged, the others are saved as they were" (
-  line: GameLine,
-  damage: Damage,
-) with test_tabs {
-  set_time_limit(120s)
-  whole = unopened_games.replace("[]", `[{"level":"riddle","number":5}]`)
-  (name, some(rest)) = whole.lines()[line].cut('[') else panic("that line has no game")
-  moves = rest.cut(']').0
-  spoiled = damage.done_to(moves)
-  damaged = whole.replace(moves, spoiled)
-
-  tab = open_with(damaged, "/")
-  tab.click("Punch A1")
-
-  var (expected, saved) = (json.decode<Progress>(whole), saved_progress(tab))
-  expected.games["riddle-5"] = [:punch(spot_at(0, 0))]
-  code = name[1..name.size - 2]
-  _ = expected.games.swap_remove(code)
-  remnant = saved.games.swap_remove(code)
-  expect saved == expected
-
-  if json.try_decode<Progress>(damaged) is none {
-    expect tab.stored(:local, "progress.unread") == damaged
-
-    // A stray bracket may close the game early, which leaves its first moves readable.
-    expect remnant is none or spoiled.has(']')
-  }
-}
-
-fn with_full_window() -> BrowserTab {
-  tab = open_with(finished_games, "/")
-  wait(1s)
-  expect hung(tab).size == 7
-  tab
-}
-
-fn spoil(tab: BrowserTab, key: Str, from: Str, to: Str) {
-  text = tab.stored(:local, key) else ""
-  expect text.count(from) == 1
-  tab.store(:local, key, text.replace(from, to), is_heard: false)
-  tab.visit("/?envelope=letter-1")
-  wait(1s)
-}
-
-test "a damaged game keeps its snowflake, even if another snowflake is then damaged"
-    with test_tabs {
-  tab = with_full_window()
-  before = hung(tab).sorted()
-  spoil(tab, "progress", `"letter-1":[{"punch"`, `"letter-1":[{"pinch"`)
-  expect punched(tab).is_empty() and tab.is_visible("The envelope") and hung(tab).sorted() == before
-  spoil(tab, "collection", `"number":211`, `"number":0`)
-  expect hung(tab).sorted() == before and tab.stored(:local, "collection.unread") is not none
-}
-
-test "with no room to copy a damaged save, its unreadable part is kept, and saving goes on"
-    with test_tabs {
-  tab = with_full_window()
-
-  // Only Chromium has a real limit, which is 5 MiB. This leaves less room than the games take.
-  _ = tab.bounding_box(css("main"))
-  used = tab.stored_keys(:local).sum(key => key.size + (tab.stored(:local, key)?.size else 0))
-  tab.store(:local, "ballast", "x".repeat(5 * 1024 * 1024 - used - 2000))
-
-  spoil(tab, "progress", `"letter-1":[{"punch"`, `"letter-1":[{"pinch"`)
-  tab.click("Punch G6")
-  spoil(tab, "progress", `"parcel-2":[{"punch"`, `"parcel-2":[{"munch"`)
-  tab.click("Punch A1")
-  expect not tab.is_visible(not_saved) and saved_progress(tab).handed_in().size == 5
-  tab.reload()
-  expect punched(tab) == ["G6", "A1"]
-  for (key, word) in [("progress.unread", "pinch"), ("progress.unread.2", "munch")] {
-    kept = tab.stored(:local, key) else ""
-    expect kept.contains(word) and kept.count("hand_in") == 1
-  }
-}
-
-test "a tab that hears of damage to another envelope keeps its own game" with test_tabs {
+test "punches, folds and a wrong guess all outlast a reload" {
   tab = open_tab("/")
-  tab.click("Punch G6")
-  tab.set_storage_full(each(false, true))
-  tab.click("Punch A1")
-  tab.set_storage_full(false)
-  damage_the_save(tab)
   tab.click("Punch L1")
-  expect saved_punches(tab) == [["G6", "A1", "L1"], []]
+  fold(tab, "up", 6)
+  tab.click("Check my folds")
+  tab.reload()
+  expect cost(tab) == "3" and marked(tab, "#envelope .hole") == "F1 L1"
+  expect folds(tab) == ["Fold up, between 6 and 7"]
 }
 
-test "damage to a late entry costs only its own envelope, and its text is kept" with test_tabs {
-  damaged = `{"games":{"note-2":["tear"],"note-1":[{"punch":{"x":13,"y":11}}]}}`
-  tab = open_blank_tab()
-  tab.store(:local, "progress.late.1", damaged)
-  tab.visit("/")
-  tab.click("Punch A1")
+test "cuts outlast a reload" {
+  tab = open_tab("/")
+  solve_first_puzzle(tab)
+  tab.click("Cut G2")
   tab.reload()
-  expect punched(tab) == ["G6", "A1"] and late_entries(tab, "progress") == [damaged]
+  expect marked(tab, ".cut") == "G2"
+}
+
+// A save has only a puzzle's number and the player's moves. So if this fails, a change to the
+// generator or the designer has spoiled people's saved games. Letter no. 126, Parcel no. 2 and
+// Riddle no. 211 were solved with other folds than the envelope's own.
+test "games that an earlier version saved are still finished" {
+  code =
+    each("note-9999", "letter-1", "letter-126", "parcel-2", "parcel-9999", "riddle-2", "riddle-211")
+  tab = open_tab("/?envelope={code}")
+  expect tab.count(css("#result")) == 0
+  tab.store(:local, "progress", finished_games)
+  tab.reload()
+  expect stars(tab, within: "#result") == 3 and cost(tab) == "1"
+}
+
+test "a hint that's shown again doesn't make the save longer" {
+  tab = open_tab("/")
+  _ = first_hint(tab)
+  saved = saved_games(tab)
+  expect free_hint(tab) == start_up and saved_games(tab) == saved
+}
+
+test "a Riddle with 10 or all 56 repeats opens with one hint, and its label remembers them" {
+  set_time_limit(120s)
+  hinted = Game(Puzzle { level: :riddle, number: 343 }).after([:hint])
+  astray = Direction.all
+    .flat_map(toward => Packet.flat().possible_folds(toward))
+    .filter(first => hinted.after([:fold(first), :hint]).hints_taken() == 1)
+  expect astray.size == 56
+  count = each(10, 56)
+  moves = [Move.hint] + astray[..count].flat_map(first => [Move.fold(first), :hint, :unfold])
+  var progress = Progress.empty()
+  expect progress.record(hinted.puzzle, moves)
+  tab = open_with(json.encode(progress), "/?envelope=riddle-343")
+  expect hints(tab) == ["Start with: Fold left, between G and H."] and stars(tab) == 2
+  fold(tab, "left", 1)
+  expect folds(tab) == ["Fold left, between K and L"] and hint_label(tab) == "Free hint"
+  tab.click("Unfold")
+  fold(tab, "down", 1)
+  expect hint_label(tab) == if count == 10 { "Hint" } else { "Free hint" }
 }

@@ -116,7 +116,7 @@ test "two envelopes look the same until a punch tells them apart" {
   expect folds_revealed(first) != folds_revealed(second)
 }
 
-test "they still do after a hint that's the same on both, and after following it" {
+test "two envelopes still look the same after the same hint, and after following it" {
   set_time_limit(10m)
   (one, other, spots) = letters
   (first, second) = (played(one, spots, :punched), played(other, spots, :punched))
@@ -148,7 +148,7 @@ test "the question before a hint doesn't tell whether the folds are right" {
   expect notice(right).starts_with("Solved!") and notice(wrong).starts_with("Start with:")
 }
 
-test "nor does the button's label tell whether a fold is on track" {
+test "the Hint button's label doesn't tell whether a fold is on track" {
   set_time_limit(10m)
   (on_track, astray) = (open_tab("/?envelope=note-12"), open_tab("/?envelope=note-10"))
   for tab in [on_track, astray] {

@@ -1,7 +1,7 @@
 import json
 import test_tabs { BrowserTab, css, open_tab }
-import ./playing { click_all, fold }
-import ./reading { cost, notice }
+import ./playing { click_all, fold, solve_first_puzzle }
+import ./reading { cost, notice, solved }
 import ./rules/geometry { all_spots }
 
 with test_tabs
@@ -56,7 +56,23 @@ test "no message changes the bar's height while the folds are being found" {
   }
 }
 
-test "nor does any after giving up, even beside the widest score" {
+test "the page fits a phone, and the bar keeps its height, through a wrong guess and a right one" {
+  set_time_limit(120s)
+  tab = open_tab("/")
+  at_first = heights(tab)
+  tab.click("Punch L1")
+  fold(tab, "up", 6)
+  tab.click("Check my folds")
+  expect notice(tab) == "Not quite. Punch 2, at F1, shows the difference. That counts as two."
+  expect heights(tab) == at_first
+  tab.click("Punch G6")
+  expect_steady(tab, at_first, "G6 went through")
+  tab.click("Flatten")
+  solve_first_puzzle(tab)
+  expect_steady(tab, at_first, solved)
+}
+
+test "no message changes the bar's height after giving up, even beside the widest score" {
   set_time_limit(120s)
   tab = open_tab("/?envelope=parcel-2")
   tab.set_reduced_motion(true)
@@ -76,7 +92,7 @@ test "nor does any after giving up, even beside the widest score" {
   }
 }
 
-test "nor does any hint" {
+test "no hint changes the bar's height" {
   set_time_limit(120s)
   tab = open_tab("/?envelope=riddle-2")
   tab.set_reduced_motion(true)
