@@ -43,6 +43,26 @@ test "Escape calls off a drag, even if the pointer moves on" {
   expect folds(tab).is_empty()
 }
 
+// Hiding a tab takes the focus from its window.
+fn look_away(tab: BrowserTab) {
+  tab.hide()
+  tab.show()
+}
+
+test "losing the window's focus calls off a drag, but not a fold that an arrow has aimed" {
+  tab = open_wide()
+  point(tab, 0.5, 5.5)
+  tab.pointer_down()
+  point(tab, 7.5, 5.5)
+  expect tab.texts(css(".aimed")) == ["Fold right, between D and E"]
+  look_away(tab)
+  tab.pointer_up()
+  expect folds(tab).is_empty()
+  tab.click("Fold down")
+  look_away(tab)
+  expect tab.texts(css(".aimed")) == ["Fold down, between 6 and 7"]
+}
+
 test "dragging back to the start folds nothing" {
   tab = open_wide()
   begin_drag(tab)

@@ -1,8 +1,14 @@
 // What happens when there's no room to save. The player is warned, the game goes on, the tab still
 // keeps up with the others, and all is saved once there's room.
 import test_tabs { BrowserTab, css, open_blank_tab, open_tab, role, wait }
-import ./playing { click_all, first_hint, fold, follow_last, hint, open_out, ready_to_open }
-import ./reading { cost, fell_behind, folds, hint_label, hints, hung, not_saved, notice, punched, stars, start_up }
+import ./playing {
+  click_all, cut_first_snowflake, first_hint, fold, follow_last, free_hint, give_up, hint, open_out,
+  ready_to_open, solve_first_puzzle,
+}
+import ./reading {
+  cost, fell_behind, folds, hint_label, hints, hung, not_saved, notice, punched, stars, start_up,
+}
+import ./rules/cutting { Die }
 import ./rules/puzzle { Puzzle }
 import ./saving { Collection, Keepsake }
 import ./storing { finished_games, late_entries, open_with, saved_punches, unopened_games }
@@ -249,6 +255,48 @@ test "a snowflake that couldn't be saved is saved later, though another tab hung
   first.click("Open it out")
   expect hung(second).sorted() == ["Letter no. 1", "Note no. 9999", "Parcel no. 2"]
   expect hung(first).sorted() == hung(second).sorted() and not first.is_visible(not_saved)
+}
+
+// Gives up, and then makes the cuts that the hints name, as in "Cut F3 with the level petal."
+fn finish_by_hints(tab: BrowserTab) {
+  give_up(tab)
+  wait(2s)
+  while free_hint(tab).cut_text(" with the ") is (cut, some(shape)) {
+    die = Die.all.first_where(each => shape == "{each.title.lower_ascii()}.") else panic("no die")
+    click_all(tab, [die.title, cut])
+  }
+
+  open_out(tab)
+}
+
+test "a change of envelope saves a game and its snowflake late, and a move absorbs just the game" {
+  set_time_limit(120s)
+  first = open_tab("/?envelope=note-2")
+  finish_by_hints(first)
+  first.click("Previous envelope")
+  solve_first_puzzle(first)
+  cut_first_snowflake(first)
+  second = open_tab("/?envelope=note-1")
+  keys = ["progress", "collection"]
+  before = keys.map(key => first.stored(:local, key))
+  both: List<Text> = ["Note no. 1", "Note no. 2"]
+
+  first.set_storage_full(true)
+  open_out(first)
+  expect warnings(first) == 1 and hung(first) == both and hung(second) == ["Note no. 2"]
+  expect second.count(css("#result")) == 0
+
+  first.set_storage_full(false)
+  first.click("Letter 3 folds")
+  expect warnings(first) == 0 and keys.map(key => first.stored(:local, key)) == before
+  expect keys.map(key => late_entries(first, key).size) == [1, 1]
+  expect second.texts(css("#result h2")) == ["Note no. 1"] and hung(second) == both
+
+  first.click("Punch G6")
+  expect keys.map(key => late_entries(first, key).size) == [0, 1]
+  for tab in [first, second] { tab.reload() }
+  expect second.texts(css("#result h2")) == ["Note no. 1"]
+  expect hung(first) == both and hung(second) == both
 }
 
 test "the window keeps up with other tabs, whichever save failed, and with or without room" {

@@ -34,6 +34,25 @@ test "the log lists each punch, and picks out its holes" {
   expect marked(tab, "#copy .dimmed .hole") == ""
 }
 
+test "the flat copy names its holes for a screen reader, and a repeated punch is picked out" {
+  tab = open_tab("/")
+  click_all(tab, ["Punch G6", "Punch A1", "Punch L1"])
+  expect tab.name_of(css("#copy .board svg"))
+    == "The flat copy. Punch 1: D6, G6, D7, G7. Punch 3: L1, L12."
+  tab.click("Punch G6")
+  expect cost(tab) == "3" and tab.texts(css(".entry[aria-pressed=true]")) == ["1 G6, 4 holes"]
+  expect marked(tab, "#copy .dimmed .hole") == "L1 L12"
+  tab.click("Punch B1")
+  expect tab.count(css(".dimmed")) == 0
+}
+
+test "a punch through a single layer says so" {
+  tab = open_tab("/?envelope=note-9999")
+  tab.click("Punch L1")
+  expect notice(tab) == "L1 went through a single layer."
+  expect tab.texts(css(".entry")) == ["1 L1, 1 hole"]
+}
+
 test "the arrow keys choose a spot, and stop at the edge" {
   tab = open_tab("/")
   tab.focus("Punch F6")

@@ -19,6 +19,12 @@ test "each envelope keeps its own game, and each level its place" {
   expect tab.is_visible("No. 2") and cost(tab) == "0"
 }
 
+test "the envelope after the last is the first" {
+  tab = open_tab("/?envelope=note-9999")
+  tab.click("Next envelope")
+  expect tab.address() == "/?envelope=note-1" and tab.is_visible("No. 1")
+}
+
 test "a fold that's being aimed isn't carried to the next envelope" {
   tab = open_tab("/")
   tab.click("Fold down")
@@ -30,17 +36,21 @@ test "a link opens its envelope, and a bare or broken one opens the last" {
   tab = open_tab("/?envelope=parcel-17")
   tab.click("Copy a link")
   expect (tab.copied() else "").ends_with("/?envelope=parcel-17")
+  expect tab.is_visible("Link copied. A friend will get the same envelope, sealed.")
   tab.visit(each("/", "/?envelope=memo-0"))
   expect tab.address() == "/?envelope=parcel-17" and tab.is_visible("No. 17")
 }
+
+// An earlier version kept its visits with the games.
+const old_visits =
+  `{"games":{},"visited":[{"level":"letter","number":7},{"level":"note","number":3}]}`
 
 test "the page remembers where the player was, even if an earlier version saw them there" {
   tab = open_blank_tab()
   if each(false, true) {
     for code in ["letter-7", "note-3"] { tab.visit("/?envelope={code}") }
   } else {
-    visited = `[{"level":"letter","number":7},{"level":"note","number":3}]`
-    tab.store(:local, "progress", `{"games":{},"visited":` + visited + `}`)
+    tab.store(:local, "progress", old_visits)
   }
 
   tab.visit("/")
@@ -51,4 +61,17 @@ test "the page remembers where the player was, even if an earlier version saw th
   expect tab.address() == "/?envelope=letter-7"
   tab.visit("/")
   expect tab.address() == "/?envelope=letter-7"
+}
+
+test "a place is the last visit that can be read, or else an earlier version's, or else no. 1" {
+  tab = open_blank_tab()
+  tab.store(:local, "progress", old_visits)
+  tab.store(:local, "visited", "memo-0")
+  tab.store(:local, "visited.letter", "letter-9")
+  tab.visit("/")
+  expect tab.address() == "/?envelope=note-3"
+  tab.click("Letter 3 folds")
+  expect tab.address() == "/?envelope=letter-9"
+  tab.click("Parcel 4 folds")
+  expect tab.address() == "/?envelope=parcel-1"
 }
