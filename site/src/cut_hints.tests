@@ -1,5 +1,7 @@
 import test_tabs { BrowserTab, css, open_tab, wait }
-import ./playing { cut_first_snowflake, first_hint, free_hint, give_up, hint, open_out, ready_to_cut }
+import ./playing {
+  cut_first_snowflake, first_hint, free_hint, give_up, hint, open_out, ready_to_cut,
+}
 import ./reading { cuts_are_right, hints, marked, stars }
 import ./rules/cutting { Die }
 

@@ -1,6 +1,7 @@
-// The game that's being played, and what the page is saying about it.
+// The game that's being played.
 import router
 import storage
+import ./news
 import ./places
 import ./rules/cutting { Cut }
 import ./rules/envelope { Verdict }
@@ -43,19 +44,12 @@ var moves = @progress.value.moves(@game.puzzle)
 // This counts the times that the game has been swapped for another, so that hands can let go of it.
 pub var swaps = 0
 
-var news: Notice? = none
-pub live notice = @news else words.prompt(@game)
-
-// The position of the punch that's picked out on every board.
-pub var spotlight: Int? = none
-
 fn restored(puzzle: Puzzle) -> Game { Game(puzzle).after(@progress.value.moves(puzzle)) }
 
 fn swap_to(puzzle: Puzzle) {
   @game = restored(puzzle)
   @moves = @progress.value.moves(puzzle)
-  @news = none
-  @spotlight = none
+  news.forget()
   @swaps += 1
 }
 
@@ -110,24 +104,18 @@ fn play(move: Move) -> Reply? {
   }
 
   swap_to(next.puzzle)
-  @news = words.after_falling_behind()
+  news.tell(words.after_falling_behind())
   none
 }
 
 pub fn punch(spot: Spot) {
   some(:punched(punched)) = play(:punch(spot)) else return
-  @news = words.after_punch(@game, spot, punched)
-  @spotlight = if punched == :repeated { @game.envelope.find_punch(spot) } else { none }
+  news.tell(words.after_punch(@game, spot, punched))
+  news.pick_out(if punched == :repeated { @game.envelope.find_punch(spot) } else { none })
 }
 
 pub fn change_folds(move: Move) {
-  if play(move) == :done { change_subject(none) }
-}
-
-// A failed check picks out a punch, but only for as long as it's being talked about.
-fn change_subject(take latest: Notice?) {
-  if @news?.tone == :bad { @spotlight = none }
-  @news = latest
+  if play(move) == :done { news.change_subject(none) }
 }
 
 pub fn check() {
@@ -135,47 +123,47 @@ pub fn check() {
 }
 
 fn announce(verdict: Verdict) {
-  @news = words.after_check(@game, verdict)
+  news.tell(words.after_check(@game, verdict))
   if verdict == :accepted { Window.focus("request") }
-  @spotlight = match verdict {
+  news.pick_out(match verdict {
     :accepted => none
     :contradicted(index) => index
     :disproved => @game.envelope.punches.size - 1
-  }
+  })
 }
 
 pub fn hint() {
   match play(:hint) {
     some(:checked(verdict)) => announce(verdict)
-    some(:fold_hint(given)) => change_subject(Notice { text: words.describe_fold_hint(given) })
-    some(:cut_hint(given)) => change_subject(Notice { text: words.describe_cut_hint(given) })
-    some(:cuts_are_right) => change_subject(words.when_cuts_are_right())
+    some(:fold_hint(given)) => news.change_subject(Notice { text: words.describe_fold_hint(given) })
+    some(:cut_hint(given)) => news.change_subject(Notice { text: words.describe_cut_hint(given) })
+    some(:cuts_are_right) => news.change_subject(words.when_cuts_are_right())
     else => {}
   }
 }
 
 pub fn give_up() {
-  if play(:give_up) == :done { @news = none }
+  if play(:give_up) == :done { news.tell(none) }
 }
 
 pub fn cut(wanted: Cut) {
   reply = play(:cut(wanted)) else return
-  @news = if reply == :done { none } else { words.after_refused_cut(@game, wanted.spot) }
+  news.tell(if reply == :done { none } else { words.after_refused_cut(@game, wanted.spot) })
 }
 
 pub fn mend_all() {
-  if play(:mend_all) == :done { @news = none }
+  if play(:mend_all) == :done { news.tell(none) }
 }
 
 pub fn hand_in() {
   reply = play(:hand_in) else return
   if reply != :done {
-    @news = words.after_wrong_flake(@game)
+    news.tell(words.after_wrong_flake(@game))
     return
   }
 
   hang(@game)
-  @news = none
+  news.tell(none)
 }
 
 fn hang(take finished: Game) {
@@ -205,11 +193,3 @@ fn hang_any_missing() -> Bool {
 
   has_hung
 }
-
-pub fn clear_news() { @news = none }
-
-pub fn toggle_spotlight(index: Int) {
-  @spotlight = if @spotlight == index { none } else { index }
-}
-
-pub fn is_dimmed(index: Int) -> Bool { @spotlight is some(lit) and lit != index }

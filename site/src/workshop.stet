@@ -1,5 +1,6 @@
 // The hands at the snowflake: the die that's picked up, and whether the sheet has been opened.
 import ./folding
+import ./news
 import ./rules/cutting { Cut, Die }
 import ./rules/geometry { Spot }
 import ./session
@@ -31,7 +32,7 @@ pub fn open_sheet() {
 
 pub fn fold_up() {
   @has_opened = false
-  session.clear_news()
+  news.tell(none)
   folding.animate(@folds, 0.0, F64(@folds.size), ms_per_fold / 2.0)
 }
 

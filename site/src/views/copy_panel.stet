@@ -1,6 +1,7 @@
 // The flat copy, which has every hole so far and no creases.
 import icons { Icon }
 import ../folding
+import ../news
 import ../rules/envelope { Punch }
 import ../rules/geometry { side, spot_name }
 import ../session
@@ -24,7 +25,7 @@ pub view CopyPanel() {
           <text class="blank" x="12" y="12.3">"No holes yet"</text>
         }
         for i, punch in @punches key i {
-          <g class="holes {ink(i, punch)}" class.dimmed={session.is_dimmed(i)}>
+          <g class="holes {ink(i, punch)}" class.dimmed={news.is_dimmed(i)}>
             for j, hole in punch.holes key j {
               <Hole at={hole} number={i + 1} style.--delay="{j * 40}ms"/>
             }
@@ -59,8 +60,8 @@ view Prediction(punch: Punch) {
 view Entry(index: Int, punch: Punch) {
   <button
     class="entry {ink(index, punch)}"
-    aria-pressed={session.spotlight == index}
-    on.click={session.toggle_spotlight(index)}
+    aria-pressed={news.spotlight == index}
+    on.click={news.toggle_spotlight(index)}
   >
     <b>"{index + 1}"</b>
     " {spot_name(punch.spot)}, {words.outcome(punch)}"

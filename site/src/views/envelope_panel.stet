@@ -1,6 +1,7 @@
 // The sealed envelope, where the player punches.
 import widgets/dialog
 import ../folding
+import ../news
 import ../rules/geometry { Spot, all_spots, spot_name }
 import ../session
 import ../workshop
@@ -20,7 +21,7 @@ pub view EnvelopePanel() {
         <Rulers/>
         for i, spot in @envelope.creases key i { <Refusal spot={spot}/> }
         for i, punch in @envelope.punches key i {
-          <g class="punched {ink(i, punch)}" class.dimmed={session.is_dimmed(i)}>
+          <g class="punched {ink(i, punch)}" class.dimmed={news.is_dimmed(i)}>
             <circle class="burst" cx={punch.spot.x} cy={punch.spot.y} r="0.9"/>
             <circle class="rim" cx={punch.spot.x} cy={punch.spot.y} r="0.86"/>
             <Hole at={punch.spot} number={i + 1}/>

@@ -1,6 +1,7 @@
 // The practice sheet, where the player tries out folds.
 import ../drawing/pose { Pose }
 import ../folding
+import ../news
 import ../rules/envelope { Punch }
 import ../rules/geometry { Fold, spot_name }
 import ../session
@@ -53,14 +54,14 @@ view Tracings() {
   live pose = if folding.aim is none { folding.pose } else { Pose { folds: folding.trial.folds } }
 
   for i, punch in @punches key i {
-    <g class="tracing {ink(i, punch)}" class.dimmed={session.is_dimmed(i)}>
+    <g class="tracing {ink(i, punch)}" class.dimmed={news.is_dimmed(i)}>
       <Target punch={punch}/>
     </g>
   }
 
   // The dots come last, so that no ring or cross hides one.
   for i, punch in @punches key i {
-    <g class="tracing {ink(i, punch)}" class.dimmed={session.is_dimmed(i)}>
+    <g class="tracing {ink(i, punch)}" class.dimmed={news.is_dimmed(i)}>
       for j, hole in punch.holes key j {
         seen = @pose.locate(hole)
         <circle class="dot" cx={seen.x.round_to(2)} cy={seen.y.round_to(2)} r="0.4"/>

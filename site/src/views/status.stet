@@ -1,19 +1,21 @@
 // The latest news, and the score.
 import icons { Icon }
 import ../folding
+import ../news
 import ../session
 import ../words { Notice }
 import ../workshop
 
 pub view Status() {
   live game = session.game
+  live about_the_game = news.latest else words.prompt(@game)
   live is_aiming_news = folding.aim is not none and not folding.has_just_punched
   live notice = if workshop.is_opening {
     Notice { text: "Opening it out…" }
   } else if @is_aiming_news and not @game.envelope.punches.is_empty() {
     words.while_aiming(@game.envelope.punches, folding.trial)
   } else {
-    session.notice
+    @about_the_game
   }
 
   <div class="status-bar">
