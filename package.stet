@@ -12,4 +12,7 @@ limits site
   // Nor can a view try out moves on a game of its own. rules/secrecy.stet covers the exceptions.
   only site/src/session, site/src/rules/secrecy, site/src/rules/guidance, site/src/rules/pricing, slow/survey, test/repeats may use site/src/rules/game.stet except site/src/rules/game.Game.request, site/src/rules/game.Game.cuts_needed, site/src/rules/game.Game.flake, site/src/rules/game.Game.hints_taken, site/src/rules/game.Game.is_hint_free, site/src/rules/game.Game.stars
 
+  // Only a game that's finished, in play or in the save, hangs a snowflake.
+  only site/src/session, site/src/rehanging may use site/src/collection.hang, site/src/session.restored
+
 ui site/

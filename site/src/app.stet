@@ -4,11 +4,13 @@ import widgets/shortcuts
 import widgets/tabs
 import widgets/toasts
 import widgets/tooltips
+import ./collection
 import ./folding
 import ./rules/guidance  // Only for its proofs.
 import ./rules/pricing   // Only for its proofs.
 import ./rules/secrecy   // Only for its proofs.
 import ./places
+import ./rehanging  // Only for its task.
 import ./session
 import ./shelf
 import ./views/copy_panel { CopyPanel }
@@ -28,7 +30,12 @@ claim before session.play(move) { move != :give_up or dialog.confirm returned tr
 
 // A busy tab doesn't see the others' saves, so only a move or a snowflake may write over them.
 // The other two exceptions write neither the games' entry nor the window's.
-claim never uses Storage.set except [session.play, session.hang, places.save, shelf.add_late_entry]
+claim never uses Storage.set except [
+  session.play,
+  collection.hang,
+  places.save,
+  shelf.add_late_entry,
+]
 
 type Shortcut = unfold | call_off | help
 

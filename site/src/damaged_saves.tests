@@ -7,7 +7,10 @@ import ./rules/game { Move }
 import ./rules/geometry { spot_at }
 import ./rules/puzzle { Puzzle }
 import ./saving { Progress }
-import ./storing { damage_the_save, finished_games, late_entries, open_with, saved_games, saved_progress, saved_punches, unopened_games }
+import ./storing {
+  damage_the_save, finished_games, late_entries, open_with, saved_games, saved_progress,
+  saved_punches, unopened_games,
+}
 
 with test_tabs
 

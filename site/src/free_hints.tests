@@ -1,5 +1,8 @@
 import test_tabs { BoundingBox, BrowserTab, css, open_tab, wait }
-import ./playing { click_all, cut_first_snowflake, first_hint, fold, follow_last, free_hint, give_up, hint, open_out, solve_first_puzzle }
+import ./playing {
+  click_all, cut_first_snowflake, first_hint, fold, follow_last, free_hint, give_up, hint, open_out,
+  solve_first_puzzle,
+}
 import ./reading { cuts_are_right, folds, hint_label, hints, solved, stars, start_up }
 
 with test_tabs

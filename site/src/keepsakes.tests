@@ -1,5 +1,8 @@
 import test_tabs { BrowserTab, css, open_tab, wait }
-import ./playing { click_all, cut_first_snowflake, first_hint, fold, follow_last, free_hint, give_up, open_out, ready_to_open, solve_first_puzzle }
+import ./playing {
+  click_all, cut_first_snowflake, first_hint, fold, follow_last, free_hint, give_up, open_out,
+  ready_to_open, solve_first_puzzle,
+}
 import ./reading { hung, notice, stars }
 
 with test_tabs

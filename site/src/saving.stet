@@ -64,15 +64,11 @@ pub fn Progress.handed_in(self) -> List<Puzzle> {
     .filter(puzzle => @moves(puzzle).last() == :hand_in)
 }
 
+pub fn Progress.old_visits(self) -> [Puzzle] { @visited }
+
 fn Progress.visit(edit self, puzzle: Puzzle) {
   @visited.retain(other => other.level != puzzle.level)
   @visited.push(puzzle)
-}
-
-pub fn Progress.latest(self) -> Puzzle { @visited.last() else Puzzle { level: :note, number: 1 } }
-
-pub fn Progress.latest_at(self, level: Level) -> Puzzle {
-  @visited.first_where(puzzle => puzzle.level == level) else Puzzle { level, number: 1 }
 }
 
 pub Progress is Shelved {

@@ -1,85 +1,44 @@
-// The game that's being played.
-import router
-import storage
+// The game that's being played. Every move goes through `play`, which saves it.
+import ./address
+import ./archive
+import ./collection
 import ./news
-import ./places
 import ./rules/cutting { Cut }
 import ./rules/envelope { Verdict }
 import ./rules/game { Game, Move, Reply }
 import ./rules/geometry { Spot }
-import ./rules/puzzle { Level, Puzzle }
-import ./saving { Collection, Progress }
-import ./shelf { shelf }
+import ./rules/puzzle { Puzzle }
 import ./words { Notice }
 
-const progress_key = "progress"
-
-live progress_slot = storage.slot(progress_key, Progress.empty(), shows_notice: false)
-live progress = shelf(progress_key, @progress_slot, on.catch_up: follow_other_tab())
-
-const collection_key = "collection"
-
-live collection_slot = storage.slot(collection_key, Collection.empty(), shows_notice: false)
-live collection = shelf(collection_key, @collection_slot)
-
-pub live keepsakes = @collection.value.keepsakes
-
-live is_all_saved = @progress.is_saved and @collection.is_saved and places.are_saved
-var is_warning_dismissed = false
-pub live shows_warning = not (@is_all_saved or @is_warning_dismissed)
-
-pub fn dismiss_warning() { @is_warning_dismissed = true }
-
-task forget_dismissal {
-  run while @is_all_saved
-
-  @is_warning_dismissed = false
-}
-
-live addressed = Puzzle.from_code(router.query("envelope") else "")
-
-pub var game = restored(@addressed else places.latest() else @progress.value.latest())
-var moves = @progress.value.moves(@game.puzzle)
+pub var game = restored(address.puzzle else archive.latest())
+var moves = archive.moves(@game.puzzle)
 
 // This counts the times that the game has been swapped for another, so that hands can let go of it.
 pub var swaps = 0
 
-fn restored(puzzle: Puzzle) -> Game { Game(puzzle).after(@progress.value.moves(puzzle)) }
+pub fn restored(puzzle: Puzzle) -> Game { Game(puzzle).after(archive.moves(puzzle)) }
 
 fn swap_to(puzzle: Puzzle) {
   @game = restored(puzzle)
-  @moves = @progress.value.moves(puzzle)
+  @moves = archive.moves(puzzle)
   news.forget()
   @swaps += 1
 }
 
-fn follow_other_tab() {
-  newest = @progress.value.moves(@game.puzzle)
-
+// The archive calls this whenever it has read the games again.
+pub fn follow_other_tab() {
   // Unsaved moves that another tab has overtaken stay on show, until a press says what happened.
-  is_overtaken = not newest.starts_with(@progress.unsaved.moves(@game.puzzle))
-  if newest != @moves and not is_overtaken { swap_to(@game.puzzle) }
+  if archive.moves(@game.puzzle) != @moves and not archive.is_overtaken(@game.puzzle) {
+    swap_to(@game.puzzle)
+  }
 }
 
-pub fn address_of(puzzle: Puzzle) -> Href { "?envelope={puzzle.code()}" }
-
-// The address always names the puzzle, so that it can be shared and Back works.
 task follow_address {
-  restart on @addressed
+  restart on address.puzzle
 
-  puzzle = @addressed else return router.replace(address_of(@game.puzzle))
-
-  @progress.catch_up()
-  @progress.save_late()
-  @collection.save_late()
-  places.visit(puzzle)
+  puzzle = address.puzzle else return address.correct_to(@game.puzzle)
+  archive.visit(puzzle)
   if puzzle != @game.puzzle { swap_to(puzzle) }
-}
-
-pub fn go_to(puzzle: Puzzle) { router.push(address_of(puzzle)) }
-
-pub fn go_to_level(level: Level) {
-  go_to(places.latest_at(level) else @progress.value.latest_at(level))
 }
 
 // Returns none if another tab has played on without this one hearing of it. The move was meant for
@@ -93,13 +52,9 @@ fn play(move: Move) -> Reply? {
   played = if move == :hint and next == @game { @moves } else { @moves + [move] }
 
   // Saving may run follow_other_tab, so the game stays as it was until that's over.
-  is_recorded = @progress.change(it => it.record(next.puzzle, played))
-  @collection.save_late()
-  places.save()
-  if is_recorded {
+  if archive.record(next.puzzle, played) {
     @game = next
     @moves = played
-    if not @progress.is_saved { @is_warning_dismissed = false }
     return reply
   }
 
@@ -162,34 +117,6 @@ pub fn hand_in() {
     return
   }
 
-  hang(@game)
+  collection.hang(@game)
   news.tell(none)
-}
-
-fn hang(take finished: Game) {
-  @collection.change(it => it.add(finished))
-  if not @collection.is_saved { @is_warning_dismissed = false }
-}
-
-// A game and its snowflake are saved apart, and there may have been room for only the game.
-task hang_missing_snowflakes {
-  // Hanging one may write over another that a second tab has just hung, so this then looks again.
-  while await hang_any_missing() { await sleep(1s) }
-}
-
-fn hang_any_missing() -> Bool {
-  var has_hung = false
-  for puzzle in @progress.value.handed_in() {
-    if @collection.value.has(puzzle) { continue }
-    saved = restored(puzzle)
-    if saved.stage == :finished {
-      hang(saved)
-      has_hung = true
-    }
-
-    // Each replay takes a moment, and there may be many.
-    await sleep(1ms)
-  }
-
-  has_hung
 }

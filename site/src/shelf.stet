@@ -21,6 +21,11 @@ pub helper shelf<T: Shelved + Json + Equal + Copy + Owned>(
   pub var unsaved = T.empty()
   pub live is_saved = @unsaved == T.empty()
 
+  // This counts the changes that were made, but that there was no room for.
+  pub var failures = 0
+
+  // A watch hears of every key that begins with the one it's given. That's the only reason why
+  // this hears of other tabs' late entries, so their keys have to begin with `key`.
   live other_tabs = storage.watch(key, on.outside_change: catch_up())
 
   fn saved() -> T {
@@ -37,11 +42,12 @@ pub helper shelf<T: Shelved + Json + Equal + Copy + Owned>(
   }
 
   // This writes the whole entry, over anything that another tab has saved while this one was busy.
-  pub fn change<R: Owned>(make_change: pure fn(edit T) -> R) -> R {
+  // It returns what `make_change` does, which is whether the change was made.
+  pub fn change(make_change: pure fn(edit T) -> Bool) -> Bool {
     // A late entry that's damaged stays, so that its text isn't lost.
     absorbed = late_keys(key).filter(late => is_sound<T>(late))
     catch_up()
-    outcome = make_change(edit @value)
+    is_made = make_change(edit @value)
     slot.set(@value)
     if slot.has_failed and move_damage_aside() { slot.set(@value) }
     if slot.has_failed {
@@ -51,7 +57,8 @@ pub helper shelf<T: Shelved + Json + Equal + Copy + Owned>(
       for late in absorbed { _ = Storage.set(:local, late, none) }
     }
 
-    outcome
+    if is_made and not @is_saved { @failures += 1 }
+    is_made
   }
 
   // Tries the unsaved changes again, in a new entry, so that it writes over nothing. Every tab
@@ -82,12 +89,16 @@ fn is_sound<T: Json + Owned>(key: Str) -> Bool {
   Storage.get(:local, key) is some(text) and json.try_decode<T>(text) is not none
 }
 
+// `other_tabs` relies on this beginning with `key`.
+fn late_prefix(key: Str) -> Text { "{key}.late." }
+
 fn late_keys(key: Str) -> List<Text> {
-  Storage.keys(:local).filter(other => other.starts_with("{key}.late."))
+  prefix = late_prefix(key)
+  Storage.keys(:local).filter(other => other.starts_with(prefix))
 }
 
 fn add_late_entry(key: Str, text: Str) -> Bool {
-  Storage.set(:local, "{key}.late.{page.uuid()}", text)
+  Storage.set(:local, "{late_prefix(key)}{page.uuid()}", text)
 }
 
 // The keys are those that a slot uses: KEY.unread, KEY.unread.2 and so on.

@@ -5,8 +5,8 @@ import ./rules/geometry { spot_name }
 import ./rules/puzzle { Puzzle }
 import ./saving { Progress }
 
-// Seven games, as an earlier version of the page saved them, each on a line of its own. They're Note
-// 9999, Letters 1 and 126, Parcels 2 and 9999, and Riddles 2 and 211.
+// Seven games, as an earlier version of the page saved them, each on a line of its own. They're
+// Note 9999, Letters 1 and 126, Parcels 2 and 9999, and Riddles 2 and 211.
 pub const finished_games: Str = embed "golden/progress.json"
 
 // The same games without their last move, so that one press of "Open it out" finishes any of them.
@@ -42,7 +42,9 @@ pub fn late_entries(tab: BrowserTab, key: Str) -> List<Text> {
     .filter_map(late => tab.stored(:local, late))
 }
 
-pub fn saved_progress(tab: BrowserTab) -> Progress { json.decode<Progress>(saved_games(tab) else `{}`) }
+pub fn saved_progress(tab: BrowserTab) -> Progress {
+  json.decode<Progress>(saved_games(tab) else `{}`)
+}
 
 // The punches that the browser has for Note 1 and Note 2.
 pub fn saved_punches(tab: BrowserTab) -> List<List<Text>> {

@@ -2,8 +2,14 @@
 // one that has fallen behind makes no move, and one that's busy costs the others nothing.
 // failed_saves.tests has what they do when there's no room.
 import test_tabs { BrowserTab, css, open_blank_tab, open_tab, wait }
-import ./playing { click_all, cut_first_snowflake, first_hint, fold, follow_last, free_hint, hint, solve_first_puzzle }
-import ./reading { cost, fell_behind, folds, hint_label, hints, hung, marked, not_saved, notice, punched, stars, start_up }
+import ./playing {
+  click_all, cut_first_snowflake, first_hint, fold, follow_last, free_hint, hint,
+  solve_first_puzzle,
+}
+import ./reading {
+  cost, fell_behind, folds, hint_label, hints, hung, marked, not_saved, notice, punched, stars,
+  start_up,
+}
 import ./storing { damage_the_save, miss_a_save, open_with, saved_games, unopened_games }
 
 with test_tabs

@@ -3,6 +3,7 @@ import browser
 import icons { Icon }
 import widgets/tabs
 import widgets/toasts
+import ../address
 import ../rules/puzzle { Level }
 import ../session
 
@@ -17,7 +18,7 @@ pub view Header(on.help) {
       aria-label="Level"
       items={Level.all}
       selected={@puzzle.level}
-      on.select={session.go_to_level(value)}
+      on.select={address.go_to_level(value)}
     >
       view label(level) {
         <span class="level">{level.title} <small>" {level.folds} folds"</small></span>
@@ -28,7 +29,7 @@ pub view Header(on.help) {
         class="ghost icon"
         aria-label="Previous envelope"
         disabled={@puzzle.number == 1}
-        on.click={session.go_to(@puzzle.previous())}
+        on.click={address.go_to(@puzzle.previous())}
       >
         <Icon name={icons.chevron_left}/>
       </button>
@@ -36,7 +37,7 @@ pub view Header(on.help) {
       <button
         class="ghost icon"
         aria-label="Next envelope"
-        on.click={session.go_to(@puzzle.next())}
+        on.click={address.go_to(@puzzle.next())}
       >
         <Icon name={icons.chevron_right}/>
       </button>

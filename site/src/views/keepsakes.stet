@@ -2,6 +2,8 @@
 // hang.
 import browser
 import icons { Icon }
+import ../address
+import ../collection
 import ../drawing/ornament { svg_file, view_box }
 import ../drawing/shapes { holes_path }
 import ../rules/cutting { Cut }
@@ -36,7 +38,7 @@ pub view ResultCard() {
     <p>{words.result(@game)}</p>
     <div class="row">
       <button on.click={download()}><Icon name={icons.download}/>"Save the picture"</button>
-      <button class="primary" on.click={session.go_to(@game.puzzle.next())}>"Open another"</button>
+      <button class="primary" on.click={address.go_to(@game.puzzle.next())}>"Open another"</button>
     </div>
   </section>
 }
@@ -60,13 +62,13 @@ pub view Snowfall() {
 }
 
 pub view SnowyWindow() {
-  if session.keepsakes.is_empty() { return }
+  if collection.keepsakes.is_empty() { return }
   <section class="window" aria-label="Your window">
     <h2>"Your window"</h2>
     <ul>
-      for keepsake in session.keepsakes.reversed() key keepsake.puzzle.code() {
+      for keepsake in collection.keepsakes.reversed() key keepsake.puzzle.code() {
         <li>
-          <a href={session.address_of(keepsake.puzzle)}>
+          <a href={address.link_to(keepsake.puzzle)}>
             <Ornament holes={keepsake.holes}/>
             {keepsake.puzzle.title()}
             <Stars count={keepsake.stars}/>
