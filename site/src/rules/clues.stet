@@ -5,12 +5,11 @@
 import ./envelope { Punch }
 import ./geometry { Fold, all_spots }
 import ./hint_model { is_accepted, is_good_advice, is_longest_start, is_on_track }
-import ./hint_proofs {
-  accepted_is_the_same_holes, a_start_can_finish, is_spoiled, spoiled_for_good,
-}
+import ./hint_proofs { accepted_is_the_same_holes, a_start_can_finish }
 import ./model { is_possible }
 import ./packet { Packet, gives_same_holes }
 import ./search { FoldHint }
+import ./spoiling { is_spoiled, spoiled_for_good }
 
 // `level_folds` is the level's number of folds, and `dropped` has folds that a hint didn't keep.
 pub data Clues { level_folds: Int, punches: [Punch], hints: [FoldHint], dropped: [List<Fold>] }
@@ -72,11 +71,14 @@ fn Clues.doom(self, start: [Fold], folds: [Fold]) -> Bool {
 
 fn Clues.contradict(self, packet: Packet) -> Bool {
   has_none_to_spare = packet.folds.size >= @level_folds
-  @punches.any(punch => spoils(packet, punch) or (has_none_to_spare and not punch.fits(packet)))
+  @punches.any(
+    punch => is_visibly_spoiled(packet, punch) or (has_none_to_spare and not punch.fits(packet))
+  )
 }
 
-// Whether one of the punch's dots is on a crease, or on paper without one. No fold can undo that.
-fn spoils(packet: Packet, punch: Punch) -> Bool {
+// Whether this punch alone shows the folds to be spoiled, as spoiling.stet puts it: one of its dots
+// is on a crease, or on paper without one.
+fn is_visibly_spoiled(packet: Packet, punch: Punch) -> Bool {
   packet.cells.any(
     dot => punch.holes.has(dot.home)
       and (dot.is_creased
@@ -146,7 +148,7 @@ proof fn contradicted_is_off_track(clues: Clues, sheet: Packet, packet: Packet) 
 
   accepted_is_the_same_holes(sheet, packet)
   prove every punch in clues.punches {
-    if spoils(packet, punch) { not is_on_track(sheet.folds, packet.folds) }
+    if is_visibly_spoiled(packet, punch) { not is_on_track(sheet.folds, packet.folds) }
   } by {
     spoiled_is_off_track(sheet, packet, punch)
   }
@@ -154,7 +156,7 @@ proof fn contradicted_is_off_track(clues: Clues, sheet: Packet, packet: Packet) 
 
 proof fn spoiled_is_off_track(sheet: Packet, packet: Packet, punch: Punch) {
   require punch.holes == sheet.holes(punch.spot)
-  claim if spoils(packet, punch) { not is_on_track(sheet.folds, packet.folds) }
+  claim if is_visibly_spoiled(packet, punch) { not is_on_track(sheet.folds, packet.folds) }
 
   more = sheet.folds.size - packet.folds.size
   prove every dot in packet.cells {

@@ -4,7 +4,8 @@ import ./cutting { Cut }
 import ./game { Game }
 import ./geometry { Fold, Spot, all_spots, comes_before }
 import ./hint_model { can_finish, is_accepted, is_on_track, is_right }
-import ./hint_proofs { accepted_is_the_same_holes, more_folds_do_no_harm, same_cuts_open_alike }
+import ./hint_proofs { accepted_is_the_same_holes, more_folds_do_no_harm }
+import ./request_proofs { same_cuts_open_alike }
 
 // It takes at most the level's number of hints, and a last press of Hint to check the folds.
 pub fn hints_lead_to_accepted_folds(take game: Game) -> Game {

@@ -1,6 +1,7 @@
 // The lemmas behind the claims about cutting and requests. Nothing here runs.
 import ./cutting { Cut, Die }
 import ./geometry { Fold, Point, Spot, comes_before }
+import ./hint_model { has_no_spot_twice }
 import ./model { landing, position }
 import ./packet { Packet, gives_same_holes, same_holes_are_listed_alike }
 import ./request_model {
@@ -98,4 +99,18 @@ pub proof fn same_holes_sort_alike(a: [Cut], b: [Cut]) {
   claim a == b
 
   permutation_sorted(a, b, (first, second) => comes_before(first.spot, second.spot))
+}
+
+pub proof fn same_cuts_open_alike(packet: Packet, a: [Cut], b: [Cut]) {
+  require has_no_spot_twice(a) and has_no_spot_twice(b)
+  require every cut: Cut { a.has(cut) == b.has(cut) }
+  claim is_permutation(holes_left(packet, a), holes_left(packet, b))
+  decreases a.size
+
+  last = a.last() else return
+  at = b.find(last) else return
+  (before, after) = (b[..at], b[at + 1..])
+  same_cuts_open_alike(packet, a[..a.size - 1], before + after)
+  prove holes_left(packet, b)
+    == holes_left(packet, before) + holes_of_cut(packet, last) + holes_left(packet, after)
 }

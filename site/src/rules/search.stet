@@ -1,18 +1,19 @@
 // Finds how to go on from the player's folds to accepted ones.
 //
 // Five folds can be made in hundreds of millions of ways. But the envelope says where each cell has
-// to end up, which rules out nearly every fold at a glance.
+// to end up, so nearly every fold can be seen at a glance to spoil the sheet, as spoiling.stet
+// says.
 import ./geometry { Direction, Fold, Line, Point, Spot, all_spots, cells, side }
 import ./hint_model {
   can_finish, gets_hole, is_accepted, is_good_advice, is_longest_start, is_on_track, leads_on,
   wins_tie,
 }
-import ./hint_proofs {
-  accepted_is_the_same_holes, carrying_is_folding, more_folds_do_no_harm, own_folds_finish,
-  spoiled_for_good,
-}
-import ./model { is_possible, landing, position }
+import ./hint_proofs { accepted_is_the_same_holes, more_folds_do_no_harm, own_folds_finish }
+import ./model { is_possible, landing, past_crease, position }
 import ./packet { Packet }
+import ./spoiling { spoiled_for_good }
+
+part search_proofs
 
 // The start of the player's folds to keep, and the fold to make next. There's none to make if the
 // kept ones would be accepted.
@@ -39,7 +40,7 @@ pub fn fold_hint(sheet: Packet, guess: Packet, given: [FoldHint] = []) -> FoldHi
 
     if given.first_where(hint => hint.kept == guess.folds[..count]) is some(hint) { return hint }
     start = Packet.of(guess.folds[..count])
-    if search.is_past_saving(start) { continue }
+    if search.is_spoiled(start) { continue }
     if search.accepts(start) { return FoldHint { kept: start.folds, next: none } }
     for more in 1..=sheet.folds.size - count {
       invariant not can_finish(sheet.folds, start.folds, more - 1)
@@ -147,7 +148,7 @@ fn Search.first_step(self, packet: Packet, more: Int) -> Fold? {
 
     proof skipping_is_safe(secret, folds, layout, fold, more)
     if more <= 2 and layout.needs_two_after(fold) { continue }
-    if layout.is_spoiled_by(fold) { continue }
+    if layout.would_be_spoiled_by(fold) { continue }
     var next = packet
     if not next.fold(fold) { continue }
     if @accepts(next) or (more > 1 and @first_step(next, more - 1) is not none) { return fold }
@@ -190,9 +191,9 @@ fn Search.lay_out(self, packet: Packet) -> Layout {
   Layout { by_spot, errands }
 }
 
-// Whether these folds have creased a cell that needs a hole, or joined two whose goals differ.
-// `first_step` only looks for that in its own folds, so it would go a long way to find nothing.
-fn Search.is_past_saving(self, packet: Packet) -> Bool {
+// Whether the folds that have been made are spoiled. `first_step` only looks for that in the folds
+// that it adds, so from these it would go a long way to find nothing.
+fn Search.is_spoiled(self, packet: Packet) -> Bool {
   spec secret = @sheet.folds
   spec more = secret.size - packet.folds.size
   claim if result { not is_on_track(secret, packet.folds) }
@@ -215,10 +216,13 @@ fn Search.is_past_saving(self, packet: Packet) -> Bool {
   false
 }
 
-fn Layout.is_spoiled_by(self, fold: Fold) -> Bool { @errands.any(errand => @spoils(errand, fold)) }
+// Whether this fold would spoil a sheet that isn't spoiled yet.
+fn Layout.would_be_spoiled_by(self, fold: Fold) -> Bool {
+  @errands.any(errand => @would_spoil(errand, fold))
+}
 
-// No later fold can take away a crease, or part two cells that have met.
-fn Layout.spoils(self, errand: Errand, fold: Fold) -> Bool {
+// Whether it would crease this cell, carry it off the square, or lay it on one with another goal.
+fn Layout.would_spoil(self, errand: Errand, fold: Fold) -> Bool {
   offset = fold.offset(errand.place)
   if offset >= 0 { return offset == 0 and errand.goal is not none }
   image = Spot.of(fold.mirror(errand.place)) else return true
@@ -261,75 +265,4 @@ fn fold_between(from: Point, to: Point) -> Fold? {
   toward =
     try Direction.all.first_where(each => each.dx == across.sign() and each.dy == down.sign())
   Fold { toward, line: try Line.of((toward.reach(from) + toward.reach(to)) / 4) }
-}
-
-// The search never passes over a fold that leads on.
-proof fn skipping_is_safe(secret: [Fold], folds: [Fold], layout: Layout, fold: Fold, more: Int) {
-  require layout.is_true(secret, folds)
-  claim if layout.is_spoiled_by(fold) { not leads_on(secret, folds, fold, more) }
-  claim if more <= 2 and layout.needs_two_after(fold) { not leads_on(secret, folds, fold, more) }
-
-  prove every errand in layout.errands {
-    if layout.spoils(errand, fold) { not leads_on(secret, folds, fold, more) }
-  } by {
-    a_spoiled_errand_stays_so(secret, folds, layout, errand, fold, more)
-  }
-
-  if more > 2 or not layout.needs_two_after(fold) { return }
-  prove every errand in layout.errands {
-    if errand.goal is some(goal) and is_accepted(secret, folds + [fold]) {
-      fold.carry(errand.place) == goal
-    }
-  } by {
-    carrying_is_folding(folds, errand.home, errand.place, fold)
-  }
-
-  prove every last: Fold { not can_finish(secret, folds + [fold] + [last], 0) } by {
-    a_stray_is_not_accepted(secret, folds, layout, fold, last)
-  }
-}
-
-proof fn a_stray_is_not_accepted(
-  secret: [Fold],
-  folds: [Fold],
-  layout: Layout,
-  fold: Fold,
-  last: Fold,
-) {
-  require layout.is_true(secret, folds) and layout.needs_two_after(fold)
-  claim not is_accepted(secret, folds + [fold] + [last])
-
-  prove every errand in layout.errands {
-    position(last.carry(fold.carry(errand.place))) == landing(folds + [fold] + [last], errand.home)
-  } by {
-    carrying_is_folding(folds, errand.home, errand.place, fold)
-  }
-}
-
-proof fn a_spoiled_errand_stays_so(
-  secret: [Fold],
-  folds: [Fold],
-  layout: Layout,
-  errand: Errand,
-  fold: Fold,
-  more: Int,
-) {
-  require layout.is_true(secret, folds) and errand.is_true(secret, folds)
-  claim if layout.spoils(errand, fold) { not leads_on(secret, folds, fold, more) }
-
-  carrying_is_folding(folds, errand.home, errand.place, fold)
-  if fold.offset(errand.place) >= 0 {
-    goal = errand.goal else return
-    spoiled_for_good(secret, folds + [fold], more - 1, goal, errand.home, errand.home)
-    return
-  }
-
-  image = Spot.of(fold.mirror(errand.place)) else return
-  under = layout.by_spot[index_of(image)] else return
-  carrying_is_folding(folds, under.home, under.place, fold)
-  if errand.goal is some(goal) {
-    spoiled_for_good(secret, folds + [fold], more - 1, goal, errand.home, under.home)
-  } else if under.goal is some(goal) {
-    spoiled_for_good(secret, folds + [fold], more - 1, goal, under.home, errand.home)
-  }
 }
