@@ -6,9 +6,6 @@ import widgets/toasts
 import widgets/tooltips
 import ./collection
 import ./folding
-import ./rules/guidance  // Only for its proofs.
-import ./rules/pricing   // Only for its proofs.
-import ./rules/secrecy   // Only for its proofs.
 import ./places
 import ./rehanging  // Only for its task.
 import ./session
@@ -24,6 +21,13 @@ import ./views/request_panel { RequestPanel }
 import ./views/status { Status }
 import ./views/warning { Warning }
 import ./workshop
+
+// No code uses these files of proofs. `stet prove` finds them anyway, but without these lines
+// `stet prove site/src/app.stet` would pass them by.
+import ./rules/guidance
+import ./rules/layer_proofs
+import ./rules/pricing
+import ./rules/secrecy
 
 // The envelope is only opened for a player who has just said yes to that.
 claim before session.play(move) { move != :give_up or dialog.confirm returned true }

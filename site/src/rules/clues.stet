@@ -6,7 +6,7 @@ import ./envelope { Punch }
 import ./geometry { Fold, all_spots }
 import ./hint_model { is_accepted, is_good_advice, is_longest_start, is_on_track }
 import ./hint_proofs { accepted_is_the_same_holes, a_start_can_finish }
-import ./model { is_possible }
+import ./model { are_possible }
 import ./packet { Packet, gives_same_holes }
 import ./search { FoldHint }
 import ./spoiling { is_spoiled, spoiled_for_good }
@@ -122,11 +122,15 @@ proof fn confirmed_is_accepted(clues: Clues, sheet: Packet, guess: Packet, hint:
     and is_good_advice(sheet.folds, hint.kept, hint.next)
   claim if clues.confirm(hint, guess) { gives_same_holes(sheet, guess) }
 
+  if not clues.confirm(hint, guess) { return }
+
+  // The hint's own folds can be made, and would be accepted.
+  prove are_possible(hint.folds()) and is_accepted(sheet.folds, hint.folds())
   accepted_is_the_same_holes(sheet, Packet.of(hint.folds()))
 }
 
 proof fn ruled_out_is_off_track(clues: Clues, sheet: Packet, folds: [Fold]) {
-  require clues.are_true_of(sheet) and (every i, fold in folds { is_possible(folds[..i], fold) })
+  require clues.are_true_of(sheet) and are_possible(folds)
   claim if clues.rule_out(folds) { not is_on_track(sheet.folds, folds) }
 
   prove every start in clues.dropped {

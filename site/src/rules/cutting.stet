@@ -1,9 +1,9 @@
 // Cutting shapes through a folded sheet.
 import ./geometry { Direction, Point, Spot, all_spots }
-import ./hint_model { has_no_spot_twice, is_first_wrong }
+import ./hint_model { is_first_wrong }
 import ./model { landing, position }
 import ./packet { Packet }
-import ./request_model { holes_left, shape_left }
+import ./request_model { has_no_spot_twice, holes_left, shape_left }
 import ./request_proofs { is_row_by_row, mirrors_commute }
 
 // The shapes that can be cut. Each fits inside one cell.

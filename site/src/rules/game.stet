@@ -8,7 +8,9 @@ import ./hint_proofs { only_one_fold_is_best }
 import ./model { has_crease_at }
 import ./packet { Packet }
 import ./puzzle { Puzzle }
-import ./request_model { holes_left, is_snowflake, make_a_plain_snowflake, make_a_snowflake }
+import ./request_model {
+  has_no_spot_twice, holes_left, is_snowflake, make_a_plain_snowflake, make_a_snowflake,
+}
 import ./request_proofs {
   a_spot_has_one_hole, order_does_not_matter, same_holes_sort_alike,
   plain_cuts_suit_any_accepted_folds,
@@ -74,10 +76,7 @@ pub type Game {
   claim every cut in @cuts {
     @stage != :deducing and not @practice.holes(cut.spot).is_empty()
   }
-  // No spot is cut twice.
-  claim every i in 0..@cuts.size {
-    every j in 0..i { @cuts[i].spot != @cuts[j].spot }
-  }
+  claim has_no_spot_twice(@cuts)
   // Every hint is true, and none is listed or paid for twice.
   claim every hint in @fold_hints {
     is_good_advice(@envelope.sheet().folds, hint.kept, hint.next)

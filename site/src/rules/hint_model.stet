@@ -2,7 +2,7 @@
 // search.
 import ./cutting { Cut, Die }
 import ./geometry { Fold, Spot, comes_before }
-import ./model { has_crease_at, is_possible, landing, position }
+import ./model { are_possible, has_crease_at, is_possible, landing, position }
 
 pub spec fn gets_hole(folds: [Fold], spot: Spot, home: Spot) -> Bool {
   landing(folds, home) == position(spot) and not has_crease_at(folds, spot)
@@ -57,7 +57,7 @@ pub spec fn is_best_next(secret: [Fold], folds: [Fold], next: Fold) -> Bool {
 
 // The kept folds are on track, and the next is the best, or there's none if they'd be accepted.
 pub spec fn is_good_advice(secret: [Fold], kept: [Fold], next: Fold?) -> Bool {
-  (every i, fold in kept { is_possible(kept[..i], fold) })
+  are_possible(kept)
     and is_on_track(secret, kept)
     and (if next is some(fold) {
       is_best_next(secret, kept, fold)
@@ -69,12 +69,6 @@ pub spec fn is_good_advice(secret: [Fold], kept: [Fold], next: Fold?) -> Bool {
 pub spec fn is_longest_start(secret: [Fold], folds: [Fold], kept: [Fold]) -> Bool {
   folds.starts_with(kept)
     and (every count in kept.size + 1..=folds.size { not is_on_track(secret, folds[..count]) })
-}
-
-pub spec fn has_no_spot_twice(cuts: [Cut]) -> Bool {
-  every i in 0..cuts.size {
-    every j in 0..i { cuts[i].spot != cuts[j].spot }
-  }
 }
 
 // No cut at this spot is missing, unwanted or the wrong shape.

@@ -2,7 +2,7 @@
 // Nothing here runs.
 import ./geometry { Fold }
 import ./hint_model { can_finish, is_accepted, is_good_advice }
-import ./model { is_possible }
+import ./model { are_possible }
 import ./packet { Packet, gives_same_holes }
 
 pub proof fn accepted_is_the_same_holes(sheet: Packet, guess: Packet) {
@@ -37,7 +37,7 @@ pub proof fn more_folds_do_no_harm(secret: [Fold], folds: [Fold], fewer: Int, mo
 // If folds can be finished, then so can any start of them, by way of the rest.
 pub proof fn a_start_can_finish(secret: [Fold], folds: [Fold], count: Int, more: Int) {
   require 0 <= count <= folds.size and more >= 0
-  require every i, fold in folds { is_possible(folds[..i], fold) }
+  require are_possible(folds)
   claim if can_finish(secret, folds, more) {
     can_finish(secret, folds[..count], more + folds.size - count)
   }

@@ -70,6 +70,11 @@ pub spec fn is_possible(earlier: [Fold], fold: Fold) -> Bool {
     and (every home: Spot { is_in_square(after_fold(fold, landing(earlier, home))) })
 }
 
+// Whether each of these folds can be made in its turn, from a flat sheet.
+pub spec fn are_possible(folds: [Fold]) -> Bool {
+  every i, fold in folds { is_possible(folds[..i], fold) }
+}
+
 // Two points of the sheet are in one layer if each fold turned over both of them, or neither.
 pub spec fn share_layer(folds: [Fold], a: Point, b: Point) -> Bool {
   last = folds.last() else return true

@@ -3,7 +3,7 @@
 import ./geometry {
   Direction, Fold, Spot, all_spots, comes_before, folds_toward, is_in_reading_order,
 }
-import ./model { has_crease_at, is_creased, is_possible, landing, position }
+import ./model { are_possible, has_crease_at, is_creased, is_possible, landing, position }
 
 // One cell of the sheet, followed through the folds.
 pub data Cell { home: Spot, place: Spot, is_creased: Bool }
@@ -18,7 +18,7 @@ pub type Packet { pub readonly folds: List<Fold>, pub readonly cells: List<Cell>
     position(cell.place) == landing(@folds, cell.home)
       and cell.is_creased == is_creased(@folds, cell.home)
   }
-  claim every i, fold in @folds { is_possible(@folds[..i], fold) }
+  claim are_possible(@folds)
 
 pub fn Packet.flat() -> Packet {
   claim result.folds.is_empty()
@@ -53,7 +53,7 @@ pub fn Packet.fold(edit self, fold: Fold) -> ignorable Bool {
 
 // Makes each of these folds that can be made, in order.
 pub fn Packet.of(folds: [Fold]) -> Packet {
-  claim if every i, fold in folds { is_possible(folds[..i], fold) } { result.folds == folds }
+  claim if are_possible(folds) { result.folds == folds }
 
   var packet = Packet.flat()
   for fold in folds { packet.fold(fold) }

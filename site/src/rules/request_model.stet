@@ -71,13 +71,17 @@ pub spec fn is_symmetrical(holes: [Cut], hub: Point) -> Bool {
   every hole in holes { has_seven_twins(holes, hub, hole) }
 }
 
+pub spec fn has_no_spot_twice(cuts: [Cut]) -> Bool {
+  every i in 0..cuts.size {
+    every j in 0..i { cuts[i].spot != cuts[j].spot }
+  }
+}
+
 // There are at most eleven cuts. Each has a spot to itself, on the paper and off its creases.
 pub spec fn can_be_made(packet: Packet, cuts: [Cut]) -> Bool {
   cuts.size <= 11
     and (every cut in cuts { not packet.holes(cut.spot).is_empty() })
-    and (every i in 0..cuts.size {
-      every j in 0..i { cuts[i].spot != cuts[j].spot }
-    })
+    and has_no_spot_twice(cuts)
 }
 
 pub spec fn is_snowflake(holes: [Cut]) -> Bool {

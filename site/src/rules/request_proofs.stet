@@ -1,12 +1,11 @@
 // The lemmas behind the claims about cutting and requests. Nothing here runs.
 import ./cutting { Cut, Die }
 import ./geometry { Fold, Point, Spot, comes_before }
-import ./hint_model { has_no_spot_twice }
 import ./model { landing, position }
 import ./packet { Packet, gives_same_holes, same_holes_are_listed_alike }
 import ./request_model {
-  flipped, has_hole, has_seven_twins, holes_left, holes_of_cut, is_snowflake, is_symmetrical,
-  make_a_plain_snowflake, make_a_snowflake, shape_left, transposed, turned_over,
+  flipped, has_hole, has_no_spot_twice, has_seven_twins, holes_left, holes_of_cut, is_snowflake,
+  is_symmetrical, make_a_plain_snowflake, make_a_snowflake, shape_left, transposed, turned_over,
 }
 
 pub proof fn mirrors_commute(folds: [Fold], home: Point, fold: Fold, die: Die) {
@@ -80,10 +79,7 @@ spec fn has_one_shape_a_spot(holes: [Cut]) -> Bool {
 }
 
 pub proof fn a_spot_has_one_hole(packet: Packet, cuts: [Cut]) {
-  require every i in 0..cuts.size {
-    every j in 0..i { cuts[i].spot != cuts[j].spot }
-  }
-
+  require has_no_spot_twice(cuts)
   claim has_one_shape_a_spot(holes_left(packet, cuts))
 
   prove every hole in holes_left(packet, cuts) {

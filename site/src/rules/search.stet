@@ -1,8 +1,7 @@
 // Finds how to go on from the player's folds to accepted ones.
 //
 // Five folds can be made in hundreds of millions of ways. But the envelope says where each cell has
-// to end up, so nearly every fold can be seen at a glance to spoil the sheet, as spoiling.stet
-// says.
+// to end up, which rules out nearly every fold at a glance. spoiling.stet says how.
 import ./geometry { Direction, Fold, Line, Point, Spot, all_spots, cells, side }
 import ./hint_model {
   can_finish, gets_hole, is_accepted, is_good_advice, is_longest_start, is_on_track, leads_on,

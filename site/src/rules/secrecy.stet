@@ -46,21 +46,14 @@ pub fn a_hint_tells_no_more(take a: Game, take b: Game) -> ProofOnly<Bool> {
   proof_only(first != second or first == :checked(:accepted) or a.looks_like(b))
 }
 
-// The functions that views may call add nothing to that.
-pub fn asking_tells_no_more(a: Game, b: Game) -> Bool {
-  proved require a.stage == :deducing and a.looks_like(b)
-  claim result
-
-  a.request() == b.request()
-    and a.cuts_needed() == b.cuts_needed()
-    and a.flake() == b.flake()
-    and a.hints_taken() == b.hints_taken()
-    and a.stars() == b.stars()
-    and a.envelope.cost() == b.envelope.cost()
-}
-
-// Nor does the promise of a free hint.
-pub proof fn the_promise_tells_no_more(a: Game, b: Game) {
+// The functions that package.stet lets views call add nothing to that.
+pub proof fn asking_tells_no_more(a: Game, b: Game) {
   require a.stage == :deducing and a.looks_like(b)
+  claim a.request() == b.request()
+  claim a.cuts_needed() == b.cuts_needed()
+  claim a.flake() == b.flake()
+  claim a.hints_taken() == b.hints_taken()
   claim a.is_hint_free() == b.is_hint_free()
+  claim a.stars() == b.stars()
+  claim a.envelope.cost() == b.envelope.cost()
 }

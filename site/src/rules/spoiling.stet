@@ -1,8 +1,7 @@
 // Folds that no more folds can mend. Nothing here runs.
 //
-// Folding never takes away a crease, and never parts two cells that have met. So folds
-// are *spoiled* once a cell that has to get a hole lies on a crease, or has met a cell that mustn't
-// get that hole.
+// Folding never takes away a crease, and never parts two cells that have met. So a sheet is
+// spoiled once a cell that has to get a hole lies on a crease, or has met one that mustn't get it.
 //
 // Three functions look for that, and differ in what they know and in which folds they judge:
 // - `Search.is_spoiled` knows where every cell has to end up, and judges folds that have been made.
