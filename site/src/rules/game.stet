@@ -3,9 +3,12 @@ import ./clues { Clues, a_repeat_is_promised, promises_are_kept }
 import ./cutting { Cut, CutHint, cut_hint, opened }
 import ./envelope { Envelope, Punched, Verdict }
 import ./geometry { Fold, Spot }
-import ./hint_model { is_first_wrong, is_good_advice, is_longest_start, is_on_track }
+import ./hint_model { is_good_advice, is_longest_start, is_on_track }
 import ./hint_proofs { only_one_fold_is_best }
-import ./model { has_crease_at }
+import ./move_model {
+  charges_fairly, cuts_as_asked, folds_as_asked, hints_at_cuts, hints_at_folds, keeps_to_the_stages,
+  punches_as_asked,
+}
 import ./packet { Packet }
 import ./puzzle { Puzzle }
 import ./request_model {
@@ -153,125 +156,18 @@ pub fn Game.flake(self) -> List<Cut> {
 }
 
 pub fn Game.play(edit self, move: Move) -> ignorable Reply {
-  spec was_deducing = old @stage == :deducing
-  spec earlier = old @envelope.punches
-
-  // It's still the same puzzle, and so the same sheet, and every earlier punch is still there.
-  claim @puzzle == old @puzzle and @envelope.punches.starts_with(earlier)
-  claim if not (was_deducing and move is (:punch(_) | :check)) {
-    identical(@envelope, old @envelope)
-  }
-
-  // A punch goes in at the spot that was asked for, unless that's on a crease or has been punched.
-  claim if was_deducing and move is :punch(spot) {
-    sheet = @envelope.sheet()
-    if has_crease_at(sheet.folds, spot) {
-      result == :punched(:on_crease)
-        and @envelope.punches == earlier
-        and @envelope.creases.has(spot)
-    } else if earlier.any(punch => punch.spot == spot) {
-      result == :punched(:repeated) and @envelope.punches == earlier
-    } else {
-      result == :punched(:made)
-        and @envelope.punches.size == earlier.size + 1
-        and @envelope.punches[earlier.size].spot == spot
-        and @envelope.punches[earlier.size].holes == sheet.holes(spot)
-    }
-  }
-
-  claim if was_deducing and move is (:check | :hint) {
-    (@stage == :cutting) == old @envelope.accepts(@practice)
-  }
-
-  claim (result == :checked(:accepted))
-    == (was_deducing and move is (:check | :hint) and @stage == :cutting)
-
-  // A guess is paid for just when it's wrong and no punch had shown that. Then one does.
-  claim (result == :checked(:disproved))
-    == (was_deducing
-      and move == :check
-      and @stage == :deducing
-      and earlier.all(punch => punch.fits(@practice)))
-  claim if result == :checked(:disproved) {
-    @envelope.punches.any(punch => not punch.fits(@practice))
-  }
-
-  // The player's folds change only as they ask, and not at all once they've been accepted.
-  claim if was_deducing and move is :fold(fold) and old @practice.can_fold(fold) {
-    @practice.folds == old @practice.folds + [fold]
-  } else if was_deducing and move == :flatten {
-    @practice.folds.is_empty()
-  } else if was_deducing and move == :unfold and not (old @practice.folds).is_empty() {
-    @practice.folds == (old @practice.folds)[..old @practice.folds.size - 1]
-  } else if was_deducing and move == :give_up {
-    identical(@practice, @envelope.sheet())
-  } else if was_deducing and move is :follow(index) and 0 <= index < @fold_hints.size {
-    @practice.folds == @fold_hints[index].folds()
-  } else {
-    identical(@practice, old @practice)
-  }
-
-  // A cut through paper is made, or mended if it was there, and the other spots are left alone.
-  claim if old @stage == :cutting
-      and move is :cut(cut)
-      and not @practice.holes(cut.spot).is_empty() {
-    @cuts.has(cut) != (old @cuts).has(cut)
-      and (every other: Cut {
-        other.spot == cut.spot or @cuts.has(other) == (old @cuts).has(other)
-      })
-  } else if move == :mend_all and old @stage == :cutting {
-    @cuts.is_empty()
-  } else {
-    @cuts == old @cuts
-  }
-
-  // A hint about folds keeps all that it can. It joins the list, unless it's there already.
-  claim if move == :hint and was_deducing and @stage == :deducing {
-    result is :fold_hint(hint)
-      and is_longest_start(@envelope.sheet().folds, @practice.folds, hint.kept)
-      and @fold_hints
-        == (if (old @fold_hints).has(hint) { old @fold_hints } else { old @fold_hints + [hint] })
-  } else {
-    @fold_hints == old @fold_hints
-  }
-
-  // So does one about the first wrong cut, if any is wrong.
-  claim if move == :hint and old @stage == :cutting and result != :cuts_are_right {
-    result is :cut_hint(hint)
-      and is_first_wrong(@cuts, @solution, hint.spot)
-      and @cut_hints
-        == (if (old @cut_hints).has(hint) { old @cut_hints } else { old @cut_hints + [hint] })
-  } else {
-    @cut_hints == old @cut_hints
-  }
-
-  claim if result == :cuts_are_right {
-    every cut: Cut { @cuts.has(cut) == @solution.has(cut) }
-  }
-
-  // Giving up is never forgotten, and is the only way on to the snowflake without accepted folds.
-  claim @has_given_up == (old @has_given_up or (was_deducing and move == :give_up))
-  claim if was_deducing and move is not (:check | :hint) {
-    (@stage == :cutting) == (move == :give_up)
-  }
-
-  // The stages come in order, and the request never changes once it has been shown.
-  claim if not was_deducing { @stage != :deducing and @solution == old @solution }
-  claim if old @stage == :finished { result == :not_allowed }
-  claim if old @stage == :deducing { @stage != :finished }
-  claim if old @stage == :cutting {
-    (@stage == :finished)
-      == (move == :hand_in
-        and is_permutation(holes_left(@practice, @cuts), holes_left(@practice, @solution)))
-  }
-
-  claim @envelope.cost() - old @envelope.cost() == match result {
-    :punched(:made) => 1
-    :checked(:disproved) => 2
-    else => 0
-  }
-
+  // It's still the same puzzle, and so the same sheet.
+  claim @puzzle == old @puzzle
   claim if result == :not_allowed { identical(self, old self) }
+
+  // move_model.stet spells these out.
+  claim keeps_to_the_stages(old self, move, result, self)
+  claim charges_fairly(old self, move, result, self)
+  claim punches_as_asked(old self, move, result, self)
+  claim folds_as_asked(old self, move, self)
+  claim cuts_as_asked(old self, move, self)
+  claim hints_at_folds(old self, move, result, self)
+  claim hints_at_cuts(old self, move, result, self)
 
   match @stage {
     :deducing => @deduce(move)

@@ -86,8 +86,16 @@ fn cut_as_hinted(edit game: Game, next: Spot) {
 
   :cut_hint(hint) = game.play(:hint) else return
   if hint.die is some(die) {
-    game.play(:cut(Cut { spot: hint.spot, die }))
+    missing = Cut { spot: hint.spot, die }
+
+    // So playing it makes a cut, and neither mends one nor is refused.
+    prove not game.cuts.has(missing) and not game.practice.holes(missing.spot).is_empty()
+    game.play(:cut(missing))
   } else if game.cuts.first_where(cut => cut.spot == hint.spot) is some(unwanted) {
-    game.play(:cut(unwanted))  // The same cut again mends it.
+    game.play(:cut(unwanted))
+
+    // The same cut again mends it, and leaves no other at that spot.
+    prove not game.cuts.has(unwanted)
+    prove every cut in game.cuts { cut.spot != hint.spot }
   }
 }
