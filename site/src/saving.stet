@@ -3,7 +3,7 @@
 import json { Json }
 import ./rules/cutting { Cut }
 import ./rules/game { Game, Move }
-import ./rules/puzzle { Level, Puzzle }
+import ./rules/puzzle { Puzzle }
 
 // What shelf.stet needs of a value that it keeps.
 pub trait Shelved {

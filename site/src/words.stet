@@ -12,7 +12,7 @@ pub data Notice { text: Text, tone: Tone = :plain }
 // What to do next, for when nothing has just happened.
 pub fn prompt(game: Game) -> Notice {
   match game.stage {
-    :deducing => progress(game)
+    :deducing => prompt_while_folding(game)
     :cutting if game.has_given_up and game.cuts.is_empty() => Notice {
       text: "That's how it was folded. You can still cut its snowflake, in {game.cuts_needed()} cuts.",
     }
@@ -23,7 +23,7 @@ pub fn prompt(game: Game) -> Notice {
   }
 }
 
-fn progress(game: Game) -> Notice {
+fn prompt_while_folding(game: Game) -> Notice {
   punches = game.envelope.punches
   fitting = punches.count(punch => punch.fits(game.practice))
   folds = game.puzzle.level.folds

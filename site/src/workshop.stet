@@ -5,7 +5,7 @@ import ./rules/cutting { Cut, Die }
 import ./rules/geometry { Spot }
 import ./session
 
-const ms_per_fold = 800.0
+pub const ms_per_fold = 800.0
 
 pub var die = Die.round
 
@@ -34,22 +34,6 @@ pub fn fold_up() {
   @has_opened = false
   news.tell(none)
   folding.animate(@folds, 0.0, F64(@folds.size), ms_per_fold / 2.0)
-}
-
-pub fn take_hint() {
-  folding.let_go()
-
-  // A hint about a cut is marked on the folded sheet.
-  if @has_opened { fold_up() }
-  session.hint()
-}
-
-// Shows the secret folds being made, one by one.
-pub fn give_up() {
-  folding.let_go()
-  session.give_up()
-  Window.focus("request")
-  folding.animate(@folds, 0.0, F64(@folds.size), ms_per_fold)
 }
 
 task fold_up_on_swap {

@@ -1,7 +1,7 @@
 import ./game { Game, Move }
 import ./geometry { Direction }
 import ./helpers { Choice, chosen, pick, six_folds_for_7736, spot }
-import ./puzzle { Level, Puzzle }
+import ./puzzle { Puzzle }
 
 fn fold(toward: Direction, line: Int) -> Move { :fold(Fold { toward, line }) }
 

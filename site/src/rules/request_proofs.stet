@@ -4,8 +4,8 @@ import ./geometry { Fold, Point, Spot, comes_before }
 import ./model { landing, position }
 import ./packet { Packet, gives_same_holes, same_holes_are_listed_alike }
 import ./request_model {
-  flipped, has_hole, has_no_spot_twice, has_seven_twins, holes_left, holes_of_cut, is_snowflake,
-  is_symmetrical, make_a_plain_snowflake, make_a_snowflake, shape_left, transposed, turned_over,
+  flipped, has_hole, has_no_spot_twice, holes_left, holes_of_cut, is_snowflake, is_symmetrical,
+  make_a_plain_snowflake, make_a_snowflake, shape_left, transposed, turned_over,
 }
 
 pub proof fn mirrors_commute(folds: [Fold], home: Point, fold: Fold, die: Die) {

@@ -71,7 +71,7 @@ text { text-anchor: middle; dominant-baseline: central; }
   .spots button:hover::after { display: block; }
 }
 
-/* In narrow columns some hints take two lines, and the boards still have to line up. */
+/* In narrow columns some captions take two lines, and the boards still have to line up. */
 @media (min-width: 37rem) and (max-width: 76rem) {
   .panel hgroup p { min-height: 2lh; }
 }

@@ -13,9 +13,9 @@ pub fn pointed_at(event: PointerEvent) -> Vector {
   Vector { x: event.x * scale - margin, y: event.y * scale - margin }
 }
 
-pub view Panel(title: Str, hint: Str, children: view(), ...section) {
+pub view Panel(title: Str, caption: Str, children: view(), ...section) {
   <section class="panel" aria-label={title} ...>
-    <hgroup><h2>{title}</h2><p>{hint}</p></hgroup>
+    <hgroup><h2>{title}</h2><p>{caption}</p></hgroup>
     children()
   </section>
 }

@@ -13,7 +13,7 @@ pub view CopyPanel() {
 
   <Panel
     title="The flat copy"
-    hint="The same sheet, opened. Mirrored holes betray a fold."
+    caption="The same sheet, opened. Mirrored holes betray a fold."
     id="copy"
   >
     <Board class="copy">

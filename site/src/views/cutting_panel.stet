@@ -16,13 +16,13 @@ pub view CuttingPanel() {
   live game = session.game
   live is_still = not folding.animate.running
   live pose = if workshop.is_open and @is_still { Pose { folds: [] } } else { folding.pose }
-  live hint = if @game.stage == :cutting {
+  live caption = if @game.stage == :cutting {
     "Pick a shape, then a spot. Cut it again to mend it."
   } else {
     "Opened out, with its creases showing."
   }
 
-  <Panel title="Your sheet" hint={@hint} id="cutting">
+  <Panel title="Your sheet" caption={@caption} id="cutting">
     <Board>
       <Mat pose={@pose} holes={@game.flake()}>
         if workshop.shows_verdict {

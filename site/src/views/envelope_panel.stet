@@ -1,10 +1,10 @@
 // The sealed envelope, where the player punches.
 import widgets/dialog
+import ../asking
 import ../folding
 import ../news
 import ../rules/geometry { Spot, all_spots, spot_name }
 import ../session
-import ../workshop
 import ./board { Board, Drawing, Hole, Panel, Rulers, SpotButtons, ink }
 
 pub view EnvelopePanel() {
@@ -12,7 +12,7 @@ pub view EnvelopePanel() {
 
   <Panel
     title="The envelope"
-    hint="Pick a spot to punch. Some paper lies under the seal."
+    caption="Pick a spot to punch. Some paper lies under the seal."
     id="envelope"
   >
     <Board class="envelope">
@@ -49,7 +49,7 @@ fn offer_to_give_up() {
     accept: "Open it",
     decline: "Keep trying",
   ) {
-    workshop.give_up()
+    asking.give_up()
   }
 }
 

@@ -1,11 +1,11 @@
 // The Hint button, and the hints that it has given.
 import icons { Icon }
 import widgets/dialog
+import ../asking
 import ../folding
 import ../rules/geometry { spot_name }
 import ../session
 import ../words
-import ../workshop
 import ./die_picture { DiePicture }
 
 pub view HintButton() {
@@ -20,7 +20,7 @@ fn offer_hint() {
   if session.game.hints_taken() > 0
       or session.game.is_hint_free()
       or await dialog.confirm("A hint can cost a star. Take one?", accept: "Yes", decline: "No") {
-    workshop.take_hint()
+    asking.take_hint()
   }
 }
 

@@ -2,7 +2,7 @@
 import ../drawing/pose { Pose }
 import ../rules/cutting { Cut }
 import ../rules/geometry { side }
-import ./board { Board, Drawing, Rulers, grid_lines }
+import ./board { Drawing, Rulers, grid_lines }
 import ./paper { Paper }
 
 // `children` are drawn over the paper.

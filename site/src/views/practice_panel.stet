@@ -12,13 +12,13 @@ import ./mat { Mat }
 
 pub view PracticePanel() {
   live has_dots = session.game.envelope.punches.any(punch => not punch.holes.is_empty())
-  live hint = if @has_dots {
+  live caption = if @has_dots {
     "Drag to fold, until each dot lands in its own ring."
   } else {
     "Drag the paper to fold it, or use the arrows."
   }
 
-  <Panel title="Your practice sheet" hint={@hint} id="practice">
+  <Panel title="Your practice sheet" caption={@caption} id="practice">
     <Board
       class="draggable"
       id="practice-sheet"

@@ -11,7 +11,7 @@ pub view RequestPanel() {
 
   <Panel
     title="The request"
-    hint="This was in the envelope too. Each cut goes through every layer."
+    caption="This was in the envelope too. Each cut goes through every layer."
     id="request"
     tabindex="-1"
   >
