@@ -13,7 +13,8 @@ const key = "progress"
 
 live slot = storage.slot(key, Progress.empty(), shows_notice: false)
 
-// The game on show has to follow at once, even partway through a save, so this calls back.
+// The game on show has to follow at once, even partway through a save, so this calls back. That
+// makes a cycle of imports, which app.stet has to enter at session.stet, so that this starts first.
 live progress = shelf(key, @slot, on.catch_up: session.follow_other_tab())
 
 pub live is_all_saved = @progress.is_saved and collection.is_saved and places.are_saved
@@ -44,8 +45,7 @@ pub fn visit(puzzle: Puzzle) {
   save_the_rest()
 }
 
-// This leaves out the games, since a move saves those in their own entry, and a visit in a late
-// one.
+// The games are left out, since a move saves them in their own entry, and a visit in a late one.
 fn save_the_rest() {
   collection.save_late()
   places.save()
