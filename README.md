@@ -195,7 +195,7 @@ Reading and writing the browser's storage is only tested. So is that each envelo
 - The compiler lets only rules/game.stet make a puzzle's sheet or open its envelope, and of the page's code only session.stet can play a game. So the code that draws the page can't reach the folds by itself. The lines are in package.stet.
 - The compiler lets the page write to storage only by making a move, hanging a snowflake, saving a visit, or adding an entry for what found no room earlier. That the last two leave the saved games alone is only tested. The claim is in app.stet.
 - A new field of Game or Envelope doesn't compile until it's named in their `looks_like`, which is what the proofs of the secret compare.
-- A puzzle has as many folds as its level says, can be hit under the seal, and has a plain snowflake. That's checked on every call, by a generator that tries again until it's so.
+- A puzzle has as many folds as its level says, can be hit under the seal, and has a plain snowflake. That's checked each time that its sheet is made, by code that tries again until it's so.
 
 ## What's only tested
 
@@ -203,8 +203,8 @@ Tests check the following, on chosen or generated cases.
 
 - That making a sheet and designing its request finish without a crash, and that puzzles never change. slow/every_puzzle.stet plays all 39,996 to the end with their own folds, and compares a fingerprint of their folds and requests. It also finishes each by hints alone. test/some_puzzles.stet does that for one in twenty. Requests for other accepted folds are pinned for only four puzzles.
 - That the page looks the same for two envelopes which the punches haven't told apart. The test compares the title, the text, every element of the body, and every attribute that app.stet or views/ names. It tries two Letters in seven scenes, three of them with a hint, and two Riddles in one. Two Notes show that the question before a hint is the same for right and wrong folds, and two more that the label is the same for a fold that's on track and one that isn't.
-- That the button's label follows the promise, and keeps its focus and its size, at 320 px and at 897 px, where it's narrowest.
-- That plain "Hint" asks first and "Free hint" doesn't, that the words, marks and pictures match the hint, and that the arrows are on the page in the order that breaks ties. The search is also compared with a model that tries every fold, for the last two folds of generated puzzles.
+- That the Hint button has the label that the rules give it, and keeps its focus and its size, at 320 px and at 897 px, where it's narrowest.
+- That plain "Hint" asks first and "Free hint" doesn't, that the words, marks and pictures match the hint, and that the arrows are on the page in the order that breaks ties. The search for a hint is also compared with a model that tries every fold, for the last two folds of generated puzzles.
 - That the layers which are drawn are the ones that are punched, on generated folds.
 - That opening, reloading or changing envelope costs another tab no move, snowflake or place. The test has the busy tab's writes land last, also with an unsaved move, a damaged save or a missing snowflake.
 - That each kind of unsaved move shows one warning. That failed saves are made good and tabs keep up, on generated turns of two tabs, and that damage to one game spares the others, on generated damage.
